@@ -1,0 +1,1 @@
+// Simulates an aerial performer who is linked over pulleys to a climbing partner.
