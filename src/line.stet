@@ -1,0 +1,150 @@
+// The rope as it's reeved: where it runs, how tight each span is, and what it pulls on.
+//
+// The rope is elastic and has no mass. Friction only scales tension, so if one span is slack then
+// they all are.
+
+import ./friction { Span }
+import ./rig { Pulley, Rig, Rope, Vector }
+
+// Where a performer's harness is, and how it's moving.
+pub data Motion { position: Vector, velocity: Vector }
+
+// The geometry of one span, and its tension once damping is included.
+type Run {
+  // A unit vector along the rope, away from the flyer's end.
+  direction: Vector = Vector.zero(),
+  length: F64 = 0.0,
+  // The unstretched rope in this span and all those before it. This is the friction's memory.
+  rope_so_far: F64 = 0.0,
+  tension: F64 = 0.0,
+}
+
+pub type Line {
+  pub readonly rope: Rope,
+  pub readonly pulleys: List<Pulley>,
+  runs: List<Run>,
+  // The friction solver's view of the runs, kept so that a substep allocates nothing.
+  spans: List<Span>,
+  // The distance from harness to harness, by way of the pulleys.
+  pub readonly path: F64,
+} where pulleys.size >= 1 and runs.size == pulleys.size + 1 and spans.size == runs.size
+  // A rope only pulls.
+  claim every run in @runs { not (run.tension < 0.0) }
+  // Slack rope carries exactly zero tension.
+  claim if @path <= @rope.length {
+    every run in @runs { run.tension == 0.0 }
+  }
+
+// Reeves the rope. Any stretch that it starts with is spread evenly.
+pub fn Line.new(rig: Rig) -> Line {
+  require rig.pulleys.size >= 1
+
+  var runs = List.filled(rig.pulleys.size + 1, Run {})
+  path = lay_out(edit runs, rig.pulleys, rig.flyer.position, rig.climber.position)
+  spread_evenly(edit runs, min(rig.rope.length / path, 1.0))
+
+  spans = List.filled(runs.size, Span { compliance: 0.0, ratio: 1.0, stretch_so_far: 0.0 })
+  var line = Line { rope: rig.rope, pulleys: rig.pulleys, runs, spans, path }
+  line.follow(
+    Motion { position: rig.flyer.position, velocity: rig.flyer.velocity },
+    Motion { position: rig.climber.position, velocity: Vector.zero() },
+  )
+
+  line
+}
+
+// Moves the rope's ends, lets rope run through the pulleys, and works out the new tensions.
+pub fn Line.follow(edit self, flyer: Motion, climber: Motion) {
+  @path = lay_out(edit @runs, @pulleys, flyer.position, climber.position)
+  if @path <= @rope.length {
+    for edit run in @runs { run.tension = 0.0 }
+    spread_evenly(edit @runs, 1.0)
+    return
+  }
+
+  describe_spans(edit @spans, @runs, @pulleys, @rope, @path)
+  friction.settle(edit @spans)
+
+  // Damping scales every span alike (the Hunt-Crossley law). So it doesn't disturb the pulleys'
+  // ratios, and tension still rises smoothly from zero in a catch.
+  stretch_rate =
+    climber.velocity.dot(@runs[@runs.size - 1].direction) - flyer.velocity.dot(@runs[0].direction)
+  damping = 1.0 + @rope.damping * stretch_rate
+
+  var rope_so_far = 0.0
+  for index in 0..@runs.size {
+    span = @spans[index]
+    rope_so_far += @runs[index].length - span.tension * span.compliance
+    @runs[index].rope_so_far = rope_so_far
+
+    // If the ends close faster than the rope can recoil, it doesn't push them apart.
+    @runs[index].tension = max(span.tension * damping, 0.0)
+  }
+}
+
+// Sets each run's direction and length, and returns their total.
+fn lay_out(edit runs: [Run], pulleys: [Pulley], flyer: Vector, climber: Vector) -> F64 {
+  var from = flyer, path = 0.0
+  for index, edit run in runs {
+    to = if index < pulleys.size { pulleys[index].position } else { climber }
+    run.length = (to - from).length()
+    run.direction = (to - from) * (1.0 / run.length)
+    path += run.length
+    from = to
+  }
+
+  path
+}
+
+fn spread_evenly(edit runs: [Run], rope_per_metre: F64) {
+  var rope_so_far = 0.0
+  for edit run in runs {
+    rope_so_far += run.length * rope_per_metre
+    run.rope_so_far = rope_so_far
+  }
+}
+
+fn describe_spans(edit spans: [Span], runs: [Run], pulleys: [Pulley], rope: Rope, path: F64) {
+  require runs.size == pulleys.size + 1, spans.size == runs.size
+
+  compliance_per_metre = rope.length / (rope.stiffness * path)
+  var path_so_far = 0.0
+  for index, run in runs {
+    path_so_far += run.length
+    rope_so_far = if index < pulleys.size { run.rope_so_far } else { rope.length }
+    spans[index].compliance = run.length * compliance_per_metre
+    spans[index].stretch_so_far = path_so_far - rope_so_far
+    if index == 0 { continue }
+
+    bend = min((run.direction - runs[index - 1].direction).length() / 2.0, 1.0)
+    spans[index].ratio = friction.pulley_ratio(pulleys[index - 1].efficiency, bend)
+  }
+}
+
+// How much rope there is to spare, in metres.
+pub fn Line.slack(self) -> F64 {
+  if @path < @rope.length { @rope.length - @path } else { 0.0 }
+}
+
+pub fn Line.flyer_tension(self) -> F64 { @runs[0].tension }
+
+pub fn Line.climber_tension(self) -> F64 { @runs[@runs.size - 1].tension }
+
+pub fn Line.highest_tension(self) -> F64 {
+  var highest = 0.0
+  for run in @runs { highest = max(highest, run.tension) }
+  highest
+}
+
+pub fn Line.pull_on_flyer(self) -> Vector { @runs[0].pull() }
+
+pub fn Line.pull_on_climber(self) -> Vector { -@runs[@runs.size - 1].pull() }
+
+pub fn Line.pull_on_pulley(self, index: Size) -> Vector {
+  require index < @pulleys.size
+
+  @runs[index + 1].pull() - @runs[index].pull()
+}
+
+// The force on whatever is at the run's start.
+fn Run.pull(self) -> Vector { @direction * @tension }
