@@ -4,10 +4,8 @@
 // they all are.
 
 import ./friction { Span }
+import ./performers { Motion }
 import ./rig { Pulley, Rig, Rope, Vector }
-
-// Where a performer's harness is, and how it's moving.
-pub data Motion { position: Vector, velocity: Vector }
 
 // The geometry of one span, and its tension once damping is included.
 type Run {

@@ -1,0 +1,110 @@
+// How the flyer and the climber move under gravity, the rope, the stage and the ladder.
+
+import vectors { vec3 }
+import ./rig { Climber, Flyer, Vector, gravity }
+
+// Where a performer's harness is, and how it's moving.
+pub data Motion { position: Vector, velocity: Vector }
+
+// A move along the ladder.
+pub data Climb {
+  // Where to stop.
+  height: F64,
+  // The fastest to go on the way, up or down.
+  speed: F64,
+}
+
+// What the climber is doing with the ladder.
+pub type Grip = holding | climbing(Climb) | off
+
+// A climb eases into its last few centimetres over about this many seconds.
+const settling_time = 0.05
+
+// A climb is over when the climber is this close to its height, and this slow.
+const arrival_distance = 0.01
+const arrival_speed = 0.1
+
+pub fn Motion.is_standing(self) -> Bool { @position.z <= 0.0 and @velocity.z <= 0.0 }
+
+// Moves on at the present velocity, and returns true if that brings the performer down on the
+// stage.
+pub fn Motion.drift(edit self, seconds: F64) -> Bool {
+  was_in_the_air = @position.z > 0.0
+  @position = @position + @velocity * seconds
+  if @position.z > 0.0 { return false }
+
+  @position.z = max(@position.z, 0.0)
+  was_in_the_air
+}
+
+// Changes the flyer's velocity by the forces that act over these seconds.
+pub fn accelerate_flyer(edit motion: Motion, flyer: Flyer, pull: Vector, seconds: F64) {
+  motion.velocity = motion.velocity + (pull / flyer.mass - vec3(0.0, 0.0, gravity)) * seconds
+  if not motion.is_standing() { return }
+
+  // The stage takes up the downward speed, and the feet can brake in proportion to that.
+  braking = flyer.traction * -motion.velocity.z
+  motion.velocity.z = 0.0
+  speed = motion.velocity.length()
+  motion.velocity = if speed <= braking {
+    Vector.zero()
+  } else {
+    motion.velocity * (1.0 - braking / speed)
+  }
+}
+
+// Changes the climber's velocity by the forces that act over these seconds, and returns the force
+// on the ladder. The ladder takes any sideways pull, even from a climber who is dropping along it.
+pub fn accelerate_climber(
+  edit motion: Motion,
+  climber: Climber,
+  grip: Grip,
+  pull: Vector,
+  seconds: F64,
+) -> Vector {
+  is_on_stage = motion.position.z <= 0.0
+  if motion.is_standing() { motion.velocity.z = 0.0 }
+  unaided = motion.velocity.z + (pull.z / climber.mass - gravity) * seconds
+
+  var effort = 0.0
+  if grip.wanted_velocity(motion, climber, seconds) is some(wanted) {
+    stage_bears_it = is_on_stage and wanted <= 0.0 and unaided <= 0.0
+    needed = if stage_bears_it { 0.0 } else { (wanted - unaided) * climber.mass / seconds }
+    effort = needed.clamp(-climber.strength, climber.strength)
+
+    // Taking the wanted velocity as it is keeps rounding from making a still climber creep.
+    motion.velocity.z = if effort == needed {
+      wanted
+    } else {
+      unaided + effort / climber.mass * seconds
+    }
+  } else {
+    motion.velocity.z = unaided
+  }
+
+  if motion.is_standing() { motion.velocity.z = 0.0 }
+  vec3(pull.x, pull.y, -effort)
+}
+
+// Returns the upward velocity that the climber is trying to have after these seconds.
+fn Grip.wanted_velocity(self, motion: Motion, climber: Climber, seconds: F64) -> F64? {
+  match self {
+    :holding => 0.0
+    :off => none
+    :climbing(climb) => {
+      // This is the speed from which the climber can just stop in time, rounded off near the end.
+      to_go = climb.height - motion.position.z
+      easing = climber.acceleration * settling_time
+      stoppable = (easing * easing + 2.0 * climber.acceleration * to_go.abs()).sqrt() - easing
+
+      change = climber.acceleration * seconds
+      ideal = min(stoppable, climb.speed).copysign(to_go)
+      ideal.clamp(motion.velocity.z - change, motion.velocity.z + change)
+    }
+  }
+}
+
+pub fn Climb.is_finished(self, motion: Motion) -> Bool {
+  (motion.position.z - @height).abs() <= arrival_distance
+    and motion.velocity.z.abs() <= arrival_speed
+}
