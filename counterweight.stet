@@ -1,1 +1,66 @@
 // Simulates an aerial performer who is linked over pulleys to a climbing partner.
+//
+// Units are metres, kilograms, seconds and newtons. The z axis points up, and z is 0 where a
+// harness is when its wearer stands on the stage.
+
+import ./src/refusal { Refusal, check, check_positive }
+import ./src/rig { Rig }
+import ./src/simulation { Event, Frame, Hazard, Simulation }
+
+pub data Act {
+  rig: Rig,
+  // The caller's unit of time. The library divides each tick into as many substeps as the rig
+  // needs.
+  tick_seconds: F64,
+  // How long the act lasts. The first tick is 0.
+  ticks: Int,
+}
+
+pub data Report {
+  // What stopped the act in the tick of its last frame, if anything did. Nothing is known of the
+  // loads from then on, including the blow of hitting a pulley.
+  cut_short: Hazard?,
+  // The performers' paths, with a frame for each tick that was run.
+  frames: List<Frame>,
+  // Each slackening, catch and landing, in order.
+  events: List<Event>,
+}
+
+// Even steel cable needs far fewer a second. Input that needs more has a wrong unit, and would keep
+// the caller waiting for hours.
+const max_substep_rate = 1_000_000.0
+
+// Simulates an act from start to end. The same act always gives the same report.
+export fn rehearse(act: Act) -> Report fails Refusal {
+  claim if succeeds and result.cut_short is none { result.frames.size == act.ticks }
+
+  act.rig.check()
+  check(act.ticks >= 0, "ticks", "0 or more")
+  substeps = substeps_per_tick(act)
+  substep_seconds = act.tick_seconds / F64(substeps)
+
+  var stage = Simulation(act.rig)
+  var frames = List<Frame>(), events = List<Event>()
+  for tick in 0..act.ticks {
+    frames.push(stage.frame())
+    stage.run_tick(tick, substeps, substep_seconds, edit events)
+    if stage.hazard() is not none { break }
+  }
+
+  Report { cut_short: stage.hazard(), frames, events }
+}
+
+fn substeps_per_tick(act: Act) -> Int fails Refusal {
+  claim if succeeds { result >= 1 }
+
+  check_positive(act.tick_seconds, "tick_seconds")
+  rate = simulation.substep_rate(act.rig)
+  check(
+    rate <= max_substep_rate,
+    "rope.stiffness",
+    "low enough, for this length, damping and these masses, that a catch can be followed in steps of 1 µs",
+  )
+
+  (act.tick_seconds * rate).ceil().to_int(1)
+    else fail Refusal { field: "tick_seconds", must_be: "short enough to count its substeps" }
+}

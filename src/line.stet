@@ -65,9 +65,7 @@ pub fn Line.follow(edit self, flyer: Motion, climber: Motion) {
 
   // Damping scales every span alike (the Hunt-Crossley law). So it doesn't disturb the pulleys'
   // ratios, and tension still rises smoothly from zero in a catch.
-  stretch_rate =
-    climber.velocity.dot(@runs[@runs.size - 1].direction) - flyer.velocity.dot(@runs[0].direction)
-  damping = 1.0 + @rope.damping * stretch_rate
+  damping = 1.0 + @rope.damping * @stretch_rate(flyer, climber)
 
   var rope_so_far = 0.0
   for index in 0..@runs.size {
@@ -118,6 +116,13 @@ fn describe_spans(edit spans: [Span], runs: [Run], pulleys: [Pulley], rope: Rope
     spans[index].ratio = friction.pulley_ratio(pulleys[index - 1].efficiency, bend)
   }
 }
+
+// How fast the path from harness to harness is growing, in m/s.
+pub fn Line.stretch_rate(self, flyer: Motion, climber: Motion) -> F64 {
+  climber.velocity.dot(@runs[@runs.size - 1].direction) - flyer.velocity.dot(@runs[0].direction)
+}
+
+pub fn Line.is_taut(self) -> Bool { @path > @rope.length }
 
 // How much rope there is to spare, in metres.
 pub fn Line.slack(self) -> F64 {

@@ -1,0 +1,98 @@
+// Whole acts, checked against textbook mechanics.
+
+import math { tau }
+import vectors { vec3 }
+import ./src/rig { gravity }
+import ./src/samples { plain_rig }
+
+// An act on the plain rig, with a hundred ticks to the second.
+fn plain_act(ticks: Int) -> Act { Act { rig: plain_rig(), tick_seconds: 0.01, ticks } }
+
+// The plain rig's flyer weighs this much, and stretches the rope by `sag` when hanging still.
+const weight = 60.0 * gravity
+const sag = weight / 10_000.0
+
+test "a flyer who hangs at rest stays there" {
+  var act = plain_act(200)
+  act.rig.flyer.position.z -= sag
+  report = rehearse(act)
+  expect report.cut_short is none and report.frames.size == 200 and report.events.is_empty()
+  for frame in report.frames {
+    expect frame.flyer.position.z.is_near(2.0 - sag, 1e-9)
+    expect frame.flyer_tension.is_near(weight, 1e-6)
+  }
+}
+
+test "a small swing has a pendulum's period" {
+  var act = plain_act(700)
+  act.rig.flyer.position = vec3(0.0, 0.1, 2.0 - sag + 0.0005)
+  frames = rehearse(act).frames
+  period = tau * ((10.0 + sag) / gravity).sqrt()
+  for tick, frame in frames {
+    expect frame.flyer.position.y.is_near(0.1 * (tau * F64(tick) * 0.01 / period).cos(), 1e-4)
+  }
+}
+
+test "a flyer falls freely through the slack, is caught, and bounces back slack" {
+  var act = plain_act(100)
+  act.rig.flyer.position.z = 3.0
+  report = rehearse(act)
+
+  falling = report.frames[40]
+  expect falling.flyer.position.z.is_near(3.0 - gravity * 0.08, 1e-9)
+  expect falling.slack.is_near(1.0 - gravity * 0.08, 1e-9) and falling.flyer_tension == 0.0
+
+  expect report.events.map(event => (event.tick, event.kind))
+    == [(45, :came_taut), (72, :went_slack)]
+  for event in report.events { expect event.speed.is_near((2.0 * gravity).sqrt(), 0.01) }
+}
+
+test "damping settles a catch" {
+  var act = plain_act(800)
+  act.rig.flyer.position.z = 3.0
+  act.rig.rope.damping = 0.3
+  expect rehearse(act).frames[799].flyer_tension.is_near(weight, 1.0)
+}
+
+test "a flyer with too much rope lands on the stage" {
+  var act = plain_act(100)
+  act.rig.rope.length = 25.0
+  report = rehearse(act)
+  expect report.events.map(event => (event.tick, event.kind)) == [(63, :flyer_landed)]
+  expect report.events[0].speed.is_near((4.0 * gravity).sqrt(), 0.01)
+  expect report.frames[99].flyer.is_standing()
+}
+
+test "running into a pulley cuts the act short" {
+  var act = plain_act(500)
+  act.rig.flyer.velocity.z = 20.0
+  report = rehearse(act)
+  expect report.cut_short == :flyer_hit_pulley and report.frames.size == 57
+
+  act = plain_act(500)
+  act.rig.flyer = rig.Flyer { ..act.rig.flyer, mass: 200.0, position: vec3(0.0, 0.0, 6.0) }
+  act.rig.rope.length = 16.0
+  act.rig.climber.strength = 0.0
+  expect rehearse(act).cut_short == :climber_hit_pulley
+}
+
+test "a rope that's far too short cuts the act short, and isn't passed off as a path" {
+  var act = plain_act(500)
+  act.rig.rope.length = 2.0
+  expect rehearse(act).cut_short == :too_fast
+}
+
+test "bad timing and an impossibly stiff rope are refused" {
+  expect rehearse(plain_act(-1)) fails Refusal { field: "ticks", .. }
+  expect rehearse(plain_act(0)).frames.is_empty()
+  for tick_seconds in [0.0, F64.nan(), 1e300] {
+    expect rehearse(Act { ..plain_act(1), tick_seconds }) fails Refusal {
+      field: "tick_seconds",
+      ..,
+    }
+  }
+
+  var act = plain_act(1)
+  act.rig.rope.stiffness = 1e13
+  expect rehearse(act) fails Refusal { field: "rope.stiffness", .. }
+}

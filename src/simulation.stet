@@ -1,0 +1,127 @@
+// Steps the performers and the rope together through time.
+
+import ./line { Line }
+import ./performers { Grip, Motion }
+import ./rig { Rig, Vector, clearance, is_clear_of, top_speed }
+
+// The state of the act as a tick begins.
+pub data Frame {
+  flyer: Motion,
+  climber: Motion,
+  // The tension at each harness.
+  flyer_tension: F64,
+  climber_tension: F64,
+  // How much rope there is to spare.
+  slack: F64,
+}
+
+pub type EventKind = went_slack | came_taut | flyer_landed | climber_landed
+
+// Something that happened during a tick.
+pub data Event {
+  tick: Int,
+  kind: EventKind,
+  // How fast the rope's ends were closing or parting, or how fast the performer hit the stage.
+  speed: F64,
+}
+
+// Something that the model can't see past, so that the act has to stop.
+pub type Hazard = flyer_hit_pulley | climber_hit_pulley | too_fast
+
+pub type Simulation { rig: Rig, line: Line, flyer: Motion, climber: Motion, grip: Grip = :holding }
+
+// A substep is never longer than this, so nobody can pass through a pulley's clearance unseen.
+const longest_substep = 0.001
+
+// How far the rope's fastest bounce may turn in a substep, in radians. A sampled peak is then
+// within about 0.1% of the true one.
+const bounce_per_substep = 0.05
+
+// The same for a short span that friction has pinned, which only has to stay stable.
+const ringing_per_substep = 0.5
+
+// Returns how many substeps each second needs, for a sudden catch on this rig to be resolved.
+pub fn substep_rate(rig: Rig) -> F64 {
+  stiffness_per_kg = rig.rope.stiffness * (1.0 / rig.flyer.mass + 1.0 / rig.climber.mass)
+  bounce = (stiffness_per_kg / rig.rope.length * (1.0 + rig.rope.damping * top_speed)).sqrt()
+  ringing = (stiffness_per_kg / clearance).sqrt()
+  max(1.0 / longest_substep, max(bounce / bounce_per_substep, ringing / ringing_per_substep))
+}
+
+pub fn Simulation.new(rig: Rig) -> Simulation {
+  require rig.pulleys.size >= 1
+
+  Simulation {
+    rig,
+    line: Line(rig),
+    flyer: Motion { position: rig.flyer.position, velocity: rig.flyer.velocity },
+    climber: Motion { position: rig.climber.position, velocity: Vector.zero() },
+  }
+}
+
+pub fn Simulation.frame(self) -> Frame {
+  Frame {
+    flyer: @flyer,
+    climber: @climber,
+    flyer_tension: @line.flyer_tension(),
+    climber_tension: @line.climber_tension(),
+    slack: @line.slack(),
+  }
+}
+
+// Runs one tick, or as much of it as comes before a hazard. Each substep is velocity Verlet, which
+// neither feeds nor drains a swing, and is exact in free fall.
+pub fn Simulation.run_tick(
+  edit self,
+  tick: Int,
+  substeps: Int,
+  substep_seconds: F64,
+  edit events: List<Event>,
+) {
+  for _ in 0..substeps {
+    @accelerate(substep_seconds / 2.0)
+    @drift(tick, substep_seconds, edit events)
+    @accelerate(substep_seconds / 2.0)
+    if @hazard() is not none { break }
+  }
+}
+
+fn Simulation.accelerate(edit self, seconds: F64) {
+  performers.accelerate_flyer(edit @flyer, @rig.flyer, @line.pull_on_flyer(), seconds)
+  _ = performers.accelerate_climber(
+    edit @climber,
+    @rig.climber,
+    @grip,
+    @line.pull_on_climber(),
+    seconds,
+  )
+}
+
+fn Simulation.drift(edit self, tick: Int, seconds: F64, edit events: List<Event>) {
+  if @flyer.drift(seconds) {
+    events.push(Event { tick, kind: :flyer_landed, speed: @flyer.velocity.length() })
+  }
+
+  if @climber.drift(seconds) {
+    events.push(Event { tick, kind: :climber_landed, speed: @climber.velocity.length() })
+  }
+
+  was_taut = @line.is_taut()
+  @line.follow(@flyer, @climber)
+  if @line.is_taut() != was_taut {
+    kind: EventKind = if was_taut { :went_slack } else { :came_taut }
+    events.push(Event { tick, kind, speed: @line.stretch_rate(@flyer, @climber).abs() })
+  }
+}
+
+pub fn Simulation.hazard(self) -> Hazard? {
+  // This is written so that a speed that isn't a number counts too.
+  if not (@flyer.velocity.length() <= top_speed and @climber.velocity.length() <= top_speed) {
+    return :too_fast
+  }
+
+  pulleys = @line.pulleys
+  if not is_clear_of(@flyer.position, pulleys[0]) { return :flyer_hit_pulley }
+  if not is_clear_of(@climber.position, pulleys[pulleys.size - 1]) { return :climber_hit_pulley }
+  none
+}
