@@ -3,6 +3,7 @@
 // Units are metres, kilograms, seconds and newtons. The z axis points up, and z is 0 where a
 // harness is when its wearer stands on the stage.
 
+import ./src/anchors { Reading }
 import ./src/refusal { Refusal, check, check_positive }
 import ./src/rig { Rig }
 import ./src/simulation { Event, Frame, Hazard, Simulation }
@@ -24,6 +25,13 @@ pub data Report {
   frames: List<Frame>,
   // Each slackening, catch and landing, in order.
   events: List<Event>,
+  // Each anchor's highest load in the whole act. The flyer's harness is first, then the climber's,
+  // the ladder, the rope and each pulley.
+  peaks: List<Reading>,
+  // A reading for each tick in which an anchor was over its limit, however briefly.
+  overloads: List<Reading>,
+  // A row for each frame, with each anchor's highest load in that tick, in the order of `peaks`.
+  loads: List<List<F64>>,
 }
 
 // Even steel cable needs far fewer a second. Input that needs more has a wrong unit, and would keep
@@ -40,14 +48,17 @@ export fn rehearse(act: Act) -> Report fails Refusal {
   substep_seconds = act.tick_seconds / F64(substeps)
 
   var stage = Simulation(act.rig)
-  var frames = List<Frame>(), events = List<Event>()
+  var frames = List<Frame>(), events = List<Event>(), loads = List<List<F64>>()
   for tick in 0..act.ticks {
     frames.push(stage.frame())
-    stage.run_tick(tick, substeps, substep_seconds, edit events)
+    loads.push(stage.run_tick(tick, substeps, substep_seconds, edit events))
     if stage.hazard() is not none { break }
   }
 
-  Report { cut_short: stage.hazard(), frames, events }
+  ratings = anchors.ratings(act.rig)
+  peaks = anchors.peaks(ratings, loads)
+  overloads = anchors.overloads(ratings, loads)
+  Report { cut_short: stage.hazard(), frames, events, peaks, overloads, loads }
 }
 
 fn substeps_per_tick(act: Act) -> Int fails Refusal {

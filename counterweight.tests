@@ -96,3 +96,88 @@ test "bad timing and an impossibly stiff rope are refused" {
   act.rig.rope.stiffness = 1e13
   expect rehearse(act) fails Refusal { field: "rope.stiffness", .. }
 }
+
+fn Report.peak(self, anchor: anchors.Anchor) -> F64 {
+  (@peaks.first_where(peak => peak.anchor == anchor) else panic("every anchor has a peak")).load
+}
+
+test "a hanging flyer loads each anchor as statics says" {
+  var act = plain_act(10)
+  act.rig.flyer.position.z -= sag
+  report = rehearse(act)
+  corner = weight * F64(2.0).sqrt()
+  for index, load in [weight, weight, 20.0 * gravity, weight, corner, corner] {
+    expect report.peaks[index].load.is_near(load, 1e-6)
+  }
+
+  expect report.overloads.is_empty()
+}
+
+test "a catch is as hard as the fall-factor formula says, from bungee to steel, at any tick length" {
+  stiffness = each(20_000.0, 200_000.0, 5_000_000.0)
+  (tick_seconds, ticks) = each((0.0007, 1500), (0.04, 26), (1.0, 1))
+  var act = Act { ..plain_act(ticks), tick_seconds }
+  act.rig.rope = rig.Rope { ..act.rig.rope, stiffness, length: 17.0 }
+  act.rig.flyer.position.z = 6.0
+  act.rig.climber.strength = 1e6
+
+  expected = weight * (1.0 + (1.0 + 2.0 * (stiffness / 17.0) / weight).sqrt())
+  expect rehearse(act).peak(:flyer_harness).is_near(expected, expected * 0.001)
+}
+
+test "the bottom of a swing from the horizontal weighs three times the flyer" {
+  var act = plain_act(250)
+  act.rig.rope.stiffness = 5_000_000.0
+  act.rig.flyer.position = vec3(0.0, 10.0, 12.0)
+  expect rehearse(act).peak(:rope).is_near(3.0 * weight, 0.01 * weight)
+}
+
+test "an overload that lasts one substep is reported, though no frame shows it" {
+  // With one substep to a tick, the frames show every tension that the rope ever has.
+  var fine = Act { ..plain_act(700), tick_seconds: 0.001 }
+  fine.rig.flyer.position.z = 3.0
+  tensions = rehearse(fine).frames.map(frame => frame.flyer_tension)
+  limit = tensions.sorted_by(tension => -tension)[1]
+  expect tensions.count(tension => tension > limit) == 1
+
+  var act = Act { ..fine, tick_seconds: 0.1, ticks: 7 }
+  act.rig.flyer.harness_limit = limit
+  report = rehearse(act)
+  expect report.frames.all(frame => frame.flyer_tension < limit)
+  expect report.overloads.map(overload => (overload.tick, overload.anchor)) == [(5, :flyer_harness)]
+}
+
+test "each anchor is judged by its own limit" {
+  var act = plain_act(70)
+  act.rig.flyer.position.z = 3.0
+  for edit pulley in act.rig.pulleys { pulley.efficiency = 0.9 }
+  peak = rehearse(act).peaks[each(0..6)]
+  limit = peak.load * 0.99
+  match peak.anchor {
+    :flyer_harness => act.rig.flyer.harness_limit = limit
+    :climber_harness => act.rig.climber.harness_limit = limit
+    :ladder => act.rig.climber.ladder_limit = limit
+    :rope => act.rig.rope.limit = limit
+    :pulley(index) => act.rig.pulleys[index].limit = limit
+  }
+
+  overloads = rehearse(act).overloads
+  expect overloads.has(Reading { ..peak, limit })
+  expect overloads.all(overload => overload.anchor == peak.anchor and overload.load > limit)
+}
+
+test "friction leaves less of a catch for each anchor along the rope" {
+  var act = plain_act(70)
+  act.rig.flyer.position.z = 3.0
+  for edit pulley in act.rig.pulleys { pulley.efficiency = 0.8 }
+  report = rehearse(act)
+
+  drag = F64(0.5).sqrt() / 9.0
+  kept = (1.0 - drag) / (1.0 + drag)
+  first = report.peak(:flyer_harness)
+  expect report.peak(:rope) == first
+  expect report.peak(:pulley(0)).is_near(first * kept.hypot(1.0), 1.0)
+  expect report.peak(:pulley(1)).is_near(first * kept * kept.hypot(1.0), 1.0)
+  expect report.peak(:climber_harness).is_near(first * kept * kept, 1.0)
+  expect report.peak(:ladder).is_near(first * kept * kept - 80.0 * gravity, 1.0)
+}

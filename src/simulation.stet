@@ -69,32 +69,50 @@ pub fn Simulation.frame(self) -> Frame {
   }
 }
 
-// Runs one tick, or as much of it as comes before a hazard. Each substep is velocity Verlet, which
-// neither feeds nor drains a swing, and is exact in free fall.
+// Runs one tick, or as much of it as comes before a hazard, and returns each anchor's highest load.
+// Each substep is velocity Verlet, which neither feeds nor drains a swing, and is exact in free
+// fall.
 pub fn Simulation.run_tick(
   edit self,
   tick: Int,
   substeps: Int,
   substep_seconds: F64,
   edit events: List<Event>,
-) {
+) -> List<F64> {
+  var loads = List.filled(4 + @line.pulleys.size, 0.0)
+  var highest = copy loads
   for _ in 0..substeps {
-    @accelerate(substep_seconds / 2.0)
+    @accelerate(substep_seconds / 2.0, edit loads)
+    raise(edit highest, loads)
     @drift(tick, substep_seconds, edit events)
-    @accelerate(substep_seconds / 2.0)
+    @accelerate(substep_seconds / 2.0, edit loads)
+    raise(edit highest, loads)
     if @hazard() is not none { break }
   }
+
+  highest
 }
 
-fn Simulation.accelerate(edit self, seconds: F64) {
+fn raise(edit highest: [F64], loads: [F64]) {
+  require highest.size == loads.size
+
+  for index, load in loads { highest[index] = max(highest[index], load) }
+}
+
+// Applies the forces for these seconds, and writes what they put on each anchor to `loads`, in the
+// order of `anchors.ratings`. No force acts anywhere else, so none goes unmeasured.
+fn Simulation.accelerate(edit self, seconds: F64, edit loads: [F64]) {
+  require loads.size == 4 + @line.pulleys.size
+
   performers.accelerate_flyer(edit @flyer, @rig.flyer, @line.pull_on_flyer(), seconds)
-  _ = performers.accelerate_climber(
-    edit @climber,
-    @rig.climber,
-    @grip,
-    @line.pull_on_climber(),
-    seconds,
-  )
+  pull = @line.pull_on_climber()
+  on_ladder = performers.accelerate_climber(edit @climber, @rig.climber, @grip, pull, seconds)
+
+  loads[0] = @line.flyer_tension()
+  loads[1] = @line.climber_tension()
+  loads[2] = on_ladder.length()
+  loads[3] = @line.highest_tension()
+  for index in 0..@line.pulleys.size { loads[4 + index] = @line.pull_on_pulley(index).length() }
 }
 
 fn Simulation.drift(edit self, tick: Int, seconds: F64, edit events: List<Event>) {
