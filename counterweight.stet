@@ -4,6 +4,7 @@
 // harness is when its wearer stands on the stage.
 
 import ./src/anchors { Reading }
+import ./src/cues { Cue, Outcome, Sheet }
 import ./src/refusal { Refusal, check, check_positive }
 import ./src/rig { Rig }
 import ./src/simulation { Event, Frame, Hazard, Simulation }
@@ -15,6 +16,8 @@ pub data Act {
   tick_seconds: F64,
   // How long the act lasts. The first tick is 0.
   ticks: Int,
+  // In any order. Moves that are due on the same tick are made in the order that they're listed.
+  cues: List<Cue> = [],
 }
 
 pub data Report {
@@ -25,6 +28,10 @@ pub data Report {
   frames: List<Frame>,
   // Each slackening, catch and landing, in order.
   events: List<Event>,
+  // What became of each cue, in the act's order.
+  outcomes: List<Outcome>,
+  // The index of each cue that was missed.
+  missed_cues: List<Int>,
   // Each anchor's highest load in the whole act. The flyer's harness is first, then the climber's,
   // the ladder, the rope and each pulley.
   peaks: List<Reading>,
@@ -44,21 +51,40 @@ export fn rehearse(act: Act) -> Report fails Refusal {
 
   act.rig.check()
   check(act.ticks >= 0, "ticks", "0 or more")
+  for index, cue in act.cues { cue.check("cues[{index}]") }
   substeps = substeps_per_tick(act)
   substep_seconds = act.tick_seconds / F64(substeps)
 
-  var stage = Simulation(act.rig)
+  var stage = Simulation(act.rig), sheet = Sheet(act.cues)
   var frames = List<Frame>(), events = List<Event>(), loads = List<List<F64>>()
   for tick in 0..act.ticks {
+    sheet.make_moves(tick, edit stage)
     frames.push(stage.frame())
     loads.push(stage.run_tick(tick, substeps, substep_seconds, edit events))
     if stage.hazard() is not none { break }
   }
 
+  outcomes = sheet.entries.map(entry => entry.outcome)
   ratings = anchors.ratings(act.rig)
-  peaks = anchors.peaks(ratings, loads)
-  overloads = anchors.overloads(ratings, loads)
-  Report { cut_short: stage.hazard(), frames, events, peaks, overloads, loads }
+  Report {
+    cut_short: stage.hazard(),
+    frames,
+    events,
+    outcomes,
+    missed_cues: missed(outcomes),
+    peaks: anchors.peaks(ratings, loads),
+    overloads: anchors.overloads(ratings, loads),
+    loads,
+  }
+}
+
+fn missed(outcomes: [Outcome]) -> List<Int> {
+  var indexes = List<Int>()
+  for index, outcome in outcomes {
+    if outcome is :missed(_) { indexes.push(index) }
+  }
+
+  indexes
 }
 
 fn substeps_per_tick(act: Act) -> Int fails Refusal {

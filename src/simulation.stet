@@ -28,7 +28,13 @@ pub data Event {
 // Something that the model can't see past, so that the act has to stop.
 pub type Hazard = flyer_hit_pulley | climber_hit_pulley | too_fast
 
-pub type Simulation { rig: Rig, line: Line, flyer: Motion, climber: Motion, grip: Grip = :holding }
+pub type Simulation {
+  rig: Rig,
+  line: Line,
+  flyer: Motion,
+  pub readonly climber: Motion,
+  grip: Grip = :holding,
+}
 
 // A substep is never longer than this, so nobody can pass through a pulley's clearance unseen.
 const longest_substep = 0.001
@@ -67,6 +73,15 @@ pub fn Simulation.frame(self) -> Frame {
     climber_tension: @line.climber_tension(),
     slack: @line.slack(),
   }
+}
+
+pub fn Simulation.set_grip(edit self, grip: Grip) { @grip = grip }
+
+// Returns false, and does nothing, unless the flyer has the stage to push against.
+pub fn Simulation.jump(edit self, velocity: Vector) -> Bool {
+  if not @flyer.is_standing() { return false }
+  @flyer.velocity = velocity
+  true
 }
 
 // Runs one tick, or as much of it as comes before a hazard, and returns each anchor's highest load.

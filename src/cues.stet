@@ -1,0 +1,108 @@
+// The timed moves of an act, and what became of each.
+
+import ./performers { Climb, Grip }
+import ./refusal { Refusal, check, check_not_negative, check_positive }
+import ./rig { Vector, check_velocity }
+import ./simulation { Simulation }
+
+pub type Move =
+  // The climber takes the ladder and climbs up or down. It's done on arrival.
+  | climb(Climb)
+  // The climber grabs the ladder, and stops as fast as strength allows.
+  | hold
+  // The climber steps off the ladder, and hangs on the rope.
+  | drop
+  // The flyer leaves the stage at this velocity. It waits until the flyer is standing.
+  | jump(Vector)
+
+pub data Cue {
+  // The first tick on which the move may be made.
+  tick: Int,
+  // The last tick on which it may be done. It can't be before `tick`.
+  deadline: Int,
+  move: Move,
+}
+
+// What stood in a cue's way when it was last tried.
+pub type Miss =
+  // The act ended before the cue's tick.
+  | not_reached
+  // The climber was still on the way.
+  | not_arrived
+  // Another of the climber's cues took over.
+  | interrupted
+  | not_standing
+
+// A cue was done at the start of a tick, or it was missed.
+pub type Outcome = done(Int) | missed(Miss)
+
+pub fn Cue.check(self, name: Str) fails Refusal {
+  check(@tick >= 0, "{name}.tick", "0 or more")
+  check(@deadline >= @tick, "{name}.deadline", "its tick or later")
+  match @move {
+    :climb(climb) => {
+      check_not_negative(climb.height, "{name}.move.climb.height")
+      check_positive(climb.speed, "{name}.move.climb.speed")
+    }
+    :jump(velocity) => {
+      check_velocity(velocity, "{name}.move.jump")
+      check(velocity.z > 0.0, "{name}.move.jump", "upward")
+    }
+    :hold | :drop => {}
+  }
+}
+
+// A cue counts as missed until it's done, so there's no way to forget one.
+pub data Entry { cue: Cue, outcome: Outcome = :missed(:not_reached) }
+
+pub type Sheet {
+  pub readonly entries: List<Entry>,
+  // The climber's latest cue.
+  leader: Size? = none,
+}
+
+pub fn Sheet.new(cues: [Cue]) -> Sheet { Sheet { entries: cues.map(cue => Entry { cue }) } }
+
+fn Entry.is_due(self, tick: Int) -> Bool {
+  @cue.tick <= tick <= @cue.deadline and @outcome is :missed(_)
+}
+
+// Makes the moves that are due at the start of this tick, in the order that they're listed.
+pub fn Sheet.make_moves(edit self, tick: Int, edit stage: Simulation) {
+  // A climb that ends just as the next cue begins wasn't interrupted.
+  @check_arrival(tick, stage)
+
+  for index in 0..@entries.size {
+    if not @entries[index].is_due(tick) { continue }
+    cue = @entries[index].cue
+    match cue.move {
+      :climb(climb) => if tick == cue.tick { @lead(index, :climbing(climb), tick, edit stage) }
+      :hold => @lead(index, :holding, tick, edit stage)
+      :drop => @lead(index, :off, tick, edit stage)
+      :jump(velocity) => {
+        has_jumped = stage.jump(velocity)
+        @entries[index].outcome = if has_jumped { :done(tick) } else { :missed(:not_standing) }
+      }
+    }
+  }
+}
+
+// Has the climber follow this cue, in place of the one before.
+fn Sheet.lead(edit self, index: Size, grip: Grip, tick: Int, edit stage: Simulation) {
+  if @leader is some(before) and @entries[before].is_due(tick) {
+    @entries[before].outcome = :missed(:interrupted)
+  }
+
+  @leader = index
+  stage.set_grip(grip)
+  @entries[index].outcome = if grip is :climbing(_) { :missed(:not_arrived) } else { :done(tick) }
+  @check_arrival(tick, stage)
+}
+
+fn Sheet.check_arrival(edit self, tick: Int, stage: Simulation) {
+  index = @leader else return
+  edit entry = @entries[index]
+  if entry.is_due(tick) and entry.cue.move is :climb(climb) and climb.is_finished(stage.climber) {
+    entry.outcome = :done(tick)
+  }
+}

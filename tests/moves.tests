@@ -1,0 +1,131 @@
+// The climber's moves and the flyer's jump, in whole acts.
+
+import vectors { vec3 }
+import /counterweight { Act, rehearse }
+import /src/cues { Cue, Move }
+import /src/friction
+import /src/performers { Climb }
+import /src/refusal { Refusal }
+import /src/rig { gravity }
+import /src/samples { plain_rig }
+
+// The flyer stands on the stage, and the rope is just not stretched.
+fn standing_act(ticks: Int, cues: [Cue]) -> Act {
+  var rig = plain_rig()
+  rig.flyer.position.z = 0.0
+  rig.rope.length = 22.0
+  rig.rope.damping = 0.5
+  Act { rig, tick_seconds: 0.01, ticks, cues }
+}
+
+fn at(tick: Int, move: Move) -> Cue { Cue { tick, deadline: tick, move } }
+
+fn climb(tick: Int, deadline: Int, height: F64) -> Cue {
+  Cue { tick, deadline, move: :climb(Climb { height, speed: 1.0 }) }
+}
+
+// A 3 m climb takes 0.5 s to start, 2.45 s at full speed and 0.565 s to ease to 0.1 m/s.
+test "climbing down lifts the flyer, and climbing back sets the flyer down" {
+  report = rehearse(standing_act(1100, [climb(0, 400, 5.0), climb(700, 1099, 8.0)]))
+  expect report.outcomes == [:done(352), :done(1052)] and report.missed_cues.is_empty()
+  expect report.frames[699].flyer.position.z.is_near(3.0 - 60.0 * gravity * 22.0 / 200_000.0, 0.005)
+  expect report.frames[1099].flyer.is_standing()
+}
+
+test "a dropping climber and the flyer move as Atwood's machine, slowed by the pulleys" {
+  efficiency = each(1.0, 0.9)
+  var act = standing_act(251, [at(0, :drop)])
+  act.rig.rope.stiffness = 2_000_000.0
+  for edit pulley in act.rig.pulleys { pulley.efficiency = efficiency }
+  frames = rehearse(act).frames
+
+  ratio = friction.pulley_ratio(efficiency, F64(0.5).sqrt()).powi(2)
+  expected = gravity * (80.0 - 60.0 * ratio) / (80.0 + 60.0 * ratio)
+  expect (frames[250].flyer.velocity.z - frames[150].flyer.velocity.z).is_near(expected, 0.005)
+  expect (frames[250].climber.velocity.z - frames[150].climber.velocity.z).is_near(-expected, 0.005)
+}
+
+test "friction holds two performers of nearly the same weight still" {
+  var act = standing_act(300, [at(0, :drop)])
+  act.rig.flyer.position.z = 2.0
+  act.rig.rope.length = 19.94
+  act.rig.climber.mass = 62.0
+  expect rehearse(act).frames[299].climber.position.z < 7.5
+
+  for edit pulley in act.rig.pulleys { pulley.efficiency = 0.9 }
+  expect rehearse(act).frames[299].climber.position.z.is_near(8.0, 0.01)
+}
+
+test "a climber who grabs the ladder mid-drop throws the flyer into slack, and then a catch" {
+  report = rehearse(standing_act(330, [at(0, :drop), at(250, :hold)]))
+  late = report.events.filter(event => event.tick >= 250)
+  expect late.map(event => event.kind) == [:went_slack, :came_taut]
+  expect report.frames[329].climber.velocity.z == 0.0
+  expect report.loads[250][2] == 5000.0
+}
+
+test "a climber who drops all the way is reported hitting the stage" {
+  report = rehearse(standing_act(360, [at(0, :drop)]))
+  landings = report.events.filter(event => event.kind is :climber_landed)
+  expect landings.size == 1 and landings[0].speed.is_near((16.0 * gravity / 7.0).sqrt(), 0.05)
+}
+
+test "a climb that's late is missed, and carries on" {
+  report = rehearse(standing_act(500, [climb(0, 351, 5.0)]))
+  expect report.outcomes == [:missed(:not_arrived)] and report.missed_cues == [0]
+  expect report.frames[499].climber.position.z.is_near(5.0, 1e-6)
+}
+
+test "a climber who can't lift the flyer misses the climb" {
+  var act = standing_act(500, [climb(0, 499, 5.0)])
+  act.rig.flyer.mass = 120.0
+  act.rig.climber.strength = 200.0
+  expect rehearse(act).outcomes == [:missed(:not_arrived)]
+}
+
+test "a climb is interrupted by the next cue, unless it ends on that tick or is already late" {
+  for (deadline, next, outcome) in [
+    (400, 351, cues.Outcome.missed(:interrupted)),
+    (400, 352, :done(352)),
+    (100, 101, :missed(:not_arrived)),
+  ] {
+    report = rehearse(standing_act(500, [at(next, :hold), climb(0, deadline, 5.0)]))
+    expect report.outcomes == [:done(next), outcome]
+  }
+}
+
+test "a climb to where the climber is already is done at once" {
+  expect rehearse(standing_act(9, [climb(3, 3, 8.0), at(3, :drop)])).outcomes
+    == [:done(3), :done(3)]
+}
+
+test "a jump waits for the flyer to land, until its deadline" {
+  up = Move.jump(vec3(0.0, 0.0, 2.0))
+  report =
+    rehearse(standing_act(100, [at(0, up), at(0, up), Cue { tick: 5, deadline: 50, move: up }]))
+  expect report.outcomes == [:done(0), :missed(:not_standing), :done(41)]
+  expect report.frames[20].flyer.position.z.is_near(0.4 - gravity * 0.02, 1e-9)
+}
+
+test "a cue after the end is missed" {
+  expect rehearse(standing_act(10, [at(9, :drop), at(10, :hold)])).outcomes
+    == [:done(9), :missed(:not_reached)]
+}
+
+test "a cue that makes no sense is refused" {
+  (cue, field) = each(
+    (at(-1, :hold), "cues[1].tick"),
+    (climb(5, 4, 1.0), "cues[1].deadline"),
+    (climb(0, 0, -1.0), "cues[1].move.climb.height"),
+    (at(0, :climb(Climb { height: 1.0, speed: 0.0 })), "cues[1].move.climb.speed"),
+    (at(0, :jump(vec3(1.0, 0.0, 0.0))), "cues[1].move.jump"),
+    (at(0, :jump(vec3(F64.nan(), 0.0, 1.0))), "cues[1].move.jump"),
+  )
+
+  _ = rehearse(standing_act(1, [at(0, :hold), cue])) catch refusal {
+    expect refusal.field == field
+    return
+  }
+
+  panic("the cue was accepted")
+}
