@@ -59,7 +59,9 @@ export fn rehearse(act: Act) -> Report fails Refusal {
   var frames = List<Frame>(), events = List<Event>(), loads = List<List<F64>>()
   for tick in 0..act.ticks {
     sheet.make_moves(tick, edit stage)
-    frames.push(stage.frame())
+    frame = stage.frame()
+    frames.push(frame)
+    if sheet.decide_release(tick, frame) { stage.release() }
     loads.push(stage.run_tick(tick, substeps, substep_seconds, edit events))
     if stage.hazard() is not none { break }
   }

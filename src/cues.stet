@@ -1,9 +1,10 @@
 // The timed moves of an act, and what became of each.
 
+import ./landing { Condition, Landing }
 import ./performers { Climb, Grip }
 import ./refusal { Refusal, check, check_not_negative, check_positive }
 import ./rig { Vector, check_velocity }
-import ./simulation { Simulation }
+import ./simulation { Frame, Simulation }
 
 pub type Move =
   // The climber takes the ladder and climbs up or down. It's done on arrival.
@@ -14,6 +15,8 @@ pub type Move =
   | drop
   // The flyer leaves the stage at this velocity. It waits until the flyer is standing.
   | jump(Vector)
+  // The flyer lets go of the rope for good. It waits until the landing's conditions hold.
+  | let_go(Landing)
 
 pub data Cue {
   // The first tick on which the move may be made.
@@ -32,6 +35,9 @@ pub type Miss =
   // Another of the climber's cues took over.
   | interrupted
   | not_standing
+  // The first of the landing's conditions that didn't hold.
+  | unmet(Condition)
+  | already_let_go
 
 // A cue was done at the start of a tick, or it was missed.
 pub type Outcome = done(Int) | missed(Miss)
@@ -48,6 +54,7 @@ pub fn Cue.check(self, name: Str) fails Refusal {
       check_velocity(velocity, "{name}.move.jump")
       check(velocity.z > 0.0, "{name}.move.jump", "upward")
     }
+    :let_go(landing) => landing.check("{name}.move.let_go")
     :hold | :drop => {}
   }
 }
@@ -83,8 +90,29 @@ pub fn Sheet.make_moves(edit self, tick: Int, edit stage: Simulation) {
         has_jumped = stage.jump(velocity)
         @entries[index].outcome = if has_jumped { :done(tick) } else { :missed(:not_standing) }
       }
+      :let_go(_) => {}
     }
   }
+}
+
+// Returns true if the flyer is to let go now, and marks the cue that says so as done. This comes
+// after the tick's other moves, so that a drop on the same tick can't slip past the conditions.
+pub fn Sheet.decide_release(edit self, tick: Int, frame: Frame) -> Bool {
+  var lets_go = false
+  for edit entry in @entries {
+    if not entry.is_due(tick) { continue }
+    :let_go(landing) = entry.cue.move else continue
+    if lets_go or not frame.is_attached {
+      entry.outcome = :missed(:already_let_go)
+    } else if landing.first_unmet(frame) is some(condition) {
+      entry.outcome = :missed(:unmet(condition))
+    } else {
+      entry.outcome = :done(tick)
+      lets_go = true
+    }
+  }
+
+  lets_go
 }
 
 // Has the climber follow this cue, in place of the one before.

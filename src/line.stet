@@ -24,12 +24,14 @@ pub type Line {
   // The friction solver's view of the runs, kept so that a substep allocates nothing.
   spans: List<Span>,
   // The distance from harness to harness, by way of the pulleys.
-  pub readonly path: F64,
+  path: F64,
+  // False once the flyer has let go.
+  pub readonly is_attached: Bool = true,
 } where pulleys.size >= 1 and runs.size == pulleys.size + 1 and spans.size == runs.size
   // A rope only pulls.
   claim every run in @runs { not (run.tension < 0.0) }
-  // Slack rope carries exactly zero tension.
-  claim if @path <= @rope.length {
+  // Slack rope carries exactly zero tension, and so does rope with a free end.
+  claim if @path <= @rope.length or not @is_attached {
     every run in @runs { run.tension == 0.0 }
   }
 
@@ -54,7 +56,7 @@ pub fn Line.new(rig: Rig) -> Line {
 // Moves the rope's ends, lets rope run through the pulleys, and works out the new tensions.
 pub fn Line.follow(edit self, flyer: Motion, climber: Motion) {
   @path = lay_out(edit @runs, @pulleys, flyer.position, climber.position)
-  if @path <= @rope.length {
+  if @path <= @rope.length or not @is_attached {
     for edit run in @runs { run.tension = 0.0 }
     spread_evenly(edit @runs, 1.0)
     return
@@ -76,6 +78,11 @@ pub fn Line.follow(edit self, flyer: Motion, climber: Motion) {
     // If the ends close faster than the rope can recoil, it doesn't push them apart.
     @runs[index].tension = max(span.tension * damping, 0.0)
   }
+}
+
+pub fn Line.release(edit self) {
+  for edit run in @runs { run.tension = 0.0 }
+  @is_attached = false
 }
 
 // Sets each run's direction and length, and returns their total.
@@ -122,9 +129,9 @@ pub fn Line.stretch_rate(self, flyer: Motion, climber: Motion) -> F64 {
   climber.velocity.dot(@runs[@runs.size - 1].direction) - flyer.velocity.dot(@runs[0].direction)
 }
 
-pub fn Line.is_taut(self) -> Bool { @path > @rope.length }
+pub fn Line.is_taut(self) -> Bool { @is_attached and @path > @rope.length }
 
-// How much rope there is to spare, in metres.
+// How much rope there is to spare between the performers, in metres.
 pub fn Line.slack(self) -> F64 {
   if @path < @rope.length { @rope.length - @path } else { 0.0 }
 }

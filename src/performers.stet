@@ -108,3 +108,12 @@ pub fn Climb.is_finished(self, motion: Motion) -> Bool {
   (motion.position.z - @height).abs() <= arrival_distance
     and motion.velocity.z.abs() <= arrival_speed
 }
+
+// Whether the climber is standing, or could stop above the stage without the rope's help.
+pub fn is_secure(motion: Motion, climber: Climber, grip: Grip) -> Bool {
+  if motion.is_standing() { return true }
+
+  braking = climber.strength / climber.mass - gravity
+  descent = min(motion.velocity.z, 0.0)
+  grip is not :off and braking >= 0.0 and descent * descent <= 2.0 * braking * motion.position.z
+}

@@ -81,3 +81,12 @@ test "a climb keeps to its speed and acceleration, and stops at its height" {
   _ = run_climber(edit motion, :climbing(climb), 0.0, 1500.0, 2000)
   expect motion.position.z.is_near(to, 1e-9)
 }
+
+test "a climber who has grabbed the ladder too late to stop isn't secure" {
+  // This climber can brake at 2 m/s², so needs 4 m to stop from 4 m/s.
+  climber = Climber { ..plain_rig().climber, strength: 80.0 * (gravity + 2.0) }
+  falling = vec3(0.0, 0.0, -4.0)
+  expect is_secure(Motion { ..at_rest(4.1), velocity: falling }, climber, :holding)
+  expect not is_secure(Motion { ..at_rest(3.9), velocity: falling }, climber, :holding)
+  expect is_secure(at_rest(0.0), climber, :off) and not is_secure(at_rest(0.1), climber, :off)
+}

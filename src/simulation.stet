@@ -4,15 +4,21 @@ import ./line { Line }
 import ./performers { Grip, Motion }
 import ./rig { Rig, Vector, clearance, is_clear_of, top_speed }
 
-// The state of the act as a tick begins.
+// The state of the act as a tick begins. That tick's moves have been made, apart from letting go,
+// which is decided by looking at this frame.
 pub data Frame {
   flyer: Motion,
   climber: Motion,
   // The tension at each harness.
   flyer_tension: F64,
   climber_tension: F64,
-  // How much rope there is to spare.
+  // How much rope there is to spare between the performers, or 0 once the flyer has let go.
   slack: F64,
+  // False once the flyer has let go.
+  is_attached: Bool,
+  // Whether the climber is standing, or is on the ladder and strong enough to stop above the stage
+  // without the rope's help.
+  is_climber_secure: Bool,
 }
 
 pub type EventKind = went_slack | came_taut | flyer_landed | climber_landed
@@ -72,10 +78,14 @@ pub fn Simulation.frame(self) -> Frame {
     flyer_tension: @line.flyer_tension(),
     climber_tension: @line.climber_tension(),
     slack: @line.slack(),
+    is_attached: @line.is_attached,
+    is_climber_secure: performers.is_secure(@climber, @rig.climber, @grip),
   }
 }
 
 pub fn Simulation.set_grip(edit self, grip: Grip) { @grip = grip }
+
+pub fn Simulation.release(edit self) { @line.release() }
 
 // Returns false, and does nothing, unless the flyer has the stage to push against.
 pub fn Simulation.jump(edit self, velocity: Vector) -> Bool {

@@ -1,0 +1,73 @@
+// Decides whether the flyer may let go of the rope.
+
+import ./refusal { Refusal, check }
+import ./rig { gravity }
+import ./simulation { Frame }
+
+// What must hold for the flyer to let go. A limit may be infinite, to leave that condition out.
+pub data Landing {
+  // The flyer has to come down within `radius` of this spot on the stage.
+  x: F64,
+  y: F64,
+  radius: F64,
+  // The greatest height to let go from.
+  max_height: F64,
+  // The greatest speed at which to hit the stage, counting sideways speed.
+  max_speed: F64,
+  // The most tension that may be on the flyer's harness.
+  max_tension: F64,
+  // Letting go takes the climber's counterweight away. Unless this is set, the climber has to be
+  // standing, or on the ladder and strong enough to stop above the stage.
+  allows_falling_climber: Bool = false,
+}
+
+pub type Condition = height | speed | spot | tension | climber_secure
+
+// Where and how fast the flyer would hit the stage, after letting go now.
+pub data Touchdown { x: F64, y: F64, speed: F64 }
+
+pub fn touchdown(frame: Frame) -> Touchdown {
+  (position, velocity) = (frame.flyer.position, frame.flyer.velocity)
+  from_the_fall = 2.0 * gravity * position.z
+  seconds = (velocity.z + (velocity.z * velocity.z + from_the_fall).sqrt()) / gravity
+  Touchdown {
+    x: position.x + velocity.x * seconds,
+    y: position.y + velocity.y * seconds,
+    speed: (velocity.length_squared() + from_the_fall).sqrt(),
+  }
+}
+
+fn Landing.distance_to(self, touchdown: Touchdown) -> F64 {
+  (east, north) = (touchdown.x - @x, touchdown.y - @y)
+  (east * east + north * north).sqrt()
+}
+
+pub spec fn Landing.holds_in(self, frame: Frame) -> Bool {
+  frame.flyer.position.z <= @max_height
+    and touchdown(frame).speed <= @max_speed
+    and @distance_to(touchdown(frame)) <= @radius
+    and frame.flyer_tension <= @max_tension
+    and (frame.is_climber_secure or @allows_falling_climber)
+}
+
+// Returns the first condition that doesn't hold. A number that isn't one meets no condition.
+pub fn Landing.first_unmet(self, frame: Frame) -> Condition? {
+  claim (result is none) == @holds_in(frame)
+
+  expected = touchdown(frame)
+  if not (frame.flyer.position.z <= @max_height) { return :height }
+  if not (expected.speed <= @max_speed) { return :speed }
+  if not (@distance_to(expected) <= @radius) { return :spot }
+  if not (frame.flyer_tension <= @max_tension) { return :tension }
+  if not (frame.is_climber_secure or @allows_falling_climber) { return :climber_secure }
+  none
+}
+
+pub fn Landing.check(self, name: Str) fails Refusal {
+  check(@x.is_finite(), "{name}.x", "finite")
+  check(@y.is_finite(), "{name}.y", "finite")
+  check(@radius >= 0.0, "{name}.radius", "0 or more")
+  check(@max_height >= 0.0, "{name}.max_height", "0 or more")
+  check(@max_speed >= 0.0, "{name}.max_speed", "0 or more")
+  check(@max_tension >= 0.0, "{name}.max_tension", "0 or more")
+}

@@ -1,0 +1,133 @@
+// Cues to let go, in whole acts.
+
+import vectors { vec3 }
+import /counterweight { Act, rehearse }
+import /src/cues { Cue, Move, Outcome }
+import /src/landing { Condition, Landing }
+import /src/performers { Climb }
+import /src/refusal { Refusal }
+import /src/rig { gravity }
+import /src/samples { plain_rig }
+
+const any_landing = Landing {
+  x: 0.0,
+  y: 0.0,
+  radius: F64.infinity(),
+  max_height: F64.infinity(),
+  max_speed: F64.infinity(),
+  max_tension: F64.infinity(),
+}
+
+// The flyer hangs still at 2 m.
+fn hanging_act(ticks: Int, cues: [Cue]) -> Act {
+  var rig = plain_rig()
+  rig.rope.length = 20.0 / (1.0 + 60.0 * gravity / rig.rope.stiffness)
+  rig.rope.damping = 0.5
+  Act { rig, tick_seconds: 0.01, ticks, cues }
+}
+
+fn let_go(tick: Int, deadline: Int, landing: Landing) -> Cue {
+  Cue { tick, deadline, move: :let_go(landing) }
+}
+
+fn at(tick: Int, move: Move) -> Cue { Cue { tick, deadline: tick, move } }
+
+test "the flyer lets go on time if the landing is fine, and the rope goes dead" {
+  report = rehearse(hanging_act(100, [let_go(10, 50, any_landing)]))
+  expect report.outcomes == [:done(10)]
+  expect report.frames[10].is_attached and not report.frames[11].is_attached
+  expect report.loads[10..].all(row => row[3] == 0.0)
+  expect report.events.map(event => (event.tick, event.kind)) == [(73, :flyer_landed)]
+}
+
+test "the flyer waits to be lowered far enough" {
+  lower = Cue { tick: 0, deadline: 300, move: :climb(Climb { height: 9.8, speed: 1.0 }) }
+  report =
+    rehearse(hanging_act(300, [lower, let_go(0, 299, Landing { ..any_landing, max_height: 0.5 })]))
+  :done(tick) = report.outcomes[1] else panic("the cue was missed")
+  expect report.frames[tick].flyer.position.z <= 0.5 < report.frames[tick - 1].flyer.position.z
+}
+
+test "any one unmet condition keeps the flyer on the rope, and is named" {
+  // From 2 m, the flyer would land at 6.263 m/s.
+  (unmet, met, condition) = each(
+    (
+      Landing { ..any_landing, max_height: 1.99 },
+      Landing { ..any_landing, max_height: 2.01 },
+      Condition.height,
+    ),
+    (
+      Landing { ..any_landing, max_speed: 6.26 },
+      Landing { ..any_landing, max_speed: 6.27 },
+      Condition.speed,
+    ),
+    (
+      Landing { ..any_landing, x: 3.0, y: 4.0, radius: 4.99 },
+      Landing { ..any_landing, x: 3.0, y: 4.0, radius: 5.0 },
+      Condition.spot,
+    ),
+    (
+      Landing { ..any_landing, max_tension: 588.0 },
+      Landing { ..any_landing, max_tension: 589.0 },
+      Condition.tension,
+    ),
+  )
+
+  report = rehearse(hanging_act(30, [let_go(0, 20, unmet)]))
+  expect report.outcomes == [:missed(:unmet(condition))] and report.missed_cues == [0]
+  expect report.frames.all(frame => frame.is_attached)
+  expect rehearse(hanging_act(30, [let_go(0, 20, met)])).outcomes == [:done(0)]
+}
+
+test "the flyer doesn't drop the climber, even one who steps off on that very tick" {
+  report = rehearse(hanging_act(100, [let_go(10, 99, any_landing), at(10, :drop), at(40, :hold)]))
+  expect report.outcomes[0] == :done(40)
+
+  var weak = hanging_act(20, [let_go(10, 19, any_landing)])
+  weak.rig.climber.strength = 700.0
+  expect rehearse(weak).outcomes == [:missed(:unmet(:climber_secure))]
+
+  reckless = Landing { ..any_landing, allows_falling_climber: true }
+  fall = rehearse(hanging_act(200, [let_go(10, 10, reckless), at(10, :drop)]))
+  expect fall.events.map(event => event.kind) == [:flyer_landed, :climber_landed]
+}
+
+test "conditions that only hold after the deadline are too late" {
+  report = rehearse(hanging_act(100, [at(0, :drop), let_go(0, 39, any_landing), at(40, :hold)]))
+  expect report.missed_cues == [1] and report.frames[99].is_attached
+}
+
+test "the flyer only lets go once" {
+  cues = [let_go(5, 5, any_landing), let_go(5, 5, any_landing), let_go(8, 9, any_landing)]
+  expect rehearse(hanging_act(10, cues)).outcomes
+    == [:done(5), :missed(:already_let_go), :missed(:already_let_go)]
+}
+
+test "a flyer who lets go of a swing really lands on the mat, and no faster than was stated" {
+  (x, y) = each((1.8, 2.4), (-1.2, -1.6), (0.0, 0.0), (3.0, 4.0))
+  mat = Landing { ..any_landing, x, y, radius: 0.2, max_speed: 8.0 }
+  var act = hanging_act(800, [let_go(0, 700, mat)])
+  act.rig.flyer.velocity = vec3(3.0, 4.0, 0.0)
+  act.rig.flyer.traction = 100.0  // So the flyer stops dead on landing.
+  report = rehearse(act)
+
+  expect report.missed_cues.is_empty()
+  rest = report.frames[799].flyer.position
+  expect rest.z == 0.0 and (rest.x - x).hypot(rest.y - y) <= 0.205
+  expect report.events.last() is some(event)
+    and event.kind is :flyer_landed
+    and event.speed <= 8.005
+}
+
+test "a landing that makes no sense is refused" {
+  landing = each(
+    Landing { ..any_landing, x: F64.infinity() },
+    Landing { ..any_landing, y: F64.nan() },
+    Landing { ..any_landing, radius: -1.0 },
+    Landing { ..any_landing, max_height: F64.nan() },
+    Landing { ..any_landing, max_speed: -1.0 },
+    Landing { ..any_landing, max_tension: F64.nan() },
+  )
+
+  expect rehearse(hanging_act(1, [let_go(0, 0, landing)])) fails Refusal { .. }
+}
