@@ -21,7 +21,7 @@ pub type Line {
   pub readonly rope: Rope,
   pub readonly pulleys: List<Pulley>,
   runs: List<Run>,
-  // The friction solver's view of the runs, kept so that a substep allocates nothing.
+  // The friction solver's view of the runs, as of the last substep in which they were taut.
   spans: List<Span>,
   // The distance from harness to harness, by way of the pulleys.
   path: F64,
@@ -62,7 +62,7 @@ pub fn Line.follow(edit self, flyer: Motion, climber: Motion) {
     return
   }
 
-  describe_spans(edit @spans, @runs, @pulleys, @rope, @path)
+  describe_spans(edit @spans, @runs, @pulleys, @rope)
   friction.settle(edit @spans)
 
   // Damping scales every span alike (the Hunt-Crossley law). So it doesn't disturb the pulleys'
@@ -107,15 +107,23 @@ fn spread_evenly(edit runs: [Run], rope_per_metre: F64) {
   }
 }
 
-fn describe_spans(edit spans: [Span], runs: [Run], pulleys: [Pulley], rope: Rope, path: F64) {
+fn describe_spans(edit spans: [Span], runs: [Run], pulleys: [Pulley], rope: Rope) {
   require runs.size == pulleys.size + 1, spans.size == runs.size
 
-  compliance_per_metre = rope.length / (rope.stiffness * path)
+  // A span's compliance goes by the unstretched rope in it, or a bungee would gain energy. The last
+  // substep's tensions give the shares, and they're scaled so that the whole rope's is exact.
+  var all_shares = 0.0
+  for index, run in runs {
+    spans[index].compliance = run.length / (rope.stiffness + spans[index].tension)
+    all_shares += spans[index].compliance
+  }
+
+  scale = rope.length / (rope.stiffness * all_shares)
   var path_so_far = 0.0
   for index, run in runs {
     path_so_far += run.length
     rope_so_far = if index < pulleys.size { run.rope_so_far } else { rope.length }
-    spans[index].compliance = run.length * compliance_per_metre
+    spans[index].compliance *= scale
     spans[index].stretch_so_far = path_so_far - rope_so_far
     if index == 0 { continue }
 

@@ -49,7 +49,8 @@ test "friction keeps tension behind a pulley until the rope runs back" {
   ratio = friction.pulley_ratio(0.8, F64(0.5).sqrt()).powi(2)
   var line = Line(rig)
 
-  line.lower_flyer(0.1)
+  // In small steps, as in an act, since the spans' shares of the rope lag by one.
+  for millimetres in 1..=100 { line.lower_flyer(F64(millimetres) / 1000.0) }
   held = line.climber_tension()
   expect (line.flyer_tension() / held).is_near(ratio, 1e-9)
 

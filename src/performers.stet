@@ -26,6 +26,11 @@ const arrival_speed = 0.1
 
 pub fn Motion.is_standing(self) -> Bool { @position.z <= 0.0 and @velocity.z <= 0.0 }
 
+// This looks twice as far ahead as it's asked to, since the performer may be gathering speed.
+pub fn Motion.is_about_to_land(self, seconds: F64) -> Bool {
+  0.0 < @position.z <= -2.0 * @velocity.z * seconds
+}
+
 // Moves on at the present velocity, and returns true if that brings the performer down on the
 // stage.
 pub fn Motion.drift(edit self, seconds: F64) -> Bool {

@@ -45,12 +45,16 @@ pub type Simulation {
 // A substep is never longer than this, so nobody can pass through a pulley's clearance unseen.
 const longest_substep = 0.001
 
-// How far the rope's fastest bounce may turn in a substep, in radians. A sampled peak is then
-// within about 0.1% of the true one.
-const bounce_per_substep = 0.05
+// How far the rope's fastest bounce may turn in a substep, in radians. A catch's peak is then
+// within about 0.1% of the true one, or 1% with damping.
+const bounce_per_substep = 0.025
 
 // The same for a short span that friction has pinned, which only has to stay stable.
 const ringing_per_substep = 0.5
+
+// A performer who hits the stage in the middle of a catch ends it at that instant, while tension is
+// still climbing steeply. So the substeps around a landing are cut into this many pieces.
+const landing_pieces = 16
 
 // Returns how many substeps each second needs, for a sudden catch on this rig to be resolved.
 pub fn substep_rate(rig: Rig) -> F64 {
@@ -107,11 +111,18 @@ pub fn Simulation.run_tick(
   var loads = List.filled(4 + @line.pulleys.size, 0.0)
   var highest = copy loads
   for _ in 0..substeps {
-    @accelerate(substep_seconds / 2.0, edit loads)
-    raise(edit highest, loads)
-    @drift(tick, substep_seconds, edit events)
-    @accelerate(substep_seconds / 2.0, edit loads)
-    raise(edit highest, loads)
+    is_landing =
+      @flyer.is_about_to_land(substep_seconds) or @climber.is_about_to_land(substep_seconds)
+    pieces = if is_landing { landing_pieces } else { 1 }
+    seconds = substep_seconds / F64(pieces)
+    for _ in 0..pieces {
+      @accelerate(seconds / 2.0, edit loads)
+      raise(edit highest, loads)
+      @drift(tick, seconds, edit events)
+      @accelerate(seconds / 2.0, edit loads)
+      raise(edit highest, loads)
+    }
+
     if @hazard() is not none { break }
   }
 

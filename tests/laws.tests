@@ -1,0 +1,216 @@
+// Laws of physics, tried on generated rigs. None of this calls the library's own mechanics.
+
+import vectors { vec3 }
+import /counterweight { Act, rehearse }
+import /src/cues { Cue }
+import /src/rig { Pulley, Rig, Vector, gravity }
+import /src/samples { plain_rig }
+import /src/simulation { Frame }
+
+type Metres = Int where -6 <= it <= 6
+type Kilograms = Int where 30 <= it <= 130
+
+table Cord | stiffness: F64 {
+  bungee   | 3000.0
+  nylon    | 40_000.0
+  static   | 200_000.0
+  steel    | 2_000_000.0
+}
+
+data Hanging { x: Metres, y: Metres, loss_percent: Int where 0 <= it <= 30 }
+type Hangings = List<Hanging> where 1 <= it.size <= 4
+
+data Scene {
+  pulleys: Hangings,
+  cord: Cord,
+  is_damped: Bool,
+  slack_decimetres: Int where 0 <= it <= 15,
+  flyer_mass: Kilograms,
+  flyer_height: Int where 0 <= it <= 9,
+  flyer_speed: (Metres, Metres, Metres),
+  climber_mass: Kilograms,
+  climber_height: Int where 0 <= it <= 9,
+  drop_tick: Int where 0 <= it <= 60,
+}
+
+// A second and a half, in which the climber steps off and nobody does any work.
+fn Scene.act(self) -> Act {
+  var rig = plain_rig()
+  rig.pulleys = List.filled_by(@pulleys.size, index => Pulley {
+    position: vec3(F64(@pulleys[index].x), F64(@pulleys[index].y), 12.0 + 0.1 * F64(index)),
+    efficiency: 1.0 - F64(@pulleys[index].loss_percent) / 100.0,
+    limit: 3000.0,
+  })
+
+  (x, y, z) = @flyer_speed
+  rig.flyer.velocity = vec3(F64(x), F64(y), F64(z))
+  rig.flyer.position.z = F64(@flyer_height)
+  rig.flyer.mass = F64(@flyer_mass)
+  rig.climber.position.z = F64(@climber_height)
+  rig.climber.mass = F64(@climber_mass)
+  rig.rope.stiffness = @cord.stiffness
+  rig.rope.damping = if @is_damped { 0.3 } else { 0.0 }
+  rig.rope.length =
+    path(rig, rig.flyer.position, rig.climber.position) + F64(@slack_decimetres) / 10.0
+
+  drop = Cue { tick: @drop_tick, deadline: @drop_tick, move: :drop }
+  Act { rig, tick_seconds: 0.02, ticks: 75, cues: [drop] }
+}
+
+fn path(rig: Rig, flyer: Vector, climber: Vector) -> F64 {
+  points = [flyer] + rig.pulleys.map(pulley => pulley.position) + [climber]
+  var total = 0.0
+  for index in 1..points.size { total += (points[index] - points[index - 1]).length() }
+  total
+}
+
+fn stretch(rig: Rig, frame: Frame) -> F64 {
+  path(rig, frame.flyer.position, frame.climber.position) - rig.rope.length
+}
+
+// With friction, the spans' tensions differ, and the rope holds a little more than this counts.
+fn energy(rig: Rig, frame: Frame) -> F64 {
+  var total = 0.5 * rig.rope.stiffness / rig.rope.length * max(stretch(rig, frame), 0.0).powi(2)
+  for (mass, motion) in [(rig.flyer.mass, frame.flyer), (rig.climber.mass, frame.climber)] {
+    total += mass * (gravity * motion.position.z + 0.5 * motion.velocity.length_squared())
+  }
+
+  total
+}
+
+// In joules. It's the work of lifting a performer by a few millimetres.
+const energy_tolerance = 3.0
+
+fn expect_passive_rope(scene: Scene) {
+  act = scene.act()
+  frames = rehearse(act).frames
+  for frame in frames {
+    expect energy(act.rig, frame) <= energy(act.rig, frames[0]) + energy_tolerance
+    expect frame.flyer_tension >= 0.0 and frame.climber_tension >= 0.0
+    expect frame.slack.is_near(max(-stretch(act.rig, frame), 0.0), 1e-9)
+    if stretch(act.rig, frame) < -1e-9 {
+      expect frame.flyer_tension == 0.0 and frame.climber_tension == 0.0
+    }
+  }
+}
+
+test "nobody gains energy, and rope with length to spare has no tension" (scene: Scene) {
+  expect_passive_rope(scene)
+}
+
+test "a bungee that's pinned by a stiff pulley gives no energy" {
+  expect_passive_rope(Scene {
+    pulleys: [Hanging { x: 3, y: 3, loss_percent: 27 }],
+    cord: :bungee,
+    is_damped: false,
+    slack_decimetres: 0,
+    flyer_mass: 71,
+    flyer_height: 6,
+    flyer_speed: (0, -1, 2),
+    climber_mass: 53,
+    climber_height: 7,
+    drop_tick: 1,
+  })
+}
+
+fn expect_no_loss(scene: Scene) {
+  var act = Scene { ..scene, is_damped: false, drop_tick: 0 }.act()
+  for edit pulley in act.rig.pulleys { pulley.efficiency = 1.0 }
+
+  // Raise the whole rig, so that nobody reaches the stage.
+  act.rig.flyer.position.z += 30.0
+  act.rig.climber.position.z += 30.0
+  for edit pulley in act.rig.pulleys { pulley.position.z += 30.0 }
+
+  frames = rehearse(act).frames
+  for frame in frames {
+    expect energy(act.rig, frame).is_near(energy(act.rig, frames[0]), energy_tolerance)
+  }
+}
+
+test "with nothing to lose it to, nobody loses energy either" (scene: Scene) {
+  expect_no_loss(scene)
+}
+
+test "repeated hard catches on steel keep their energy" {
+  expect_no_loss(Scene {
+    pulleys: [Hanging { x: 5, y: 4, loss_percent: 0 }],
+    cord: :steel,
+    is_damped: false,
+    slack_decimetres: 0,
+    flyer_mass: 68,
+    flyer_height: 7,
+    flyer_speed: (5, 5, 5),
+    climber_mass: 110,
+    climber_height: 8,
+    drop_tick: 0,
+  })
+}
+
+// Whether two runs' peaks agree to within 1%, or 5 N for a small load.
+fn have_same_peaks(one: Act, other: Act) -> Bool {
+  has_no_higher_peak(one, other) and has_no_higher_peak(other, one)
+}
+
+// The other act gets at least 5 ms longer. An act can end partway up a catch, where a timing error
+// of 0.2 ms is worth 1% of the load.
+fn has_no_higher_peak(one: Act, other: Act) -> Bool {
+  extra = (0.005 / other.tick_seconds).ceil().to_int() else panic("a tick isn't that short")
+  peaks = rehearse(one).peaks
+  others = rehearse(Act { ..other, ticks: other.ticks + extra }).peaks
+  every index, peak in peaks { peak.load <= 1.01 * others[index].load + 5.0 }
+}
+
+// The same act, with ticks so short that its substeps are a tenth as long.
+fn in_slow_motion(act: Act) -> Act {
+  rate = simulation.substep_rate(act.rig)
+  pieces = (act.tick_seconds * rate * 10.0).ceil().to_int() else panic("the rate is small")
+  cues =
+    act.cues.map(cue => Cue { ..cue, tick: cue.tick * pieces, deadline: cue.deadline * pieces })
+  Act { ..act, tick_seconds: act.tick_seconds / F64(pieces), ticks: act.ticks * pieces, cues }
+}
+
+// An undamped rope bounces on and on, and each bounce magnifies the last one's error, without limit
+// if someone grazes the stage. So its peaks can only be compared as far as the first rebound.
+fn while_predictable(act: Act) -> Act {
+  if act.rig.rope.damping > 0.0 { return act }
+  rebound = rehearse(act).events.first_where(event => event.kind is :went_slack) else return act
+  Act { ..act, ticks: rebound.tick + 1 }
+}
+
+test "peaks are the same whether ticks are long or short" (scene: Scene) {
+  act = while_predictable(Scene { ..scene, drop_tick: 0 }.act())
+  third = act.tick_seconds * F64(act.ticks) / 3.0
+  expect have_same_peaks(act, Act { ..act, tick_seconds: third, ticks: 3 })
+}
+
+test "peaks are within 1% of those from substeps a tenth as long" (scene: Scene) {
+  act = while_predictable(Act { ..scene.act(), ticks: 50 })
+  expect have_same_peaks(act, in_slow_motion(act))
+}
+
+test "a catch that's ended by the climber hitting the stage is measured as closely" {
+  act = Scene {
+    pulleys: [Hanging { x: 3, y: 6, loss_percent: 1 }],
+    cord: :steel,
+    is_damped: true,
+    slack_decimetres: 13,
+    flyer_mass: 62,
+    flyer_height: 0,
+    flyer_speed: (1, 5, 5),
+    climber_mass: 31,
+    climber_height: 4,
+    drop_tick: 0,
+  }.act()
+
+  expect have_same_peaks(act, in_slow_motion(act))
+}
+
+test "an anchor has overloads exactly when its peak is over its limit" (scene: Scene) {
+  report = rehearse(scene.act())
+  for peak in report.peaks {
+    expect report.overloads.has(peak) == (peak.load > peak.limit)
+    expect report.overloads.any(overload => overload.anchor == peak.anchor)
+      == (peak.load > peak.limit)
+  }
+}
