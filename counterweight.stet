@@ -8,6 +8,7 @@ import ./src/cues { Cue, Outcome, Sheet }
 import ./src/refusal { Refusal, check, check_positive }
 import ./src/rig { Rig }
 import ./src/simulation { Event, Frame, Hazard, Simulation }
+import ./src/performers
 
 pub data Act {
   rig: Rig,
@@ -48,6 +49,33 @@ const max_substep_rate = 1_000_000.0
 // Simulates an act from start to end. The same act always gives the same report.
 export fn rehearse(act: Act) -> Report fails Refusal {
   claim if succeeds and result.cut_short is none { result.frames.size == act.ticks }
+
+  // A rope only pulls, and slack rope carries exactly zero tension.
+  claim if succeeds {
+    every frame in result.frames { frame.has_honest_rope() }
+  }
+
+  // Each tick's loads are kept, and each one that's over its limit is reported.
+  claim if succeeds { result.loads.size == result.frames.size }
+  claim never uses performers.accelerate_flyer except [Simulation.run_tick]
+  claim never uses performers.accelerate_climber except [Simulation.run_tick]
+  claim if succeeds {
+    every Simulation.run_tick(_, tick) returned highest {
+      0 <= tick < result.loads.size and identical(result.loads[tick], highest)
+    }
+  }
+
+  claim if succeeds {
+    anchors.lists_overloads(result.overloads, anchors.ratings(act.rig), result.loads)
+  }
+
+  claim if succeeds {
+    every reading in result.overloads { not (reading.load <= reading.limit) }
+  }
+
+  claim if succeeds {
+    anchors.lists_peaks(result.peaks, anchors.ratings(act.rig), result.loads)
+  }
 
   act.rig.check()
   check(act.ticks >= 0, "ticks", "0 or more")

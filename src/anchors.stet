@@ -35,10 +35,42 @@ pub fn ratings(rig: Rig) -> List<Rating> {
   all
 }
 
+// Every load that isn't within its limit is listed, with its own tick, anchor and limit.
+pub spec fn lists_overloads(found: [Reading], ratings: [Rating], loads: [List<F64>]) -> Bool {
+  every tick, row in loads {
+    row.size == ratings.size and every index, rating in ratings {
+      row[index] <= rating.limit or any reading in found {
+        reading.tick == tick
+          and reading.anchor == rating.anchor
+          and identical(reading.load, row[index])
+          and identical(reading.limit, rating.limit)
+      }
+    }
+  }
+}
+
+// Each anchor has a peak that no load is above. It's the load of the tick that it names, or else 0.
+pub spec fn lists_peaks(found: [Reading], ratings: [Rating], loads: [List<F64>]) -> Bool {
+  found.size == ratings.size and every index, highest in found {
+    highest.anchor == ratings[index].anchor and is_peak(highest, index, loads)
+  }
+}
+
+spec fn is_peak(highest: Reading, index: Size, loads: [List<F64>]) -> Bool {
+  (every row in loads { index < row.size and not (row[index] > highest.load) })
+    and (highest.load == 0.0
+      or (0 <= highest.tick < loads.size and identical(highest.load, loads[highest.tick][index])))
+}
+
 // Returns a reading for each tick and anchor whose load wasn't within its limit, in order of tick.
 // `loads` has a row for each tick. A load that isn't a number counts as an overload.
 pub fn overloads(ratings: [Rating], loads: [List<F64>]) -> List<Reading> {
   require every row in loads { row.size == ratings.size }
+
+  claim lists_overloads(result, ratings, loads)
+
+  // There are no false alarms.
+  claim every reading in result { not (reading.load <= reading.limit) }
 
   var found = List<Reading>()
   for tick, row in loads {
@@ -54,11 +86,15 @@ pub fn overloads(ratings: [Rating], loads: [List<F64>]) -> List<Reading> {
 pub fn peaks(ratings: [Rating], loads: [List<F64>]) -> List<Reading> {
   require every row in loads { row.size == ratings.size }
 
+  claim lists_peaks(result, ratings, loads)
+
   List.filled_by(ratings.size, index => peak(ratings[index], index, loads))
 }
 
 fn peak(rating: Rating, index: Size, loads: [List<F64>]) -> Reading {
   require every row in loads { index < row.size }
+
+  claim result.anchor == rating.anchor and is_peak(result, index, loads)
 
   var highest = rating.reading(0, 0.0)
   for tick, row in loads {

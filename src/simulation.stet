@@ -21,6 +21,12 @@ pub data Frame {
   is_climber_secure: Bool,
 }
 
+pub spec fn Frame.has_honest_rope(self) -> Bool {
+  not (@flyer_tension < 0.0)
+    and not (@climber_tension < 0.0)
+    and (if @slack > 0.0 or not @is_attached { @flyer_tension == 0.0 and @climber_tension == 0.0 })
+}
+
 pub type EventKind = went_slack | came_taut | flyer_landed | climber_landed
 
 // Something that happened during a tick.
@@ -36,7 +42,7 @@ pub type Hazard = flyer_hit_pulley | climber_hit_pulley | too_fast
 
 pub type Simulation {
   rig: Rig,
-  line: Line,
+  pub readonly line: Line,
   flyer: Motion,
   pub readonly climber: Motion,
   grip: Grip = :holding,
@@ -76,6 +82,8 @@ pub fn Simulation.new(rig: Rig) -> Simulation {
 }
 
 pub fn Simulation.frame(self) -> Frame {
+  claim result.has_honest_rope()
+
   Frame {
     flyer: @flyer,
     climber: @climber,
@@ -108,6 +116,12 @@ pub fn Simulation.run_tick(
   substep_seconds: F64,
   edit events: List<Event>,
 ) -> List<F64> {
+  claim result.size == 4 + @line.pulleys.size
+  claim identical(@line.pulleys, old @line.pulleys)
+
+  // No load that acted is above the one that's returned.
+  claim every Simulation.accelerate(_, _, loads) returned _ { covers(result, loads) }
+
   var loads = List.filled(4 + @line.pulleys.size, 0.0)
   var highest = copy loads
   for _ in 0..substeps {
@@ -129,8 +143,16 @@ pub fn Simulation.run_tick(
   highest
 }
 
+// A highest load that isn't a number covers any load, since it's reported as an overload.
+pub spec fn covers(highest: [F64], loads: [F64]) -> Bool {
+  highest.size == loads.size
+    and every index, load in loads { load <= highest[index] or highest[index].is_nan() }
+}
+
 fn raise(edit highest: [F64], loads: [F64]) {
   require highest.size == loads.size
+
+  claim covers(highest, loads) and covers(highest, old highest)
 
   for index, load in loads { highest[index] = max(highest[index], load) }
 }
@@ -139,6 +161,14 @@ fn raise(edit highest: [F64], loads: [F64]) {
 // order of `anchors.ratings`. No force acts anywhere else, so none goes unmeasured.
 fn Simulation.accelerate(edit self, seconds: F64, edit loads: [F64]) {
   require loads.size == 4 + @line.pulleys.size
+
+  claim identical(@line, old @line)
+  claim identical(loads[0], @line.flyer_tension()) and identical(loads[1], @line.climber_tension())
+  claim last performers.accelerate_climber returned force and identical(loads[2], force.length())
+  claim identical(loads[3], @line.highest_tension())
+  claim every index in 0..@line.pulleys.size {
+    identical(loads[4 + index], @line.pull_on_pulley(index).length())
+  }
 
   performers.accelerate_flyer(edit @flyer, @rig.flyer, @line.pull_on_flyer(), seconds)
   pull = @line.pull_on_climber()

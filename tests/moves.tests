@@ -5,7 +5,6 @@ import /counterweight { Act, rehearse }
 import /src/cues { Cue, Move }
 import /src/friction
 import /src/performers { Climb }
-import /src/refusal { Refusal }
 import /src/rig { gravity }
 import /src/samples { plain_rig }
 
