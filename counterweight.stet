@@ -77,6 +77,36 @@ export fn rehearse(act: Act) -> Report fails Refusal {
     anchors.lists_peaks(result.peaks, anchors.ratings(act.rig), result.loads)
   }
 
+  // Every cue is accounted for.
+  claim if succeeds { result.outcomes.size == act.cues.size }
+  claim if succeeds {
+    every index, cue in act.cues { is_justified(cue, result.outcomes[index], result.frames) }
+  }
+
+  claim if succeeds {
+    every index, outcome in result.outcomes {
+      result.missed_cues.has(index) == (outcome is :missed(_))
+    }
+  }
+
+  // The flyer is only ever off the rope because a cue to let go was done on an earlier tick.
+  claim if succeeds {
+    every tick, frame in result.frames {
+      frame.is_attached == not any index, cue in act.cues {
+        cue.move is :let_go(_) and result.outcomes[index] is :done(when) and when < tick
+      }
+    }
+  }
+
+  // A cue to let go waits no longer than it has to.
+  claim if succeeds {
+    every tick, frame in result.frames {
+      if tick > 0 and frame.is_attached {
+        not may_let_go(act.cues, tick - 1, result.frames[tick - 1])
+      }
+    }
+  }
+
   act.rig.check()
   check(act.ticks >= 0, "ticks", "0 or more")
   for index, cue in act.cues { cue.check("cues[{index}]") }
@@ -86,6 +116,22 @@ export fn rehearse(act: Act) -> Report fails Refusal {
   var stage = Simulation(act.rig), sheet = Sheet(act.cues)
   var frames = List<Frame>(), events = List<Event>(), loads = List<List<F64>>()
   for tick in 0..act.ticks {
+    invariant frames.size == tick and sheet.entries.size == act.cues.size
+    invariant every index, entry in sheet.entries {
+      identical(entry.cue, act.cues[index]) and is_justified(entry.cue, entry.outcome, frames)
+    }
+
+    invariant stage.line.is_attached == not any entry in sheet.entries { entry.has_let_go() }
+    invariant every at, frame in frames {
+      frame.is_attached == not any entry in sheet.entries {
+        entry.cue.move is :let_go(_) and entry.outcome is :done(when) and when < at
+      }
+    }
+
+    invariant if stage.line.is_attached {
+      every at, frame in frames { not may_let_go(act.cues, at, frame) }
+    }
+
     sheet.make_moves(tick, edit stage)
     frame = stage.frame()
     frames.push(frame)
@@ -108,7 +154,23 @@ export fn rehearse(act: Act) -> Report fails Refusal {
   }
 }
 
+// A cue that was done was done in its window, and one to let go only where its conditions held.
+spec fn is_justified(cue: Cue, outcome: Outcome, frames: [Frame]) -> Bool {
+  :done(tick) = outcome else return true
+  cue.tick <= tick <= cue.deadline
+    and 0 <= tick < frames.size
+    and (if cue.move is :let_go(landing) { landing.holds_in(frames[tick]) })
+}
+
+spec fn may_let_go(cues: [Cue], tick: Int, frame: Frame) -> Bool {
+  any cue in cues {
+    cue.move is :let_go(landing) and cue.tick <= tick <= cue.deadline and landing.holds_in(frame)
+  }
+}
+
 fn missed(outcomes: [Outcome]) -> List<Int> {
+  claim every index, outcome in outcomes { result.has(index) == (outcome is :missed(_)) }
+
   var indexes = List<Int>()
   for index, outcome in outcomes {
     if outcome is :missed(_) { indexes.push(index) }

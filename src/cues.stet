@@ -67,6 +67,27 @@ pub type Sheet {
   // The climber's latest cue.
   leader: Size? = none,
 }
+  claim if @leader is some(index) {
+    index < @entries.size and @entries[index].cue.move is not :let_go(_)
+  }
+
+// Whether the second list has the same cues as the first, and each outcome is as it was, or belongs
+// to a cue that was due on this tick and is now done on it or still missed.
+pub spec fn follows(before: [Entry], after: [Entry], tick: Int) -> Bool {
+  after.size == before.size and every index, entry in after {
+    identical(entry.cue, before[index].cue)
+      and (entry.outcome == before[index].outcome
+        or (before[index].is_due(tick)
+          and (entry.outcome == :done(tick) or entry.outcome is :missed(_))))
+  }
+}
+
+// Whether this is a cue to let go that's due, in a frame where the flyer may.
+pub spec fn Entry.can_let_go(self, tick: Int, frame: Frame) -> Bool {
+  @cue.move is :let_go(landing) and @is_due(tick) and frame.is_attached and landing.holds_in(frame)
+}
+
+pub spec fn Entry.has_let_go(self) -> Bool { @cue.move is :let_go(_) and @outcome is :done(_) }
 
 pub fn Sheet.new(cues: [Cue]) -> Sheet { Sheet { entries: cues.map(cue => Entry { cue }) } }
 
@@ -76,6 +97,10 @@ fn Entry.is_due(self, tick: Int) -> Bool {
 
 // Makes the moves that are due at the start of this tick, in the order that they're listed.
 pub fn Sheet.make_moves(edit self, tick: Int, edit stage: Simulation) {
+  claim follows(old @entries, @entries, tick)
+  claim every index, entry in @entries { entry.has_let_go() == (old @entries)[index].has_let_go() }
+  claim identical(stage.line, old stage.line)
+
   // A climb that ends just as the next cue begins wasn't interrupted.
   @check_arrival(tick, stage)
 
@@ -98,6 +123,18 @@ pub fn Sheet.make_moves(edit self, tick: Int, edit stage: Simulation) {
 // Returns true if the flyer is to let go now, and marks the cue that says so as done. This comes
 // after the tick's other moves, so that a drop on the same tick can't slip past the conditions.
 pub fn Sheet.decide_release(edit self, tick: Int, frame: Frame) -> Bool {
+  claim follows(old @entries, @entries, tick)
+  claim result == any entry in old @entries { entry.can_let_go(tick, frame) }
+  claim every index, entry in @entries {
+    if entry.outcome is :done(_) and (old @entries)[index].outcome is :missed(_) {
+      result and (old @entries)[index].can_let_go(tick, frame)
+    }
+  }
+
+  claim if result {
+    any entry in @entries { entry.has_let_go() and entry.outcome == :done(tick) }
+  }
+
   var lets_go = false
   for edit entry in @entries {
     if not entry.is_due(tick) { continue }
@@ -117,6 +154,8 @@ pub fn Sheet.decide_release(edit self, tick: Int, frame: Frame) -> Bool {
 
 // Has the climber follow this cue, in place of the one before.
 fn Sheet.lead(edit self, index: Size, grip: Grip, tick: Int, edit stage: Simulation) {
+  require index < @entries.size and @entries[index].cue.move is not :let_go(_)
+
   if @leader is some(before) and @entries[before].is_due(tick) {
     @entries[before].outcome = :missed(:interrupted)
   }

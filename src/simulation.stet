@@ -73,6 +73,8 @@ pub fn substep_rate(rig: Rig) -> F64 {
 pub fn Simulation.new(rig: Rig) -> Simulation {
   require rig.pulleys.size >= 1
 
+  claim result.line.is_attached and result.line.pulleys.size == rig.pulleys.size
+
   Simulation {
     rig,
     line: Line(rig),
@@ -82,7 +84,7 @@ pub fn Simulation.new(rig: Rig) -> Simulation {
 }
 
 pub fn Simulation.frame(self) -> Frame {
-  claim result.has_honest_rope()
+  claim result.has_honest_rope() and result.is_attached == @line.is_attached
 
   Frame {
     flyer: @flyer,
@@ -97,7 +99,11 @@ pub fn Simulation.frame(self) -> Frame {
 
 pub fn Simulation.set_grip(edit self, grip: Grip) { @grip = grip }
 
-pub fn Simulation.release(edit self) { @line.release() }
+pub fn Simulation.release(edit self) {
+  claim not @line.is_attached and identical(@line.pulleys, old @line.pulleys)
+
+  @line.release()
+}
 
 // Returns false, and does nothing, unless the flyer has the stage to push against.
 pub fn Simulation.jump(edit self, velocity: Vector) -> Bool {
@@ -117,7 +123,7 @@ pub fn Simulation.run_tick(
   edit events: List<Event>,
 ) -> List<F64> {
   claim result.size == 4 + @line.pulleys.size
-  claim identical(@line.pulleys, old @line.pulleys)
+  claim identical(@line.pulleys, old @line.pulleys) and @line.is_attached == old @line.is_attached
 
   // No load that acted is above the one that's returned.
   claim every Simulation.accelerate(_, _, loads) returned _ { covers(result, loads) }
