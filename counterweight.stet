@@ -3,6 +3,9 @@
 // Units are metres, kilograms, seconds and newtons. The z axis points up, and z is 0 where a
 // harness is when its wearer stands on the stage.
 
+// A panic would take the choreography tool down with it.
+must not panic
+
 import ./src/anchors { Reading }
 import ./src/cues { Cue, Outcome, Sheet }
 import ./src/refusal { Refusal, check, check_positive }

@@ -65,7 +65,7 @@ spec fn is_peak(highest: Reading, index: Size, loads: [List<F64>]) -> Bool {
 // Returns a reading for each tick and anchor whose load wasn't within its limit, in order of tick.
 // `loads` has a row for each tick. A load that isn't a number counts as an overload.
 pub fn overloads(ratings: [Rating], loads: [List<F64>]) -> List<Reading> {
-  require every row in loads { row.size == ratings.size }
+  proved require every row in loads { row.size == ratings.size }
 
   claim lists_overloads(result, ratings, loads)
 
@@ -84,7 +84,7 @@ pub fn overloads(ratings: [Rating], loads: [List<F64>]) -> List<Reading> {
 
 // Returns each anchor's highest load, and the first tick that had it. With no ticks, that's 0 at 0.
 pub fn peaks(ratings: [Rating], loads: [List<F64>]) -> List<Reading> {
-  require every row in loads { row.size == ratings.size }
+  proved require every row in loads { row.size == ratings.size }
 
   claim lists_peaks(result, ratings, loads)
 
@@ -92,7 +92,7 @@ pub fn peaks(ratings: [Rating], loads: [List<F64>]) -> List<Reading> {
 }
 
 fn peak(rating: Rating, index: Size, loads: [List<F64>]) -> Reading {
-  require every row in loads { index < row.size }
+  proved require every row in loads { index < row.size }
 
   claim result.anchor == rating.anchor and is_peak(result, index, loads)
 
