@@ -8,9 +8,10 @@ must not panic
 
 import ./src/anchors { Reading }
 import ./src/cues { Cue, Outcome, Sheet }
-import ./src/refusal { Refusal, check, check_positive }
-import ./src/rig { Rig }
+import ./src/refusal { Refusal, check, check_not_negative, check_positive }
+import ./src/rig { Rig, Rope }
 import ./src/simulation { Event, Frame, Hazard, Simulation }
+import ./src/line { Line }
 import ./src/performers
 
 pub data Act {
@@ -155,6 +156,15 @@ export fn rehearse(act: Act) -> Report fails Refusal {
     overloads: anchors.overloads(ratings, loads),
     loads,
   }
+}
+
+// Returns the rope length that gives this tension at the start of an act, whatever length the rig
+// has now. Pass 0 for a rope that's just tight, or the flyer's weight for one who starts hanging.
+export fn fitted_rope_length(rig: Rig, tension: F64) -> F64 fails Refusal {
+  any_length = Rig { ..rig, rope: Rope { ..rig.rope, length: 1.0 } }
+  any_length.check()
+  check_not_negative(tension, "tension")
+  Line(any_length).path / (1.0 + tension / rig.rope.stiffness)
 }
 
 // A cue that was done was done in its window, and one to let go only where its conditions held.

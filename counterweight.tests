@@ -181,3 +181,21 @@ test "friction leaves less of a catch for each anchor along the rope" {
   expect report.peak(:climber_harness).is_near(first * kept * kept, 1.0)
   expect report.peak(:ladder).is_near(first * kept * kept - 80.0 * gravity, 1.0)
 }
+
+test "a fitted rope starts with the tension that was asked for" {
+  tension = each(0.0, weight)
+  var act = plain_act(1)
+  act.rig.flyer.position = vec3(1.0, 2.0, 3.0)
+  act.rig.rope.length = 0.0
+  act.rig.rope.length = fitted_rope_length(act.rig, tension)
+  frame = rehearse(act).frames[0]
+  expect frame.flyer_tension.is_near(tension, 1e-6) and frame.slack == 0.0
+}
+
+test "a rope can't be fitted to a bad rig, or to push" {
+  expect fitted_rope_length(plain_rig(), -1.0) fails Refusal { field: "tension", .. }
+  expect fitted_rope_length(Rig { ..plain_rig(), pulleys: [] }, 0.0) fails Refusal {
+    field: "pulleys",
+    ..,
+  }
+}

@@ -24,7 +24,7 @@ pub type Line {
   // The friction solver's view of the runs, as of the last substep in which they were taut.
   spans: List<Span>,
   // The distance from harness to harness, by way of the pulleys.
-  path: F64,
+  pub readonly path: F64,
   // False once the flyer has let go.
   pub readonly is_attached: Bool = true,
 } where pulleys.size >= 1 and runs.size == pulleys.size + 1 and spans.size == runs.size
