@@ -1,0 +1,159 @@
+// Tests the built library through its C++ interface.
+#include <cmath>
+#include <cstdio>
+#include <cstdlib>
+#include <future>
+
+#include "counterweight.hpp"
+
+namespace cw = counterweight;
+
+#define CHECK(condition)                                                     \
+  do {                                                                       \
+    if (!(condition)) {                                                      \
+      std::fprintf(stderr, "%s:%d: %s\n", __FILE__, __LINE__, #condition);   \
+      std::exit(1);                                                          \
+    }                                                                        \
+  } while (false)
+
+namespace {
+
+constexpr double weight = 60 * 9.80665;
+
+// The flyer falls through a metre of slack onto 10,000 N/m of rope, and the climber holds.
+cw::Act catch_act() {
+  cw::Act act;
+  act.flyer = {.mass = 60, .position = {0, 0, 3}, .velocity = {}, .traction = 0.8,
+               .harness_limit = 6000};
+  act.pulleys = {{{0, 0, 12}, 1.0, 10'000}, {{6, 0, 12}, 1.0, 10'000}};
+  act.rope = {.length = 20, .stiffness = 200'000, .damping = 0, .limit = 8000};
+  act.climber = {.mass = 80, .position = {6, 0, 8}, .strength = 5000, .acceleration = 2,
+                 .harness_limit = 6000, .ladder_limit = 9000};
+  act.tick_seconds = 0.1;
+  act.ticks = 10;
+  return act;
+}
+
+void a_catch_has_the_textbook_peak() {
+  const auto report = cw::rehearse(catch_act());
+  const double expected = weight * (1 + std::sqrt(1 + 2 * 10'000 / weight));
+  CHECK(!report.has_findings() && report.frames().size() == 10);
+  CHECK(report.peaks()[0].anchor.kind == counterweight_Anchor_flyer_harness);
+  CHECK(std::abs(report.peaks()[0].load - expected) < 4);
+  CHECK(report.loads(5)[0] == report.peaks()[0].load);
+  CHECK(report.frames()[4].slack > 0 && report.frames()[4].flyer_tension == 0);
+  CHECK(report.events()[0].kind == counterweight_EventKind_came_taut);
+  CHECK(report.events()[0].tick == 4);
+}
+
+void an_overload_between_frames_names_its_tick_and_anchor() {
+  auto act = catch_act();
+  act.pulleys[1].limit = 5750;
+  const auto report = cw::rehearse(act);
+  for (const auto& frame : report.frames()) CHECK(frame.climber_tension * std::sqrt(2) < 5750);
+  CHECK(report.has_findings() && report.overloads().size() == 1);
+
+  const auto overload = report.overloads()[0];
+  CHECK(overload.anchor.kind == counterweight_Anchor_pulley && overload.anchor.pulley == 1);
+  CHECK(overload.tick == 5 && overload.load > 5750 && overload.limit == 5750);
+}
+
+void every_kind_of_cue_gets_through() {
+  auto act = catch_act();
+  act.rope.damping = 0.5;
+  act.rope.length = cw::fitted_rope_length(act, weight);
+  act.ticks = 100;
+  const cw::Landing low = {.x = 0, .y = 0, .radius = 1, .max_height = 0.5, .max_speed = 4,
+                           .max_tension = INFINITY, .allows_falling_climber = false};
+  act.cues = {cw::let_go(0, 5, low),  cw::climb(10, 60, 10.8, 1), cw::let_go(10, 60, low),
+              cw::jump(10, 70, {0, 0, 1}), cw::drop(80),          cw::hold(82)};
+  const auto report = cw::rehearse(act);
+
+  CHECK(report.has_findings() && report.missed_cues().size() == 1 && report.missed_cues()[0] == 0);
+  const cw::Miss miss = report.outcomes()[0].missed;
+  CHECK(miss.kind == counterweight_Miss_unmet && miss.unmet == counterweight_Condition_height);
+
+  const cw::Tick release = report.outcomes()[2].done;
+  CHECK(report.frames()[release - 1].flyer.position.z > 0.5);
+  CHECK(report.frames()[release].flyer.position.z <= 0.5);
+  CHECK(!report.frames()[release + 1].is_attached);
+  CHECK(report.outcomes()[3].done > release);
+  CHECK(report.frames()[82].climber.velocity.z < -1.9);
+  CHECK(report.frames()[99].climber.velocity.z == 0);
+}
+
+void an_act_that_is_cut_short_is_a_finding() {
+  auto act = catch_act();
+  act.flyer.velocity.z = 20;
+  const auto report = cw::rehearse(act);
+  CHECK(report.cut_short() == counterweight_Hazard_flyer_hit_pulley && report.has_findings());
+}
+
+// Returns the message of the exception, which has to be of this type.
+template <typename Exception, typename Call>
+std::string thrown(Call call) {
+  try {
+    call();
+  } catch (const Exception& exception) {
+    return exception.what();
+  }
+  return "";
+}
+
+void mistakes_throw() {
+  auto act = catch_act();
+  act.pulleys[1].efficiency = NAN;
+  CHECK(thrown<cw::Refusal>([&] { cw::rehearse(act); }) ==
+        "pulleys[1].efficiency must be above 0 and at most 1");
+  CHECK(thrown<cw::Refusal>([] { cw::rehearse({}); }) == "pulleys must be a list of at least one");
+  CHECK(thrown<cw::Refusal>([] { cw::fitted_rope_length(catch_act(), -1); }) ==
+        "tension must be a finite number, 0 or more");
+  CHECK(thrown<std::out_of_range>([] { cw::rehearse(catch_act()).loads(10); }) != "");
+
+  act = catch_act();
+  act.ticks = INT64_MAX;
+  CHECK(thrown<std::bad_alloc>([&] { cw::rehearse(act, 100'000); }) != "");
+  CHECK(cw::rehearse(catch_act()).frames().size() == 10);
+}
+
+void threads_get_the_same_answer() {
+  auto act = catch_act();
+  act.ticks = 300;
+  const auto alone = cw::rehearse(act);
+  std::vector<std::future<cw::Report>> runs;
+  for (int i = 0; i < 4; i++) {
+    runs.push_back(std::async(std::launch::async, [&] { return cw::rehearse(act); }));
+  }
+  for (auto& run : runs) {
+    CHECK(run.get().frames()[299].flyer.position.z == alone.frames()[299].flyer.position.z);
+  }
+}
+
+void a_ten_minute_act_on_eight_pulleys_runs_to_its_end() {
+  auto act = catch_act();
+  act.flyer.position = {0, 2, 3};
+  act.pulleys.clear();
+  for (int i = 0; i < 8; i++) act.pulleys.push_back({{i * 6 / 7.0, 0, 12.0 + i % 2}, 0.97, 10'000});
+  act.rope.damping = 0.3;
+  act.rope.length = cw::fitted_rope_length(act, weight);
+  act.tick_seconds = 0.01;
+  act.ticks = 60'000;
+  for (cw::Tick tick = 0; tick < act.ticks; tick += 200) {
+    act.cues.push_back(cw::climb(tick, tick + 199, tick % 400 == 0 ? 7 : 8, 1));
+  }
+
+  const auto report = cw::rehearse(act);
+  CHECK(!report.has_findings() && report.frames().size() == 60'000);
+}
+
+}  // namespace
+
+int main() {
+  a_catch_has_the_textbook_peak();
+  an_overload_between_frames_names_its_tick_and_anchor();
+  every_kind_of_cue_gets_through();
+  an_act_that_is_cut_short_is_a_finding();
+  mistakes_throw();
+  threads_get_the_same_answer();
+  a_ten_minute_act_on_eight_pulleys_runs_to_its_end();
+}
