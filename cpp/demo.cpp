@@ -1,0 +1,149 @@
+// Rehearses a short duet, and prints a report for the rigger. With --csv it prints the paths.
+#include <cmath>
+#include <cstdio>
+#include <cstring>
+
+#include "counterweight.hpp"
+
+namespace cw = counterweight;
+
+namespace {
+
+cw::Act duet() {
+  cw::Act act;
+  act.flyer = {.mass = 55, .position = {0, -3, 0}, .velocity = {}, .traction = 0.8,
+               .harness_limit = 3000};
+  act.climber = {.mass = 80, .position = {7, 0, 9}, .strength = 2000, .acceleration = 2,
+                 .harness_limit = 3000, .ladder_limit = 5000};
+  act.pulleys = {{.position = {0, 0, 12}, .efficiency = 0.95, .limit = 5000},
+                 {.position = {7, 0, 12}, .efficiency = 0.95, .limit = 1950}};  // Too weak.
+  act.rope = {.length = 0, .stiffness = 150'000, .damping = 0.3, .limit = 4000};
+  act.rope.length = cw::fitted_rope_length(act, 0);
+  act.tick_seconds = 0.02;
+  act.ticks = 1000;
+
+  const cw::Landing mat = {.x = 0, .y = 0, .radius = 1.5, .max_height = 0.6, .max_speed = 4.5,
+                           .max_tension = INFINITY, .allows_falling_climber = false};
+  act.cues = {
+      cw::climb(25, 175, 7, 1),    // The flyer is lifted into a swing.
+      cw::drop(200),               // The climber steps off, and the flyer soars.
+      cw::hold(275),               // The climber grabs on. The rope goes slack, and then catches.
+      cw::let_go(400, 425, mat),   // This is far too early.
+      cw::climb(425, 750, 8.4, 1),
+      cw::let_go(600, 950, mat),   // This waits for the swing to carry the flyer over the mat.
+  };
+  return act;
+}
+
+std::string name(cw::Anchor anchor) {
+  switch (anchor.kind) {
+    case counterweight_Anchor_flyer_harness: return "flyer's harness";
+    case counterweight_Anchor_climber_harness: return "climber's harness";
+    case counterweight_Anchor_ladder: return "ladder";
+    case counterweight_Anchor_rope: return "rope";
+    case counterweight_Anchor_pulley: return "pulley " + std::to_string(anchor.pulley);
+  }
+  throw std::logic_error("unknown anchor");
+}
+
+const char* unmet(counterweight_Condition condition) {
+  switch (condition) {
+    case counterweight_Condition_height: return "the flyer was too high";
+    case counterweight_Condition_speed: return "the flyer would have landed too fast";
+    case counterweight_Condition_spot: return "the flyer would have missed the spot";
+    case counterweight_Condition_tension: return "the rope was too tight";
+    case counterweight_Condition_climber_secure: return "the climber would have fallen";
+  }
+  throw std::logic_error("unknown condition");
+}
+
+const char* reason(cw::Miss miss) {
+  switch (miss.kind) {
+    case counterweight_Miss_not_reached: return "the act ended first";
+    case counterweight_Miss_not_arrived: return "the climber hadn't arrived";
+    case counterweight_Miss_interrupted: return "another cue took over";
+    case counterweight_Miss_not_standing: return "the flyer wasn't standing";
+    case counterweight_Miss_unmet: return unmet(miss.unmet);
+    case counterweight_Miss_already_let_go: return "the flyer had already let go";
+  }
+  throw std::logic_error("unknown reason");
+}
+
+const char* what_happened(cw::Event event) {
+  switch (event.kind) {
+    case counterweight_EventKind_went_slack: return "the rope goes slack";
+    case counterweight_EventKind_came_taut: return "the rope comes taut";
+    case counterweight_EventKind_flyer_landed: return "the flyer lands";
+    case counterweight_EventKind_climber_landed: return "the climber lands";
+  }
+  throw std::logic_error("unknown event");
+}
+
+const char* what_stopped_it(cw::Hazard hazard) {
+  switch (hazard) {
+    case counterweight_Hazard_flyer_hit_pulley: return "the flyer hit a pulley";
+    case counterweight_Hazard_climber_hit_pulley: return "the climber hit a pulley";
+    case counterweight_Hazard_too_fast: return "someone went too fast to simulate";
+  }
+  throw std::logic_error("unknown hazard");
+}
+
+void print_readings(const char* title, std::span<const cw::Reading> readings) {
+  std::printf("%s\n", title);
+  for (const auto& reading : readings) {
+    std::printf("  tick %4lld  %-17s %5.0f N of %.0f N\n", static_cast<long long>(reading.tick),
+                name(reading.anchor).c_str(), reading.load, reading.limit);
+  }
+}
+
+void print_report(const cw::Report& report) {
+  if (const auto hazard = report.cut_short()) {
+    std::printf("CUT SHORT at tick %zu: %s. Later loads are unknown.\n", report.frames().size() - 1,
+                what_stopped_it(*hazard));
+  }
+
+  std::printf("Cues\n");
+  for (int index = 0; const auto& outcome : report.outcomes()) {
+    if (outcome.kind == counterweight_Outcome_done) {
+      std::printf("  %d  done at tick %lld\n", index++, static_cast<long long>(outcome.done));
+    } else {
+      std::printf("  %d  MISSED: %s\n", index++, reason(outcome.missed));
+    }
+  }
+
+  std::printf("Events\n");
+  for (const auto& event : report.events()) {
+    std::printf("  tick %4lld  %s at %.1f m/s\n", static_cast<long long>(event.tick),
+                what_happened(event), event.speed);
+  }
+
+  print_readings("Estimated peak loads", report.peaks());
+  print_readings(report.overloads().empty() ? "No overloads" : "OVERLOADS", report.overloads());
+}
+
+void print_paths(const cw::Report& report) {
+  std::printf("tick,flyer_x,flyer_y,flyer_z,climber_z,flyer_tension,slack\n");
+  for (int tick = 0; const auto& frame : report.frames()) {
+    const cw::Vector flyer = frame.flyer.position;
+    std::printf("%d,%.3f,%.3f,%.3f,%.3f,%.1f,%.3f\n", tick++, flyer.x, flyer.y, flyer.z,
+                frame.climber.position.z, frame.flyer_tension, frame.slack);
+  }
+}
+
+}  // namespace
+
+int main(int count, char** arguments) {
+  const bool wants_paths = count == 2 && std::strcmp(arguments[1], "--csv") == 0;
+  if (count > 1 && !wants_paths) {
+    std::fprintf(stderr, "usage: demo [--csv]\n");
+    return 2;
+  }
+
+  try {
+    const cw::Report report = cw::rehearse(duet());
+    wants_paths ? print_paths(report) : print_report(report);
+  } catch (const cw::Refusal& refusal) {
+    std::fprintf(stderr, "can't rehearse this act: %s\n", refusal.what());
+    return 1;
+  }
+}
