@@ -199,3 +199,27 @@ test "a rope can't be fitted to a bad rig, or to push" {
     ..,
   }
 }
+
+test "absurd numbers are refused or cut the act short, and never give a finished report of NaNs" {
+  wild = each(1e-300, 1e-17, 1e17, 1e160, 1e308)
+  var act = plain_act(60)
+  act.rig.flyer.position.z = 3.0
+  match each(0..9) {
+    0 => act.rig.flyer.mass = wild
+    1 => act.rig.flyer.position.x = wild
+    2 => act.rig.climber.mass = wild
+    3 => act.rig.climber.strength = wild
+    4 => act.rig.pulleys[0].efficiency = wild
+    5 => act.rig.pulleys[1].position.x = wild
+    6 => act.rig.rope.length = wild
+    7 => act.rig.rope.stiffness = wild
+    else => act.rig.rope.damping = wild
+  }
+
+  report = rehearse(act) catch _ { return }
+  if report.cut_short is not none { return }
+  expect report.peaks.all(peak => peak.load.is_finite())
+  expect report.frames.all(
+    frame => frame.flyer.position.is_finite() and frame.climber.position.is_finite()
+  )
+}
