@@ -17,3 +17,18 @@
 5. No cue disappears. Each is either done between its tick and its deadline, or reported as missed.
 6. Nobody gains energy from the rope or the pulleys.
 7. A rig that makes no sense is refused, and an act that was cut short never looks finished.
+
+## Other rules
+- The climber starts out holding the ladder, and the ladder has no top. It takes any sideways pull,
+  even while the climber drops along it.
+- Cues for one tick run in the order that they're listed, but letting go is judged last. Its
+  conditions are checked at the start of each tick, and not between ticks.
+- The flyer can't take the rope again after letting go.
+- A climb has arrived when it's within 1 cm of its height, at 0.1 m/s or less. A late one carries on.
+- A climb changes speed no faster than the climber's `acceleration`, even if it begins in mid-drop.
+- A harness has hit its pulley when it's within 0.25 m of it, and mustn't start that close.
+- A load that equals its limit isn't an overload. One that isn't a number is.
+- A load at the instant between two ticks counts in both.
+- Loads are only known for the ticks that were run, so an act that ends in mid-catch misses its peak.
+- Landing on the stage has no bounce, and is reported as an event with its speed, not as a load.
+- A rig that needs substeps shorter than 1 µs is refused.
