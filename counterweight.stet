@@ -8,11 +8,11 @@ must not panic
 
 import ./src/anchors { Reading }
 import ./src/cues { Cue, Outcome, Sheet }
+import ./src/line { Line }
+import ./src/performers
 import ./src/refusal { Refusal, check, check_not_negative, check_positive }
 import ./src/rig { Rig, Rope }
 import ./src/simulation { Event, Frame, Hazard, Simulation }
-import ./src/line { Line }
-import ./src/performers
 
 pub data Act {
   rig: Rig,
