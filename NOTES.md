@@ -28,7 +28,8 @@
 - A climb changes speed no faster than the climber's `acceleration`, even if it begins in mid-drop.
 - A harness has hit its pulley when it's within 0.25 m of it, and mustn't start that close.
 - A load that equals its limit isn't an overload. One that isn't a number is.
-- A load at the instant between two ticks counts in both.
+- A load at the instant between two ticks counts in both, even if a cue then takes it away. So tick 0
+  counts the loads that the act starts with. A load that a cue brings on counts from the cue's tick.
 - Loads are only known for the ticks that were run, so an act that ends in mid-catch misses its peak.
 - Landing on the stage has no bounce, and is reported as an event with its speed, not as a load.
 - A rig that needs substeps shorter than 1 µs is refused.

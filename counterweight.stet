@@ -81,6 +81,11 @@ export fn rehearse(act: Act) -> Report fails Refusal {
     anchors.lists_peaks(result.peaks, anchors.ratings(act.rig), result.loads)
   }
 
+  // No frame shows a tension that its tick's loads leave out.
+  claim if succeeds {
+    every tick, frame in result.frames { frame.is_counted_in(result.loads[tick]) }
+  }
+
   // Every cue is accounted for.
   claim if succeeds { result.outcomes.size == act.cues.size }
   claim if succeeds {
@@ -125,6 +130,7 @@ export fn rehearse(act: Act) -> Report fails Refusal {
       identical(entry.cue, act.cues[index]) and is_justified(entry.cue, entry.outcome, frames)
     }
 
+    invariant loads.size == tick and every at, frame in frames { frame.is_counted_in(loads[at]) }
     invariant stage.line.is_attached == not any entry in sheet.entries { entry.has_let_go() }
     invariant every at, frame in frames {
       frame.is_attached == not any entry in sheet.entries {
@@ -136,11 +142,12 @@ export fn rehearse(act: Act) -> Report fails Refusal {
       every at, frame in frames { not may_let_go(act.cues, at, frame) }
     }
 
+    opening = stage.loads()
     sheet.make_moves(tick, edit stage)
     frame = stage.frame()
     frames.push(frame)
     if sheet.decide_release(tick, frame) { stage.release() }
-    loads.push(stage.run_tick(tick, substeps, substep_seconds, edit events))
+    loads.push(stage.run_tick(tick, opening, substeps, substep_seconds, edit events))
     if stage.hazard() is not none { break }
   }
 

@@ -149,6 +149,8 @@ pub fn Line.flyer_tension(self) -> F64 { @runs[0].tension }
 pub fn Line.climber_tension(self) -> F64 { @runs[@runs.size - 1].tension }
 
 pub fn Line.highest_tension(self) -> F64 {
+  claim result.is_nan() or every run in @runs { run.tension <= result }
+
   var highest = 0.0
   for run in @runs { highest = max(highest, run.tension) }
   highest

@@ -91,6 +91,13 @@ pub fn accelerate_climber(
   vec3(pull.x, pull.y, -effort)
 }
 
+// Returns the force on the ladder as an act begins, with the climber holding still.
+pub fn starting_force(climber: Climber, pull: Vector) -> Vector {
+  unborne = climber.mass * gravity - pull.z
+  needed = if climber.position.z <= 0.0 { min(unborne, 0.0) } else { unborne }
+  vec3(pull.x, pull.y, -needed.clamp(-climber.strength, climber.strength))
+}
+
 // Returns the upward velocity that the climber is trying to have after these seconds.
 fn Grip.wanted_velocity(self, motion: Motion, climber: Climber, seconds: F64) -> F64? {
   match self {

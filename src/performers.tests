@@ -54,6 +54,19 @@ test "the ladder carries what the rope doesn't, unless the stage does" {
   }
 }
 
+test "the force that an act starts with is that of a climber who holds still" {
+  var motion = at_rest(each(0.0, 5.0))
+  climber = Climber {
+    ..plain_rig().climber,
+    position: motion.position,
+    strength: each(100.0, 5000.0),
+  }
+
+  pull = vec3(30.0, 40.0, each(-200.0, 300.0, 1000.0))
+  held = accelerate_climber(edit motion, climber, :holding, pull, step)
+  expect (starting_force(climber, pull) - held).length() < 1e-6
+}
+
 test "a pull that beats the climber's strength drags the climber up" {
   var motion = at_rest(5.0)
   expect run_climber(edit motion, :holding, 80.0 * gravity + 580.0, 500.0, 1000) == 500.0

@@ -1,6 +1,7 @@
-// Rigs that the tests share.
+// Rigs and a landing that the tests share.
 
 import vectors { vec3 }
+import ./landing { Landing }
 import ./rig { Climber, Flyer, Pulley, Rig, Rope }
 
 // A 60 kg flyer at 2 m and an 80 kg climber at 8 m, each straight below a frictionless pulley at
@@ -28,4 +29,40 @@ pub fn plain_rig() -> Rig {
       ladder_limit: 9000.0,
     },
   }
+}
+
+// The rig in README.md. The flyer stands on the stage, and the rope is just tight.
+pub fn readme_rig() -> Rig {
+  Rig {
+    flyer: Flyer {
+      mass: 55.0,
+      position: vec3(0.0, 0.0, 0.0),
+      velocity: vec3(0.0, 0.0, 0.0),
+      traction: 0.8,
+      harness_limit: 3000.0,
+    },
+    pulleys: [
+      Pulley { position: vec3(0.0, 0.0, 12.0), efficiency: 0.95, limit: 5000.0 },
+      Pulley { position: vec3(7.0, 0.0, 12.0), efficiency: 0.95, limit: 5000.0 },
+    ],
+    rope: Rope { length: 22.0, stiffness: 150_000.0, damping: 0.3, limit: 4000.0 },
+    climber: Climber {
+      mass: 80.0,
+      position: vec3(7.0, 0.0, 9.0),
+      strength: 2000.0,
+      acceleration: 2.0,
+      harness_limit: 3000.0,
+      ladder_limit: 5000.0,
+    },
+  }
+}
+
+// This asks only for a secure climber.
+pub const any_landing = Landing {
+  x: 0.0,
+  y: 0.0,
+  radius: F64.infinity(),
+  max_height: F64.infinity(),
+  max_speed: F64.infinity(),
+  max_tension: F64.infinity(),
 }

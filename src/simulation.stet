@@ -27,6 +27,15 @@ pub spec fn Frame.has_honest_rope(self) -> Bool {
     and (if @slack > 0.0 or not @is_attached { @flyer_tension == 0.0 and @climber_tension == 0.0 })
 }
 
+// Whether these loads are at least the frame's tensions, on each harness and on the rope.
+pub spec fn Frame.is_counted_in(self, loads: [F64]) -> Bool {
+  loads.size >= 4
+    and is_within(@flyer_tension, loads[0])
+    and is_within(@climber_tension, loads[1])
+    and is_within(@flyer_tension, loads[3])
+    and is_within(@climber_tension, loads[3])
+}
+
 pub type EventKind = went_slack | came_taut | flyer_landed | climber_landed
 
 // Something that happened during a tick.
@@ -46,6 +55,8 @@ pub type Simulation {
   flyer: Motion,
   pub readonly climber: Motion,
   grip: Grip = :holding,
+  // The force that was last on the ladder.
+  on_ladder: Vector,
 }
 
 // A substep is never longer than this, so nobody can pass through a pulley's clearance unseen.
@@ -75,9 +86,11 @@ pub fn Simulation.new(rig: Rig) -> Simulation {
 
   claim result.line.is_attached and result.line.pulleys.size == rig.pulleys.size
 
+  line = Line(rig)
   Simulation {
     rig,
-    line: Line(rig),
+    on_ladder: performers.starting_force(rig.climber, line.pull_on_climber()),
+    line,
     flyer: Motion { position: rig.flyer.position, velocity: rig.flyer.velocity },
     climber: Motion { position: rig.climber.position, velocity: Vector.zero() },
   }
@@ -97,6 +110,39 @@ pub fn Simulation.frame(self) -> Frame {
   }
 }
 
+// Returns the load that's on each anchor now.
+pub fn Simulation.loads(self) -> List<F64> {
+  claim @carries(result)
+
+  var loads = List.filled(4 + @line.pulleys.size, 0.0)
+  @measure(edit loads)
+  loads
+}
+
+// Whether these are the anchors' loads, in the order of `anchors.ratings`.
+pub spec fn Simulation.carries(self, loads: [F64]) -> Bool {
+  loads.size == 4 + @line.pulleys.size
+    and identical(loads[0], @line.flyer_tension())
+    and identical(loads[1], @line.climber_tension())
+    and identical(loads[2], @on_ladder.length())
+    and identical(loads[3], @line.highest_tension())
+    and every index in 0..@line.pulleys.size {
+      identical(loads[4 + index], @line.pull_on_pulley(index).length())
+    }
+}
+
+fn Simulation.measure(self, edit loads: [F64]) {
+  require loads.size == 4 + @line.pulleys.size
+
+  claim @carries(loads)
+
+  loads[0] = @line.flyer_tension()
+  loads[1] = @line.climber_tension()
+  loads[2] = @on_ladder.length()
+  loads[3] = @line.highest_tension()
+  for index in 0..@line.pulleys.size { loads[4 + index] = @line.pull_on_pulley(index).length() }
+}
+
 pub fn Simulation.set_grip(edit self, grip: Grip) { @grip = grip }
 
 pub fn Simulation.release(edit self) {
@@ -113,23 +159,27 @@ pub fn Simulation.jump(edit self, velocity: Vector) -> Bool {
 }
 
 // Runs one tick, or as much of it as comes before a hazard, and returns each anchor's highest load.
+// That counts `opening`, the loads from before the tick's cues, which may have taken them away.
 // Each substep is velocity Verlet, which neither feeds nor drains a swing, and is exact in free
 // fall.
 pub fn Simulation.run_tick(
   edit self,
   tick: Int,
+  opening: [F64],
   substeps: Int,
   substep_seconds: F64,
   edit events: List<Event>,
 ) -> List<F64> {
+  require opening.size == 4 + @line.pulleys.size
+
   claim result.size == 4 + @line.pulleys.size
   claim identical(@line.pulleys, old @line.pulleys) and @line.is_attached == old @line.is_attached
 
   // No load that acted is above the one that's returned.
   claim every Simulation.accelerate(_, _, loads) returned _ { covers(result, loads) }
+  claim covers(result, opening)
 
-  var loads = List.filled(4 + @line.pulleys.size, 0.0)
-  var highest = copy loads
+  var loads = copy opening, highest = copy opening
   for _ in 0..substeps {
     is_landing =
       @flyer.is_about_to_land(substep_seconds) or @climber.is_about_to_land(substep_seconds)
@@ -150,9 +200,10 @@ pub fn Simulation.run_tick(
 }
 
 // A highest load that isn't a number covers any load, since it's reported as an overload.
+pub spec fn is_within(load: F64, highest: F64) -> Bool { load <= highest or highest.is_nan() }
+
 pub spec fn covers(highest: [F64], loads: [F64]) -> Bool {
-  highest.size == loads.size
-    and every index, load in loads { load <= highest[index] or highest[index].is_nan() }
+  highest.size == loads.size and every index, load in loads { is_within(load, highest[index]) }
 }
 
 fn raise(edit highest: [F64], loads: [F64]) {
@@ -169,22 +220,13 @@ fn Simulation.accelerate(edit self, seconds: F64, edit loads: [F64]) {
   require loads.size == 4 + @line.pulleys.size
 
   claim identical(@line, old @line)
-  claim identical(loads[0], @line.flyer_tension()) and identical(loads[1], @line.climber_tension())
-  claim last performers.accelerate_climber returned force and identical(loads[2], force.length())
-  claim identical(loads[3], @line.highest_tension())
-  claim every index in 0..@line.pulleys.size {
-    identical(loads[4 + index], @line.pull_on_pulley(index).length())
-  }
+  claim last performers.accelerate_climber returned force and identical(@on_ladder, force)
+  claim @carries(loads)
 
   performers.accelerate_flyer(edit @flyer, @rig.flyer, @line.pull_on_flyer(), seconds)
   pull = @line.pull_on_climber()
-  on_ladder = performers.accelerate_climber(edit @climber, @rig.climber, @grip, pull, seconds)
-
-  loads[0] = @line.flyer_tension()
-  loads[1] = @line.climber_tension()
-  loads[2] = on_ladder.length()
-  loads[3] = @line.highest_tension()
-  for index in 0..@line.pulleys.size { loads[4 + index] = @line.pull_on_pulley(index).length() }
+  @on_ladder = performers.accelerate_climber(edit @climber, @rig.climber, @grip, pull, seconds)
+  @measure(edit loads)
 }
 
 fn Simulation.drift(edit self, tick: Int, seconds: F64, edit events: List<Event>) {

@@ -1,22 +1,13 @@
 // Cues to let go, in whole acts.
 
 import vectors { vec3 }
-import /counterweight { Act, rehearse }
+import /counterweight { Act, fitted_rope_length, rehearse }
 import /src/cues { Cue, Move, Outcome }
 import /src/landing { Condition, Landing }
 import /src/performers { Climb }
 import /src/refusal { Refusal }
 import /src/rig { gravity }
-import /src/samples { plain_rig }
-
-const any_landing = Landing {
-  x: 0.0,
-  y: 0.0,
-  radius: F64.infinity(),
-  max_height: F64.infinity(),
-  max_speed: F64.infinity(),
-  max_tension: F64.infinity(),
-}
+import /src/samples { any_landing, plain_rig, readme_rig }
 
 // The flyer hangs still at 2 m.
 fn hanging_act(ticks: Int, cues: [Cue]) -> Act {
@@ -36,8 +27,26 @@ test "the flyer lets go on time if the landing is fine, and the rope goes dead" 
   report = rehearse(hanging_act(100, [let_go(10, 50, any_landing)]))
   expect report.outcomes == [:done(10)]
   expect report.frames[10].is_attached and not report.frames[11].is_attached
-  expect report.loads[10..].all(row => row[3] == 0.0)
+  expect report.loads[10][3].is_near(60.0 * gravity, 1e-6)
+  expect report.loads[11..].all(row => row[3] == 0.0)
   expect report.events.map(event => (event.tick, event.kind)) == [(73, :flyer_landed)]
+}
+
+test "the loads that the flyer lets go of count in that tick" {
+  tick = each(0, 3)
+  var rig = readme_rig()
+  rig.flyer.position.z = 1.0
+  rig.flyer.harness_limit = 500.0
+  rig.rope.length = fitted_rope_length(rig, 55.0 * gravity)
+  hanging = Act { rig, tick_seconds: 0.02, ticks: 10 }
+  report = rehearse(Act { ..hanging, cues: [let_go(tick, tick, any_landing)] })
+
+  expect report.peaks[0].load.is_near(55.0 * gravity, 1e-6)
+  expect report.overloads.all(overload => overload.anchor is :flyer_harness)
+  expect report.overloads.map(overload => overload.tick) == List.filled_by(tick + 1, n => Int(n))
+  for index, load in rehearse(hanging).loads[tick] {
+    expect report.loads[tick][index] >= load - 1e-6
+  }
 }
 
 test "the flyer waits to be lowered far enough" {

@@ -63,6 +63,12 @@ test "a climber who grabs the ladder mid-drop throws the flyer into slack, and t
   expect report.loads[250][2] == 5000.0
 }
 
+test "the ladder's load counts in the tick on which the climber steps off" {
+  tick = each(0, 3)
+  loads = rehearse(standing_act(5, [at(tick, :drop)])).loads
+  expect loads[tick][2].is_near(80.0 * gravity, 1e-6) and loads[tick + 1][2] == 0.0
+}
+
 test "a climber who drops all the way is reported hitting the stage" {
   report = rehearse(standing_act(360, [at(0, :drop)]))
   landings = report.events.filter(event => event.kind is :climber_landed)
