@@ -73,17 +73,29 @@ export fn rehearse(act: Act) -> Report fails Refusal {
     anchors.lists_overloads(result.overloads, anchors.ratings(act.rig), result.loads)
   }
 
+  // An overload that's reported really happened, on that tick and at that anchor.
   claim if succeeds {
-    every reading in result.overloads { not (reading.load <= reading.limit) }
+    anchors.lists_only_overloads(result.overloads, anchors.ratings(act.rig), result.loads)
+  }
+
+  claim if succeeds { anchors.is_in_order(result.overloads) }
+  claim if succeeds { Simulation.run_tick.calls.size == result.loads.size }
+  claim before Simulation.run_tick(_, tick, opening) {
+    tick == Simulation.run_tick.calls.size
+      and last Simulation.loads returned measured
+      and identical(opening, measured)
   }
 
   claim if succeeds {
     anchors.lists_peaks(result.peaks, anchors.ratings(act.rig), result.loads)
   }
 
-  // No frame shows a tension that its tick's loads leave out.
+  // No frame shows a tension that's left out of its tick's loads, or those of the tick before.
   claim if succeeds {
-    every tick, frame in result.frames { frame.is_counted_in(result.loads[tick]) }
+    every tick, frame in result.frames {
+      frame.is_counted_in(result.loads[tick])
+        and (tick == 0 or frame.is_counted_in(result.loads[tick - 1]))
+    }
   }
 
   // Every cue is accounted for.
@@ -131,6 +143,9 @@ export fn rehearse(act: Act) -> Report fails Refusal {
     }
 
     invariant loads.size == tick and every at, frame in frames { frame.is_counted_in(loads[at]) }
+    invariant every at in 1..tick { frames[at].is_counted_in(loads[at - 1]) }
+    invariant if tick > 0 { simulation.counts_line(loads[tick - 1], stage.line) }
+    invariant Simulation.run_tick.calls.size == tick
     invariant stage.line.is_attached == not any entry in sheet.entries { entry.has_let_go() }
     invariant every at, frame in frames {
       frame.is_attached == not any entry in sheet.entries {

@@ -179,13 +179,29 @@ pub fn Simulation.run_tick(
   claim every Simulation.accelerate(_, _, loads) returned _ { covers(result, loads) }
   claim covers(result, opening)
 
+  // Every state that the rope passes through is measured, including the one that it's left in.
+  claim every Line.follow(line) returned _ { counts_line(result, line) }
+  claim if substeps >= 1 { counts_line(result, @line) }
+
+  // Each load that's returned is one that its anchor really had.
+  claim every index, load in result {
+    identical(load, opening[index])
+      or any Simulation.accelerate(_, _, loads) returned _ {
+        index < loads.size and identical(load, loads[index])
+      }
+  }
+
   var loads = copy opening, highest = copy opening
-  for _ in 0..substeps {
+  for substep in 0..substeps {
+    invariant substep == 0 or counts_line(highest, @line)
+
     is_landing =
       @flyer.is_about_to_land(substep_seconds) or @climber.is_about_to_land(substep_seconds)
     pieces = if is_landing { landing_pieces } else { 1 }
     seconds = substep_seconds / F64(pieces)
-    for _ in 0..pieces {
+    for piece in 0..pieces {
+      invariant piece == 0 or counts_line(highest, @line)
+
       @accelerate(seconds / 2.0, edit loads)
       raise(edit highest, loads)
       @drift(tick, seconds, edit events)
@@ -206,10 +222,24 @@ pub spec fn covers(highest: [F64], loads: [F64]) -> Bool {
   highest.size == loads.size and every index, load in loads { is_within(load, highest[index]) }
 }
 
+// Whether these loads are at least what the line puts on the harnesses, the rope and each pulley.
+pub spec fn counts_line(loads: [F64], line: Line) -> Bool {
+  loads.size == 4 + line.pulleys.size
+    and is_within(line.flyer_tension(), loads[0])
+    and is_within(line.climber_tension(), loads[1])
+    and is_within(line.highest_tension(), loads[3])
+    and every index in 0..line.pulleys.size {
+      is_within(line.pull_on_pulley(index).length(), loads[4 + index])
+    }
+}
+
 fn raise(edit highest: [F64], loads: [F64]) {
   require highest.size == loads.size
 
   claim covers(highest, loads) and covers(highest, old highest)
+  claim every index, load in highest {
+    identical(load, (old highest)[index]) or identical(load, loads[index])
+  }
 
   for index, load in loads { highest[index] = max(highest[index], load) }
 }
