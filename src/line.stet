@@ -141,7 +141,7 @@ pub fn Line.is_taut(self) -> Bool { @is_attached and @path > @rope.length }
 
 // How much rope there is to spare between the performers, in metres.
 pub fn Line.slack(self) -> F64 {
-  if @path < @rope.length { @rope.length - @path } else { 0.0 }
+  if @is_attached and @path < @rope.length { @rope.length - @path } else { 0.0 }
 }
 
 pub fn Line.flyer_tension(self) -> F64 { @runs[0].tension }

@@ -24,6 +24,7 @@ pub data Frame {
 pub spec fn Frame.has_honest_rope(self) -> Bool {
   not (@flyer_tension < 0.0)
     and not (@climber_tension < 0.0)
+    and (@is_attached or @slack == 0.0)
     and (if @slack > 0.0 or not @is_attached { @flyer_tension == 0.0 and @climber_tension == 0.0 })
 }
 

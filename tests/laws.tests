@@ -1,68 +1,10 @@
-// Laws of physics, tried on generated rigs. None of this calls the library's own mechanics.
+// Laws of physics, tried on generated acts. None of this calls the library's own mechanics.
 
-import vectors { vec3 }
 import /counterweight { Act, rehearse }
 import /src/cues { Cue }
-import /src/rig { Pulley, Rig, Vector, gravity }
-import /src/samples { plain_rig }
+import /src/rig { Rig, Vector, gravity }
 import /src/simulation { Frame }
-
-type Metres = Int where -6 <= it <= 6
-type Kilograms = Int where 30 <= it <= 130
-
-table Cord | stiffness: F64 {
-  bungee   | 3000.0
-  nylon    | 40_000.0
-  static   | 200_000.0
-  steel    | 2_000_000.0
-}
-
-data Hanging { x: Metres, y: Metres, loss_percent: Int where 0 <= it <= 30 }
-type Hangings = List<Hanging> where 1 <= it.size <= 4
-
-data Scene {
-  pulleys: Hangings,
-  cord: Cord,
-  is_damped: Bool,
-  slack_decimetres: Int where 0 <= it <= 15,
-  flyer_mass: Kilograms,
-  flyer_height: Int where 0 <= it <= 9,
-  flyer_speed: (Metres, Metres, Metres),
-  climber_mass: Kilograms,
-  climber_height: Int where 0 <= it <= 9,
-  drop_tick: Int where 0 <= it <= 60,
-}
-
-// A second and a half, in which the climber steps off and nobody does any work.
-fn Scene.act(self) -> Act {
-  var rig = plain_rig()
-  rig.pulleys = List.filled_by(@pulleys.size, index => Pulley {
-    position: vec3(F64(@pulleys[index].x), F64(@pulleys[index].y), 12.0 + 0.1 * F64(index)),
-    efficiency: 1.0 - F64(@pulleys[index].loss_percent) / 100.0,
-    limit: 3000.0,
-  })
-
-  (x, y, z) = @flyer_speed
-  rig.flyer.velocity = vec3(F64(x), F64(y), F64(z))
-  rig.flyer.position.z = F64(@flyer_height)
-  rig.flyer.mass = F64(@flyer_mass)
-  rig.climber.position.z = F64(@climber_height)
-  rig.climber.mass = F64(@climber_mass)
-  rig.rope.stiffness = @cord.stiffness
-  rig.rope.damping = if @is_damped { 0.3 } else { 0.0 }
-  rig.rope.length =
-    path(rig, rig.flyer.position, rig.climber.position) + F64(@slack_decimetres) / 10.0
-
-  drop = Cue { tick: @drop_tick, deadline: @drop_tick, move: :drop }
-  Act { rig, tick_seconds: 0.02, ticks: 75, cues: [drop] }
-}
-
-fn path(rig: Rig, flyer: Vector, climber: Vector) -> F64 {
-  points = [flyer] + rig.pulleys.map(pulley => pulley.position) + [climber]
-  var total = 0.0
-  for index in 1..points.size { total += (points[index] - points[index - 1]).length() }
-  total
-}
+import ./scenes { Hanging, Routine, Scene, climber_move, path }
 
 fn stretch(rig: Rig, frame: Frame) -> F64 {
   path(rig, frame.flyer.position, frame.climber.position) - rig.rope.length
@@ -70,7 +12,8 @@ fn stretch(rig: Rig, frame: Frame) -> F64 {
 
 // With friction, the spans' tensions differ, and the rope holds a little more than this counts.
 fn energy(rig: Rig, frame: Frame) -> F64 {
-  var total = 0.5 * rig.rope.stiffness / rig.rope.length * max(stretch(rig, frame), 0.0).powi(2)
+  stretched = if frame.is_attached { max(stretch(rig, frame), 0.0) } else { 0.0 }
+  var total = 0.5 * rig.rope.stiffness / rig.rope.length * stretched.powi(2)
   for (mass, motion) in [(rig.flyer.mass, frame.flyer), (rig.climber.mass, frame.climber)] {
     total += mass * (gravity * motion.position.z + 0.5 * motion.velocity.length_squared())
   }
@@ -86,16 +29,67 @@ fn expect_passive_rope(scene: Scene) {
   frames = rehearse(act).frames
   for frame in frames {
     expect energy(act.rig, frame) <= energy(act.rig, frames[0]) + energy_tolerance
-    expect frame.flyer_tension >= 0.0 and frame.climber_tension >= 0.0
-    expect frame.slack.is_near(max(-stretch(act.rig, frame), 0.0), 1e-9)
-    if stretch(act.rig, frame) < -1e-9 {
-      expect frame.flyer_tension == 0.0 and frame.climber_tension == 0.0
-    }
+    expect_honest_rope(act.rig, frame)
+  }
+}
+
+fn expect_honest_rope(rig: Rig, frame: Frame) {
+  spare = if frame.is_attached { max(-stretch(rig, frame), 0.0) } else { 0.0 }
+  expect frame.flyer_tension >= 0.0 and frame.climber_tension >= 0.0
+  expect frame.slack.is_near(spare, 1e-9)
+  if spare > 1e-9 or not frame.is_attached {
+    expect frame.flyer_tension == 0.0 and frame.climber_tension == 0.0
   }
 }
 
 test "nobody gains energy, and rope with length to spare has no tension" (scene: Scene) {
   expect_passive_rope(scene)
+}
+
+test "whatever the cues, energy only comes from a climb or a jump" (routine: Routine) {
+  act = routine.act()
+  report = rehearse(act)
+  var allowed = energy(act.rig, rehearse(Act { ..act, ticks: 1, cues: [] }).frames[0])
+  for tick, frame in report.frames {
+    for index, cue in act.cues {
+      if cue.move is :jump(velocity) and report.outcomes[index] == :done(tick) {
+        allowed += 0.5 * act.rig.flyer.mass * velocity.length_squared()
+      }
+    }
+
+    // A climb's work is done against the ladder, so this checks the ladder's load too.
+    if tick > 0 and climber_move(act, tick - 1) is :climb(_) {
+      moved = (frame.climber.position - report.frames[tick - 1].climber.position).length()
+      allowed += report.loads[tick - 1][2] * moved
+    }
+
+    expect energy(act.rig, frame) <= allowed + energy_tolerance
+    expect_honest_rope(act.rig, frame)
+
+    // Energy that's been lost never comes back. It's only counted exactly while the rope holds
+    // none.
+    if frame.slack > 0.0 or not frame.is_attached { allowed = min(allowed, energy(act.rig, frame)) }
+  }
+}
+
+test "whatever the cues, the loads are enough to account for how each performer moves" (
+  routine: Routine,
+) {
+  act = routine.act()
+  report = rehearse(act)
+  for tick in 1..report.frames.size {
+    (before, after, loads) = (report.frames[tick - 1], report.frames[tick], report.loads[tick - 1])
+    for (mass, from, to, most) in [
+      (act.rig.flyer.mass, before.flyer, after.flyer, loads[0]),
+      (act.rig.climber.mass, before.climber, after.climber, loads[1] + loads[2]),
+    ] {
+      // The stage isn't an anchor, so leave out a performer who was within a tick's reach of it.
+      if from.position.z <= (1.0 + from.velocity.length()) * act.tick_seconds { continue }
+      var acceleration = (to.velocity - from.velocity) / act.tick_seconds
+      acceleration.z += gravity
+      expect mass * acceleration.length() <= most + 1e-6
+    }
+  }
 }
 
 test "a bungee that's pinned by a stiff pulley gives no energy" {
@@ -206,8 +200,8 @@ test "a catch that's ended by the climber hitting the stage is measured as close
   expect have_same_peaks(act, in_slow_motion(act))
 }
 
-test "an anchor has overloads exactly when its peak is over its limit" (scene: Scene) {
-  report = rehearse(scene.act())
+test "an anchor has overloads exactly when its peak is over its limit" (routine: Routine) {
+  report = rehearse(each(routine.scene.act(), routine.act()))
   for peak in report.peaks {
     expect report.overloads.has(peak) == (peak.load > peak.limit)
     expect report.overloads.any(overload => overload.anchor == peak.anchor)

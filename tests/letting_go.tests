@@ -49,6 +49,12 @@ test "the loads that the flyer lets go of count in that tick" {
   }
 }
 
+test "there's no slack between the performers once the flyer has let go" {
+  var act = hanging_act(50, [let_go(0, 0, any_landing)])
+  act.rig.flyer.velocity.z = 3.0
+  expect rehearse(act).frames.all(frame => frame.slack == 0.0)
+}
+
 test "the flyer waits to be lowered far enough" {
   lower = Cue { tick: 0, deadline: 300, move: :climb(Climb { height: 9.8, speed: 1.0 }) }
   report =
