@@ -7,6 +7,8 @@
   and the flyer stays on the rope.
 - **Do later cues wait behind it?** No, since the music doesn't. So a `drop` that was planned for
   after the release still happens if the release is missed, and the report shows what follows.
+- **Is a hard landing a finding?** No, since an act gives no limit for one. It's an event with its
+  speed. So a climber who hits the stage with the flyer still on the rope leaves `has_findings` false.
 - **What is an anchor?** Each pulley, the ladder, both harnesses, and the rope itself.
 
 ## Rules that must always hold
@@ -23,6 +25,8 @@
   even while the climber drops along it.
 - Cues for one tick run in the order that they're listed, but letting go is judged last. Its
   conditions are checked at the start of each tick, and not between ticks.
+- A climber is secure who is standing, or whose present hold or climb would stop above the stage with
+  no rope. It isn't enough that a grab would, if no `hold` has been cued.
 - The flyer can't take the rope again after letting go.
 - A climb has arrived when it's within 1 cm of its height, at 0.1 m/s or less. A late one carries on.
 - A climb changes speed no faster than the climber's `acceleration`, even if it begins in mid-drop.

@@ -17,7 +17,7 @@ pub data Landing {
   // The most tension that may be on the flyer's harness.
   max_tension: F64,
   // Letting go takes the climber's counterweight away. Unless this is set, the climber has to be
-  // standing, or on the ladder and strong enough to stop above the stage.
+  // standing, or on the ladder and in a hold or a climb that would stop above the stage.
   allows_falling_climber: Bool = false,
 }
 

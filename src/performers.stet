@@ -121,11 +121,53 @@ pub fn Climb.is_finished(self, motion: Motion) -> Bool {
     and motion.velocity.z.abs() <= arrival_speed
 }
 
-// Whether the climber is standing, or could stop above the stage without the rope's help.
+// Whether the climber is standing, or would stop above the stage with this grip and no rope.
 pub fn is_secure(motion: Motion, climber: Climber, grip: Grip) -> Bool {
   if motion.is_standing() { return true }
 
-  braking = climber.strength / climber.mass - gravity
   descent = min(motion.velocity.z, 0.0)
-  grip is not :off and braking >= 0.0 and descent * descent <= 2.0 * braking * motion.position.z
+  match grip {
+    :off => false
+    :holding => can_stop(descent, full_braking(climber), motion.position.z)
+    :climbing(climb) => {
+      can_stop(descent, min(full_braking(climber), climber.acceleration), motion.position.z)
+        and climb.can_end_unaided(motion, climber)
+    }
+  }
+}
+
+// How quickly the climber's full strength can slow a descent with no rope, in m/s².
+fn full_braking(climber: Climber) -> F64 { climber.strength / climber.mass - gravity }
+
+fn can_stop(speed: F64, deceleration: F64, distance: F64) -> Bool {
+  deceleration >= 0.0 and speed * speed <= 2.0 * deceleration * distance
+}
+
+// A climb counts on slowing at the climber's `acceleration`. Without the rope, a weak climber can't
+// slow a descent that fast, and overshoots. This says whether there's room for that.
+fn Climb.can_end_unaided(self, motion: Motion, climber: Climber) -> Bool {
+  speed = @fastest_descent(motion, climber)
+  can_stop(speed, full_braking(climber), @height + slowing_distance(speed, climber))
+}
+
+// Returns the downward speed at which the climb will start to slow, with no rope.
+fn Climb.fastest_descent(self, motion: Motion, climber: Climber) -> F64 {
+  downward = min(climber.acceleration, climber.strength / climber.mass + gravity)
+
+  // The descent is like one from rest, this far above the climb's height.
+  var above = motion.position.z + motion.velocity.z.powi(2) / (2.0 * downward) - @height
+  if motion.position.z < @height {
+    // A climb up can overshoot too, and then has to come back down.
+    above = max(above, @speed.powi(2) / (2.0 * downward) - slowing_distance(@speed, climber))
+  }
+
+  // Solve for the speed at which gathering it and losing it take up that distance between them.
+  both = 1.0 / downward + 1.0 / climber.acceleration
+  reached = ((settling_time.powi(2) + 2.0 * both * max(above, 0.0)).sqrt() - settling_time) / both
+  min(reached, @speed)
+}
+
+// How far from its height a climb starts to slow from this speed, by `wanted_velocity`.
+fn slowing_distance(speed: F64, climber: Climber) -> F64 {
+  speed.powi(2) / (2.0 * climber.acceleration) + speed * settling_time
 }

@@ -16,8 +16,8 @@ pub data Frame {
   slack: F64,
   // False once the flyer has let go.
   is_attached: Bool,
-  // Whether the climber is standing, or is on the ladder and strong enough to stop above the stage
-  // without the rope's help.
+  // Whether the climber is standing, or is on the ladder and would stop above the stage without the
+  // rope's help, by carrying on with the same hold or climb.
   is_climber_secure: Bool,
 }
 
