@@ -119,6 +119,15 @@ export fn rehearse(act: Act) -> Report fails Refusal {
     }
   }
 
+  // A climber who is called secure is standing, or has the strength and the room to stop.
+  claim if succeeds {
+    every frame in result.frames {
+      if frame.is_climber_secure {
+        frame.climber.is_standing() or performers.could_grab(frame.climber, act.rig.climber)
+      }
+    }
+  }
+
   // A cue to let go waits no longer than it has to.
   claim if succeeds {
     every tick, frame in result.frames {

@@ -1,5 +1,6 @@
 // Decides whether the flyer may let go of the rope.
 
+import ./performers { Motion }
 import ./refusal { Refusal, check }
 import ./rig { gravity }
 import ./simulation { Frame }
@@ -27,14 +28,45 @@ pub type Condition = height | speed | spot | tension | climber_secure
 pub data Touchdown { x: F64, y: F64, speed: F64 }
 
 pub fn touchdown(frame: Frame) -> Touchdown {
+  claim if is_within_reason(frame.flyer) {
+    any seconds: F64 { is_touchdown(result, frame.flyer, seconds) }
+  }
+
   (position, velocity) = (frame.flyer.position, frame.flyer.velocity)
   from_the_fall = 2.0 * gravity * position.z
   seconds = (velocity.z + (velocity.z * velocity.z + from_the_fall).sqrt()) / gravity
-  Touchdown {
+  found = Touchdown {
     x: position.x + velocity.x * seconds,
     y: position.y + velocity.y * seconds,
     speed: (velocity.length_squared() + from_the_fall).sqrt(),
   }
+
+  prove if is_within_reason(frame.flyer) { is_touchdown(found, frame.flyer, seconds) }
+  found
+}
+
+spec fn is_within_reason(flyer: Motion) -> Bool {
+  (at, velocity) = (flyer.position, flyer.velocity)
+  at.x.abs() <= 1000.0
+    and at.y.abs() <= 1000.0
+    and 0.0 <= at.z <= 1000.0
+    and velocity.x.abs() <= 100.0
+    and velocity.y.abs() <= 100.0
+    and velocity.z.abs() <= 100.0
+}
+
+// Whether a free fall for these seconds brings the flyer down to the stage, at this spot and speed.
+spec fn is_touchdown(touchdown: Touchdown, flyer: Motion, seconds: F64) -> Bool {
+  (at, velocity) = (flyer.position, flyer.velocity)
+  rising = velocity.z - gravity * seconds
+  speed_squared = velocity.x * velocity.x + velocity.y * velocity.y + rising * rising
+  seconds >= -1e-6
+    and rising <= 1e-6
+    and (at.z + velocity.z * seconds - 0.5 * gravity * seconds * seconds).abs() <= 1e-6
+    and (at.x + velocity.x * seconds - touchdown.x).abs() <= 1e-6
+    and (at.y + velocity.y * seconds - touchdown.y).abs() <= 1e-6
+    and touchdown.speed >= 0.0
+    and (touchdown.speed * touchdown.speed - speed_squared).abs() <= 1e-6
 }
 
 fn Landing.distance_to(self, touchdown: Touchdown) -> F64 {

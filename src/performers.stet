@@ -123,6 +123,20 @@ pub fn Climb.is_finished(self, motion: Motion) -> Bool {
 
 // Whether the climber is standing, or would stop above the stage with this grip and no rope.
 pub fn is_secure(motion: Motion, climber: Climber, grip: Grip) -> Bool {
+  // Nobody in the air is secure who is off the ladder, or hasn't the strength or the room to stop.
+  claim if result {
+    motion.is_standing() or (grip is not :off and could_grab(motion, climber))
+  }
+
+  claim if result and not motion.is_standing() and grip is :climbing(_) {
+    motion.stops_at(climber.acceleration)
+  }
+
+  claim if motion.is_standing() { result }
+  claim if grip is :holding and motion.velocity.z == 0.0 and 0.0 <= motion.position.z <= 1e6 {
+    if gravity <= climber.strength / climber.mass <= 1e6 { result }
+  }
+
   if motion.is_standing() { return true }
 
   descent = min(motion.velocity.z, 0.0)
@@ -130,10 +144,21 @@ pub fn is_secure(motion: Motion, climber: Climber, grip: Grip) -> Bool {
     :off => false
     :holding => can_stop(descent, full_braking(climber), motion.position.z)
     :climbing(climb) => {
-      can_stop(descent, min(full_braking(climber), climber.acceleration), motion.position.z)
+      can_stop(descent, full_braking(climber), motion.position.z)
+        and can_stop(descent, climber.acceleration, motion.position.z)
         and climb.can_end_unaided(motion, climber)
     }
   }
+}
+
+// Whether full strength would bear the climber's weight, and end any descent above the stage.
+pub spec fn could_grab(motion: Motion, climber: Climber) -> Bool {
+  motion.stops_at(climber.strength / climber.mass - gravity)
+}
+
+spec fn Motion.stops_at(self, deceleration: F64) -> Bool {
+  deceleration >= 0.0
+    and not (@velocity.z < 0.0 and @velocity.z * @velocity.z > 2.0 * deceleration * @position.z)
 }
 
 // How quickly the climber's full strength can slow a descent with no rope, in m/s².

@@ -51,7 +51,7 @@ pub data Event {
 pub type Hazard = flyer_hit_pulley | climber_hit_pulley | too_fast
 
 pub type Simulation {
-  rig: Rig,
+  pub readonly rig: Rig,
   pub readonly line: Line,
   flyer: Motion,
   pub readonly climber: Motion,
@@ -99,6 +99,7 @@ pub fn Simulation.new(rig: Rig) -> Simulation {
 
 pub fn Simulation.frame(self) -> Frame {
   claim result.has_honest_rope() and result.is_attached == @line.is_attached
+  claim result.is_climber_secure == performers.is_secure(result.climber, @rig.climber, @grip)
 
   Frame {
     flyer: @flyer,
