@@ -7,6 +7,9 @@
   and the flyer stays on the rope.
 - **Do later cues wait behind it?** No, since the music doesn't. So a `drop` that was planned for
   after the release still happens if the release is missed, and the report shows what follows.
+- **How hard is a slow grab?** A `hold` from over 0.1 m/s puts the climber's full strength on the
+  ladder, which errs high. From less, as just after a climb, the climber comes evenly to rest in
+  0.05 s. So the ladder's load jumps at that speed. A model of the arms would smooth it, and lower it.
 - **Is a hard landing a finding?** No, since an act gives no limit for one. It's an event with its
   speed. So a climber who hits the stage with the flyer still on the rope leaves `has_findings` false.
 - **What is an anchor?** Each pulley, the ladder, both harnesses, and the rope itself.
@@ -30,6 +33,7 @@
 - The flyer can't take the rope again after letting go.
 - A climb has arrived when it's within 1 cm of its height, at 0.1 m/s or less. A late one carries on.
 - A climb changes speed no faster than the climber's `acceleration`, even if it begins in mid-drop.
+  It takes at least 5 ms to gather its speed.
 - A harness has hit its pulley when it's within 0.25 m of it, and mustn't start that close.
 - A load that equals its limit isn't an overload. One that isn't a number is.
 - A load at the instant between two ticks counts in both, even if a cue then takes it away. So tick 0

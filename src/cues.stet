@@ -9,7 +9,8 @@ import ./simulation { Frame, Simulation }
 pub type Move =
   // The climber takes the ladder and climbs up or down. It's done on arrival.
   | climb(Climb)
-  // The climber grabs the ladder, and stops as fast as strength allows.
+  // The climber grabs the ladder, and stops as fast as strength allows, or gently from 0.1 m/s or
+  // less.
   | hold
   // The climber steps off the ladder, and hangs on the rope.
   | drop
@@ -109,7 +110,7 @@ pub fn Sheet.make_moves(edit self, tick: Int, edit stage: Simulation) {
     cue = @entries[index].cue
     match cue.move {
       :climb(climb) => if tick == cue.tick { @lead(index, :climbing(climb), tick, edit stage) }
-      :hold => @lead(index, :holding, tick, edit stage)
+      :hold => @lead(index, Grip.hold(stage.climber), tick, edit stage)
       :drop => @lead(index, :off, tick, edit stage)
       :jump(velocity) => {
         has_jumped = stage.jump(velocity)

@@ -15,14 +15,32 @@ pub data Climb {
 }
 
 // What the climber is doing with the ladder.
-pub type Grip = holding | climbing(Climb) | off
+pub type Grip =
+  | holding
+  // A hold that began at this low speed, which is lost evenly over `settling_time`.
+  | settling(F64)
+  | climbing(Climb)
+  | off
 
 // A climb eases into its last few centimetres over about this many seconds.
 const settling_time = 0.05
 
+// A climb takes at least this many seconds to gather its speed. Otherwise one of a hair's breadth
+// would do that in one substep, with a force that depended on the substep's length.
+const quickest_start = 0.005
+
 // A climb is over when the climber is this close to its height, and this slow.
 const arrival_distance = 0.01
 const arrival_speed = 0.1
+
+// Returns the grip of a climber who is told to hold. One who is all but still comes gently to rest,
+// or the last creep of a finished climb would put full strength on the ladder.
+pub fn Grip.hold(motion: Motion) -> Grip {
+  speed = motion.velocity.z.abs()
+
+  // Round numbers in a cue can give just that speed, and rounding mustn't decide the load.
+  if 0.0 < speed <= arrival_speed + 1e-6 { :settling(speed) } else { :holding }
+}
 
 pub fn Motion.is_standing(self) -> Bool { @position.z <= 0.0 and @velocity.z <= 0.0 }
 
@@ -71,6 +89,7 @@ pub fn accelerate_climber(
   if motion.is_standing() { motion.velocity.z = 0.0 }
   unaided = motion.velocity.z + (pull.z / climber.mass - gravity) * seconds
 
+  before = motion.velocity.z
   var effort = 0.0
   if grip.wanted_velocity(motion, climber, seconds) is some(wanted) {
     stage_bears_it = is_on_stage and wanted <= 0.0 and unaided <= 0.0
@@ -83,6 +102,9 @@ pub fn accelerate_climber(
     } else {
       unaided + effort / climber.mass * seconds
     }
+
+    // A grab takes full strength, even if it's over in less than these seconds.
+    if grip is :holding and before != 0.0 { effort = climber.strength.copysign(-before) }
   } else {
     motion.velocity.z = unaided
   }
@@ -102,6 +124,10 @@ pub fn starting_force(climber: Climber, pull: Vector) -> Vector {
 fn Grip.wanted_velocity(self, motion: Motion, climber: Climber, seconds: F64) -> F64? {
   match self {
     :holding => 0.0
+    :settling(speed) => {
+      left = min(motion.velocity.z.abs(), speed) - speed * seconds / settling_time
+      if left > 0.0 { left.copysign(motion.velocity.z) } else { 0.0 }
+    }
     :off => none
     :climbing(climb) => {
       // This is the speed from which the climber can just stop in time, rounded off near the end.
@@ -110,7 +136,9 @@ fn Grip.wanted_velocity(self, motion: Motion, climber: Climber, seconds: F64) ->
       stoppable = (easing * easing + 2.0 * climber.acceleration * to_go.abs()).sqrt() - easing
 
       change = climber.acceleration * seconds
-      ideal = min(stoppable, climb.speed).copysign(to_go)
+      speed = min(stoppable, climb.speed)
+      gathered = motion.velocity.z.abs() + speed * seconds / quickest_start
+      ideal = min(speed, gathered).copysign(to_go)
       ideal.clamp(motion.velocity.z - change, motion.velocity.z + change)
     }
   }
@@ -143,6 +171,10 @@ pub fn is_secure(motion: Motion, climber: Climber, grip: Grip) -> Bool {
   match grip {
     :off => false
     :holding => can_stop(descent, full_braking(climber), motion.position.z)
+    :settling(speed) => {
+      can_stop(descent, full_braking(climber), motion.position.z)
+        and can_stop(max(descent, -speed), speed / settling_time, motion.position.z)
+    }
     :climbing(climb) => {
       can_stop(descent, full_braking(climber), motion.position.z)
         and can_stop(descent, climber.acceleration, motion.position.z)

@@ -103,3 +103,12 @@ test "a climber who has grabbed the ladder too late to stop isn't secure" {
   expect not is_secure(Motion { ..at_rest(3.9), velocity: falling }, climber, :holding)
   expect is_secure(at_rest(0.0), climber, :off) and not is_secure(at_rest(0.1), climber, :off)
 }
+
+test "a hold from 0.1 m/s stops evenly in 0.05 s, and so needs 2.5 mm" {
+  (height, has_room) = each((0.0026, true), (0.0024, false))
+  var motion = Motion { ..at_rest(height), velocity: vec3(0.0, 0.0, -0.1) }
+  grip = Grip.hold(motion)
+  expect is_secure(motion, plain_rig().climber, grip) == has_room
+  expect run_climber(edit motion, grip, 0.0, 5000.0, 51).is_near(80.0 * (gravity + 2.0), 1e-6)
+  expect motion.velocity.z == 0.0 and motion.is_standing() != has_room
+}

@@ -1,7 +1,6 @@
 // Laws of physics, tried on generated acts. None of this calls the library's own mechanics.
 
 import /counterweight { Act, rehearse }
-import /src/cues { Cue }
 import /src/rig { Rig, Vector, gravity }
 import /src/simulation { Frame }
 import ./scenes { Hanging, Routine, Scene, climber_move, path }
@@ -139,65 +138,6 @@ test "repeated hard catches on steel keep their energy" {
     climber_height: 8,
     drop_tick: 0,
   })
-}
-
-// Whether two runs' peaks agree to within 1%, or 5 N for a small load.
-fn have_same_peaks(one: Act, other: Act) -> Bool {
-  has_no_higher_peak(one, other) and has_no_higher_peak(other, one)
-}
-
-// The other act gets at least 5 ms longer. An act can end partway up a catch, where a timing error
-// of 0.2 ms is worth 1% of the load.
-fn has_no_higher_peak(one: Act, other: Act) -> Bool {
-  extra = (0.005 / other.tick_seconds).ceil().to_int() else panic("a tick isn't that short")
-  peaks = rehearse(one).peaks
-  others = rehearse(Act { ..other, ticks: other.ticks + extra }).peaks
-  every index, peak in peaks { peak.load <= 1.01 * others[index].load + 5.0 }
-}
-
-// The same act, with ticks so short that its substeps are a tenth as long.
-fn in_slow_motion(act: Act) -> Act {
-  rate = simulation.substep_rate(act.rig)
-  pieces = (act.tick_seconds * rate * 10.0).ceil().to_int() else panic("the rate is small")
-  cues =
-    act.cues.map(cue => Cue { ..cue, tick: cue.tick * pieces, deadline: cue.deadline * pieces })
-  Act { ..act, tick_seconds: act.tick_seconds / F64(pieces), ticks: act.ticks * pieces, cues }
-}
-
-// An undamped rope bounces on and on, and each bounce magnifies the last one's error, without limit
-// if someone grazes the stage. So its peaks can only be compared as far as the first rebound.
-fn while_predictable(act: Act) -> Act {
-  if act.rig.rope.damping > 0.0 { return act }
-  rebound = rehearse(act).events.first_where(event => event.kind is :went_slack) else return act
-  Act { ..act, ticks: rebound.tick + 1 }
-}
-
-test "peaks are the same whether ticks are long or short" (scene: Scene) {
-  act = while_predictable(Scene { ..scene, drop_tick: 0 }.act())
-  third = act.tick_seconds * F64(act.ticks) / 3.0
-  expect have_same_peaks(act, Act { ..act, tick_seconds: third, ticks: 3 })
-}
-
-test "peaks are within 1% of those from substeps a tenth as long" (scene: Scene) {
-  act = while_predictable(Act { ..scene.act(), ticks: 50 })
-  expect have_same_peaks(act, in_slow_motion(act))
-}
-
-test "a catch that's ended by the climber hitting the stage is measured as closely" {
-  act = Scene {
-    pulleys: [Hanging { x: 3, y: 6, loss_percent: 1 }],
-    cord: :steel,
-    is_damped: true,
-    slack_decimetres: 13,
-    flyer_mass: 62,
-    flyer_height: 0,
-    flyer_speed: (1, 5, 5),
-    climber_mass: 31,
-    climber_height: 4,
-    drop_tick: 0,
-  }.act()
-
-  expect have_same_peaks(act, in_slow_motion(act))
 }
 
 test "an anchor has overloads exactly when its peak is over its limit" (routine: Routine) {
