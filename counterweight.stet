@@ -10,7 +10,7 @@ import ./src/anchors { Reading }
 import ./src/cues { Cue, Outcome, Sheet }
 import ./src/line { Line }
 import ./src/performers
-import ./src/refusal { Refusal, check, check_not_negative, check_positive }
+import ./src/refusal { Refusal, check, check_not_negative, check_positive, is_positive }
 import ./src/rig { Rig, Rope }
 import ./src/simulation { Event, Frame, Hazard, Simulation }
 
@@ -52,6 +52,9 @@ const max_substep_rate = 1_000_000.0
 
 // Simulates an act from start to end. The same act always gives the same report.
 export fn rehearse(act: Act) -> Report fails Refusal {
+  // An act is refused if it makes no sense, and for no other reason.
+  claim succeeds == act.makes_sense()
+
   claim if succeeds and result.cut_short is none { result.frames.size == act.ticks }
 
   // A rope only pulls, and slack rope carries exactly zero tension.
@@ -198,6 +201,18 @@ export fn fitted_rope_length(rig: Rig, tension: F64) -> F64 fails Refusal {
   Line(any_length).path / (1.0 + tension / rig.rope.stiffness)
 }
 
+spec fn Act.makes_sense(self) -> Bool {
+  @rig.makes_sense()
+    and @ticks >= 0
+    and (every cue in @cues { cue.makes_sense() })
+    and @has_countable_substeps()
+}
+
+spec fn Act.has_countable_substeps(self) -> Bool {
+  rate = simulation.substep_rate(@rig)
+  is_positive(@tick_seconds) and rate <= 1e6 and (@tick_seconds * rate).ceil().to_int(1) is not none
+}
+
 // A cue that was done was done in its window, and one to let go only where its conditions held.
 spec fn is_justified(cue: Cue, outcome: Outcome, frames: [Frame]) -> Bool {
   :done(tick) = outcome else return true
@@ -224,6 +239,7 @@ fn missed(outcomes: [Outcome]) -> List<Int> {
 }
 
 fn substeps_per_tick(act: Act) -> Int fails Refusal {
+  claim succeeds == act.has_countable_substeps()
   claim if succeeds { result >= 1 }
 
   check_positive(act.tick_seconds, "tick_seconds")

@@ -2,7 +2,9 @@
 
 import ./landing { Condition, Landing }
 import ./performers { Climb, Grip }
-import ./refusal { Refusal, check, check_not_negative, check_positive }
+import ./refusal {
+  Refusal, check, check_not_negative, check_positive, is_not_negative, is_positive,
+}
 import ./rig { Vector, check_velocity }
 import ./simulation { Frame, Simulation }
 
@@ -43,7 +45,18 @@ pub type Miss =
 // A cue was done at the start of a tick, or it was missed.
 pub type Outcome = done(Int) | missed(Miss)
 
+pub spec fn Cue.makes_sense(self) -> Bool {
+  0 <= @tick <= @deadline and match @move {
+    :climb(climb) => is_not_negative(climb.height) and is_positive(climb.speed)
+    :jump(velocity) => velocity.length() <= 100.0 and velocity.z > 0.0
+    :let_go(landing) => landing.makes_sense()
+    :hold | :drop => true
+  }
+}
+
 pub fn Cue.check(self, name: Str) fails Refusal {
+  claim succeeds == @makes_sense()
+
   check(@tick >= 0, "{name}.tick", "0 or more")
   check(@deadline >= @tick, "{name}.deadline", "its tick or later")
   match @move {

@@ -95,6 +95,15 @@ pub fn Landing.first_unmet(self, frame: Frame) -> Condition? {
   none
 }
 
+pub spec fn Landing.makes_sense(self) -> Bool {
+  @x.is_finite()
+    and @y.is_finite()
+    and @radius >= 0.0
+    and @max_height >= 0.0
+    and @max_speed >= 0.0
+    and @max_tension >= 0.0
+}
+
 pub fn Landing.check(self, name: Str) fails Refusal {
   check(@x.is_finite(), "{name}.x", "finite")
   check(@y.is_finite(), "{name}.y", "finite")

@@ -23,3 +23,7 @@ pub fn check_positive(value: F64, field: Str) fails Refusal {
 pub fn check_not_negative(value: F64, field: Str) fails Refusal {
   check(value.is_finite() and value >= 0.0, field, "a finite number, 0 or more")
 }
+
+pub spec fn is_positive(value: F64) -> Bool { 0.0 < value < F64.infinity() }
+
+pub spec fn is_not_negative(value: F64) -> Bool { 0.0 <= value < F64.infinity() }

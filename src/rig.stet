@@ -4,7 +4,9 @@
 // harness is when its wearer stands on the stage.
 
 import vectors { Vec3 }
-import ./refusal { Refusal, check, check_not_negative, check_positive }
+import ./refusal {
+  Refusal, check, check_not_negative, check_positive, is_not_negative, is_positive,
+}
 
 pub type Vector = Vec3<F64>
 
@@ -81,7 +83,49 @@ pub fn check_velocity(velocity: Vector, field: Str) fails Refusal {
   check(velocity.length() <= top_speed, field, "at most {top_speed} m/s")
 }
 
+pub spec fn Rig.makes_sense(self) -> Bool {
+  @pulleys.size >= 1
+    and (every pulley in @pulleys {
+      is_place(pulley.position) and 0.0 < pulley.efficiency <= 1.0 and is_positive(pulley.limit)
+    })
+    and (every index in 1..@pulleys.size {
+      (@pulleys[index].position - @pulleys[index - 1].position).length() > 0.0
+    })
+    and @rope.makes_sense()
+    and @flyer.makes_sense()
+    and @climber.makes_sense()
+    and is_clear_of(@flyer.position, @pulleys[0])
+    and is_clear_of(@climber.position, @pulleys[@pulleys.size - 1])
+}
+
+spec fn Rope.makes_sense(self) -> Bool {
+  is_positive(@length)
+    and is_positive(@stiffness)
+    and is_not_negative(@damping)
+    and is_positive(@limit)
+}
+
+spec fn Flyer.makes_sense(self) -> Bool {
+  is_positive(@mass)
+    and is_place(@position)
+    and @velocity.length() <= 100.0
+    and is_not_negative(@traction)
+    and is_positive(@harness_limit)
+}
+
+spec fn Climber.makes_sense(self) -> Bool {
+  is_positive(@mass)
+    and is_place(@position)
+    and is_not_negative(@strength)
+    and is_positive(@acceleration)
+    and is_positive(@harness_limit)
+    and is_positive(@ladder_limit)
+}
+
+spec fn is_place(position: Vector) -> Bool { position.is_finite() and position.z >= 0.0 }
+
 pub fn Rig.check(self) fails Refusal {
+  claim succeeds == @makes_sense()
   claim if succeeds { @pulleys.size >= 1 }
 
   check(not @pulleys.is_empty(), "pulleys", "a list of at least one")
