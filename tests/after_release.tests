@@ -6,7 +6,7 @@ import /src/landing { Landing }
 import /src/performers { Climb }
 import /src/rig { Vector, gravity }
 import /src/samples { any_landing, readme_rig }
-import ./scenes { Mat, Routine }
+import ./scenes { Mat, Drawn }
 
 data Aftermath {
   // Where and how fast the flyer came down.
@@ -61,11 +61,11 @@ fn release(act: Act, tick: Int, deadline: Int, landing: Landing) -> Int? {
 type Percent = Int where 0 <= it <= 100
 
 test "after any release, the flyer lands as was stated and the climber doesn't fall" (
-  routine: Routine,
+  drawn: Drawn,
   mat: Mat,
   start: Percent,
 ) {
-  (act, landing) = (routine.act(), mat.landing())
+  (act, landing) = (drawn.act(), mat.landing())
   tick = release(act, act.ticks * start / 100, act.ticks, landing) else return
   after = aftermath(act, tick) else return
   expect after.speed <= landing.max_speed + speed_tolerance
@@ -96,10 +96,10 @@ fn expect_exact_verdict(act: Act, tick: Int) {
 }
 
 test "on any tick, the flyer may let go just if what would really follow is allowed" (
-  routine: Routine,
+  drawn: Drawn,
   start: Percent,
 ) {
-  act = routine.act()
+  act = drawn.act()
   expect_exact_verdict(act, act.ticks * start / 100)
 }
 

@@ -5,7 +5,7 @@ import /src/cues { Cue, Move }
 import /src/performers { Climb }
 import /src/samples { readme_rig }
 import /src/simulation
-import ./scenes { Hanging, Mat, Routine, Scene }
+import ./scenes { Hanging, Mat, Drawn, Scene }
 
 // Whether two runs' peaks agree to within 1%, or 5 N for a small load.
 fn have_same_peaks(one: Act, other: Act) -> Bool {
@@ -98,10 +98,10 @@ fn before_borderline_hold(act: Act) -> Act {
 }
 
 test "whatever the cues, peaks are within 1% of those from substeps a tenth as long" (
-  routine: Routine,
+  drawn: Drawn,
 ) {
   set_time_limit(300s)
-  act = while_predictable(before_borderline_hold(as_performed(routine.act())))
+  act = while_predictable(before_borderline_hold(as_performed(drawn.act())))
   expect have_same_peaks(act, in_slow_motion(act))
 }
 

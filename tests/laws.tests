@@ -3,7 +3,7 @@
 import /counterweight { Act, rehearse }
 import /src/rig { Rig, Vector, gravity }
 import /src/simulation { Frame }
-import ./scenes { Hanging, Routine, Scene, climber_move, path }
+import ./scenes { Hanging, Drawn, Scene, climber_move, path }
 
 fn stretch(rig: Rig, frame: Frame) -> F64 {
   path(rig, frame.flyer.position, frame.climber.position) - rig.rope.length
@@ -45,8 +45,8 @@ test "nobody gains energy, and rope with length to spare has no tension" (scene:
   expect_passive_rope(scene)
 }
 
-test "whatever the cues, energy only comes from a climb or a jump" (routine: Routine) {
-  act = routine.act()
+test "whatever the cues, energy only comes from a climb or a jump" (drawn: Drawn) {
+  act = drawn.act()
   report = rehearse(act)
   var allowed = energy(act.rig, rehearse(Act { ..act, ticks: 1, cues: [] }).frames[0])
   for tick, frame in report.frames {
@@ -72,9 +72,9 @@ test "whatever the cues, energy only comes from a climb or a jump" (routine: Rou
 }
 
 test "whatever the cues, the loads are enough to account for how each performer moves" (
-  routine: Routine,
+  drawn: Drawn,
 ) {
-  act = routine.act()
+  act = drawn.act()
   report = rehearse(act)
   for tick in 1..report.frames.size {
     (before, after, loads) = (report.frames[tick - 1], report.frames[tick], report.loads[tick - 1])
@@ -140,8 +140,11 @@ test "repeated hard catches on steel keep their energy" {
   })
 }
 
-test "an anchor has overloads exactly when its peak is over its limit" (routine: Routine) {
-  report = rehearse(each(routine.scene.act(), routine.act()))
+test "an anchor has overloads exactly when its peak is over its limit" (
+  scene: Scene,
+  drawn: Drawn,
+) {
+  report = rehearse(each(scene.act(), drawn.act()))
   for peak in report.peaks {
     expect report.overloads.has(peak) == (peak.load > peak.limit)
     expect report.overloads.any(overload => overload.anchor == peak.anchor)

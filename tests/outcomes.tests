@@ -5,7 +5,7 @@ import /src/cues { Cue, Outcome }
 import /src/performers { Climb }
 import /src/rig { gravity }
 import /src/simulation { Frame }
-import ./scenes { Routine, climber_move }
+import ./scenes { Drawn, climber_move }
 
 // `later` is the cues that are listed after this one.
 fn climb_outcome(cue: Cue, climb: Climb, later: [Cue], frames: [Frame]) -> Outcome {
@@ -22,8 +22,8 @@ fn climb_outcome(cue: Cue, climb: Climb, later: [Cue], frames: [Frame]) -> Outco
   :missed(:not_arrived)
 }
 
-test "each cue's outcome is the one that the paths show" (routine: Routine, ends_early: Bool) {
-  var act = routine.act()
+test "each cue's outcome is the one that the paths show" (drawn: Drawn, ends_early: Bool) {
+  var act = drawn.act()
   if ends_early { act.ticks /= 2 }
   report = rehearse(act)
   frames = report.frames
@@ -60,8 +60,8 @@ test "each cue's outcome is the one that the paths show" (routine: Routine, ends
   expect report.missed_cues == missed
 }
 
-test "the climber does what the latest cue says, as far as strength allows" (routine: Routine) {
-  act = routine.act()
+test "the climber does what the latest cue says, as far as strength allows" (drawn: Drawn) {
+  act = drawn.act()
   climber = act.rig.climber
   report = rehearse(act)
   for tick in 0..report.frames.size - 1 {
@@ -87,9 +87,9 @@ test "the climber does what the latest cue says, as far as strength allows" (rou
   }
 }
 
-test "cues for different ticks may be listed in any order" (routine: Routine) {
+test "cues for different ticks may be listed in any order" (drawn: Drawn) {
   // With no patience, two cues are only due together if they have the same tick.
-  var act = routine.act()
+  var act = drawn.act()
   for edit cue in act.cues {
     if cue.move is not :climb(_) { cue.deadline = cue.tick }
   }

@@ -1,5 +1,6 @@
 // The rigs and cues that generated tests draw.
 
+import random { Rng }
 import vectors { vec3 }
 import /counterweight { Act }
 import /src/cues { Cue, Move }
@@ -121,6 +122,62 @@ pub fn Mat.landing(self) -> Landing {
     :small => Landing { ..any_landing, x: 1.0, y: -0.5, radius: 2.5 }
     :unloaded => Landing { ..any_landing, max_tension: 100.0 }
     :reckless => Landing { ..any_landing, allows_falling_climber: true }
+  }
+}
+
+// Generated values lean toward small numbers, so few of their cues get time to take effect. A busy
+// routine draws every value evenly, from a seed.
+pub type Drawn = small(Routine) | busy(u64)
+
+pub fn Drawn.act(self) -> Act {
+  match self {
+    :small(routine) => routine.act()
+    :busy(seed) => {
+      var rng = random.new(seed)
+      draw_routine(edit rng).act()
+    }
+  }
+}
+
+fn draw_routine(edit rng: Rng) -> Routine {
+  Routine {
+    scene: draw_scene(edit rng),
+    build: Build.all[rng.below(Build.all.size)],
+    acceleration: rng.between(1, 8),
+    steps: List.filled_by(rng.between(2, 6), _ => Step {
+      wait: rng.between(0, 12),
+      patience: rng.between(0, 30),
+      figure: draw_figure(edit rng),
+    }),
+  }
+}
+
+fn draw_scene(edit rng: Rng) -> Scene {
+  Scene {
+    pulleys: List.filled_by(rng.between(1, 4), _ => Hanging {
+      x: rng.between(-6, 6),
+      y: rng.between(-6, 6),
+      loss_percent: rng.between(0, 30),
+    }),
+    cord: Cord.all[rng.below(Cord.all.size)],
+    is_damped: rng.chance(0.7),
+    slack_decimetres: rng.between(0, 15),
+    flyer_mass: rng.between(30, 130),
+    flyer_height: rng.between(0, 9),
+    flyer_speed: (rng.between(-6, 6), rng.between(-6, 6), rng.between(-6, 6)),
+    climber_mass: rng.between(30, 130),
+    climber_height: rng.between(0, 9),
+    drop_tick: 0,
+  }
+}
+
+fn draw_figure(edit rng: Rng) -> Figure {
+  match rng.below(6) {
+    0 | 1 => :climb(rng.between(0, 10), rng.between(1, 4))
+    2 => :hold
+    3 => :drop
+    4 => :jump(rng.between(-6, 6), rng.between(-6, 6), rng.between(1, 4))
+    else => :let_go(Mat.all[rng.below(Mat.all.size)])
   }
 }
 
