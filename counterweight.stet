@@ -57,6 +57,11 @@ export fn rehearse(act: Act) -> Report fails Refusal {
 
   claim if succeeds and result.cut_short is none { result.frames.size == act.ticks }
 
+  // An act that met a hazard never looks finished, even if that was in its last tick.
+  claim if succeeds and result.cut_short is none {
+    every Simulation.hazard returned hazard { hazard is none }
+  }
+
   // A rope only pulls, and slack rope carries exactly zero tension.
   claim if succeeds {
     every frame in result.frames { frame.has_honest_rope() }
@@ -95,9 +100,12 @@ export fn rehearse(act: Act) -> Report fails Refusal {
 
   // No frame shows a tension that's left out of its tick's loads, or those of the tick before.
   claim if succeeds {
-    every tick, frame in result.frames {
-      frame.is_counted_in(result.loads[tick])
-        and (tick == 0 or frame.is_counted_in(result.loads[tick - 1]))
+    every tick, frame in result.frames { frame.is_counted_in(result.loads[tick]) }
+  }
+
+  claim if succeeds {
+    every tick in 1..result.frames.size {
+      result.frames[tick].is_counted_in(result.loads[tick - 1])
     }
   }
 

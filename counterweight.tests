@@ -76,6 +76,27 @@ test "running into a pulley cuts the act short" {
   expect rehearse(act).cut_short == :climber_hit_pulley
 }
 
+test "a hit counts in the middle of a long tick, and in the act's last" {
+  (tick_seconds, ticks) = each((1.0, 1), (1.0, 2), (0.01, 57))
+  var act = Act { ..plain_act(ticks), tick_seconds }
+  act.rig.flyer.velocity.z = 20.0
+  expect rehearse(act).cut_short == :flyer_hit_pulley
+}
+
+test "either performer's fall cuts the act short as it passes 100 m/s" {
+  var act = plain_act(1100)
+  act.rig.rope.length = 2000.0
+  act.cues = [Cue { tick: 0, deadline: 0, move: :drop }]
+  if each(true, false) {
+    act.rig.flyer.position.z = 1000.0
+  } else {
+    act.rig.climber.position.z = 1000.0
+  }
+
+  report = rehearse(act)
+  expect report.cut_short == :too_fast and report.frames.size == 1020
+}
+
 test "a rope that's far too short cuts the act short, and isn't passed off as a path" {
   var act = plain_act(500)
   act.rig.rope.length = 2.0

@@ -2,7 +2,7 @@
 
 import ./line { Line }
 import ./performers { Grip, Motion }
-import ./rig { Rig, Vector, clearance, is_clear_of, top_speed }
+import ./rig { Pulley, Rig, Vector, clearance, is_clear_of, top_speed }
 
 // The state of the act as a tick begins. That tick's moves have been made, apart from letting go,
 // which is decided by looking at this frame.
@@ -193,9 +193,17 @@ pub fn Simulation.run_tick(
       }
   }
 
+  // A tick that ends with no hazard was checked for one after each substep, and had none.
+  claim if @hazard() is none and substeps >= 1 { Simulation.hazard.calls.size == substeps }
+  claim if @hazard() is none {
+    every Simulation.hazard returned hazard { hazard is none }
+  }
+
   var loads = copy opening, highest = copy opening
   for substep in 0..substeps {
     invariant substep == 0 or counts_line(highest, @line)
+    invariant every Line.follow(line) returned _ { counts_line(highest, line) }
+    invariant Simulation.hazard.calls.size == substep
 
     is_landing =
       @flyer.is_about_to_land(substep_seconds) or @climber.is_about_to_land(substep_seconds)
@@ -203,6 +211,7 @@ pub fn Simulation.run_tick(
     seconds = substep_seconds / F64(pieces)
     for piece in 0..pieces {
       invariant piece == 0 or counts_line(highest, @line)
+      invariant every Line.follow(line) returned _ { counts_line(highest, line) }
 
       @accelerate(seconds / 2.0, edit loads)
       raise(edit highest, loads)
@@ -279,6 +288,10 @@ fn Simulation.drift(edit self, tick: Int, seconds: F64, edit events: List<Event>
 }
 
 pub fn Simulation.hazard(self) -> Hazard? {
+  claim (result is none)
+    == (is_in_bounds(@flyer, @line.pulleys[0])
+      and is_in_bounds(@climber, @line.pulleys[@line.pulleys.size - 1]))
+
   // This is written so that a speed that isn't a number counts too.
   if not (@flyer.velocity.length() <= top_speed and @climber.velocity.length() <= top_speed) {
     return :too_fast
@@ -288,4 +301,8 @@ pub fn Simulation.hazard(self) -> Hazard? {
   if not is_clear_of(@flyer.position, pulleys[0]) { return :flyer_hit_pulley }
   if not is_clear_of(@climber.position, pulleys[pulleys.size - 1]) { return :climber_hit_pulley }
   none
+}
+
+spec fn is_in_bounds(performer: Motion, pulley: Pulley) -> Bool {
+  performer.velocity.length() <= 100.0 and (performer.position - pulley.position).length() >= 0.25
 }
