@@ -150,6 +150,7 @@ pub fn Line.climber_tension(self) -> F64 { @runs[@runs.size - 1].tension }
 
 pub fn Line.highest_tension(self) -> F64 {
   claim result.is_nan() or every run in @runs { run.tension <= result }
+  claim result == 0.0 or any run in @runs { identical(run.tension, result) }
 
   var highest = 0.0
   for run in @runs { highest = max(highest, run.tension) }

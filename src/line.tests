@@ -68,3 +68,28 @@ test "a rope that starts stretched has one tension throughout" {
   line = Line(rig)
   expect line.flyer_tension().is_near(1000.0, 1e-6) and line.climber_tension().is_near(1000.0, 1e-6)
 }
+
+test "each pulley has its own friction, and carries its own two spans" {
+  // The rope goes up, and then makes four right angles on its way down to the climber.
+  var rig = plain_rig()
+  rig.pulleys = [
+    Pulley { position: vec3(0.0, 0.0, 12.0), efficiency: 0.9, limit: 1.0 },
+    Pulley { position: vec3(3.0, 3.0, 12.0), efficiency: 0.6, limit: 1.0 },
+    Pulley { position: vec3(3.0, 3.0, 14.0), efficiency: 1.0, limit: 1.0 },
+    Pulley { position: vec3(6.0, 0.0, 14.0), efficiency: 0.8, limit: 1.0 },
+  ]
+
+  rig.rope.length = 18.0 + 2.0 * F64(18.0).sqrt()
+  var line = Line(rig)
+  line.lower_flyer(0.1)
+  var tension = line.flyer_tension()
+  expect tension > 500.0
+  for index, pulley in rig.pulleys {
+    drag = F64(0.5).sqrt() * (1.0 - pulley.efficiency) / (1.0 + pulley.efficiency)
+    next = tension * (1.0 - drag) / (1.0 + drag)
+    expect line.pull_on_pulley(index).length().is_near(tension.hypot(next), 1e-6)
+    tension = next
+  }
+
+  expect line.climber_tension().is_near(tension, 1e-6)
+}

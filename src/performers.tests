@@ -112,3 +112,33 @@ test "a hold from 0.1 m/s stops evenly in 0.05 s, and so needs 2.5 mm" {
   expect run_climber(edit motion, grip, 0.0, 5000.0, 51).is_near(80.0 * (gravity + 2.0), 1e-6)
   expect motion.velocity.z == 0.0 and motion.is_standing() != has_room
 }
+
+test "a climber who is torn from a gentle hold stops again with full strength" {
+  var motion = Motion { ..at_rest(5.0), velocity: vec3(0.0, 0.0, 1.0) }
+  expect run_climber(edit motion, :settling(0.01), 0.0, 2000.0, 100) == 2000.0
+  expect motion.velocity.z == 0.0
+}
+
+test "a weak climber's descent is secure just when it would stop short of the stage" {
+  climber = Climber { ..plain_rig().climber, strength: 860.0, acceleration: each(2.0, 30.0) }
+  (speed, velocity) = (each(2.0, 9.0), vec3(0.0, 0.0, each(-1.0, 0.0, 2.0)))
+
+  // See how far a descent of 3 m overshoots, when there's plenty of room.
+  var motion = Motion { ..at_rest(103.0), velocity }, overshoot = 0.0
+  for _ in 0..15_000 {
+    _ = accelerate_climber(
+      edit motion,
+      climber,
+      :climbing(Climb { height: 100.0, speed }),
+      Vector.zero(),
+      step,
+    )
+    _ = motion.drift(step)
+    overshoot = max(overshoot, 100.0 - motion.position.z)
+  }
+
+  for height in [0.98 * overshoot, 1.02 * overshoot] {
+    start = Motion { ..at_rest(height + 3.0), velocity }
+    expect is_secure(start, climber, :climbing(Climb { height, speed })) == (height > overshoot)
+  }
+}

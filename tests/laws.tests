@@ -151,3 +151,21 @@ test "an anchor has overloads exactly when its peak is over its limit" (
       == (peak.load > peak.limit)
   }
 }
+
+test "each slackening and catch is an event, and there are none once the flyer has let go" (
+  drawn: Drawn,
+) {
+  // Half a centimetre more rope means that it starts out plainly slack.
+  var act = drawn.act()
+  act.rig.rope.length += 0.005
+  report = rehearse(act)
+  var is_taut = false
+  for tick, frame in report.frames {
+    if frame.is_attached { expect is_taut == (frame.slack == 0.0) }
+    for event in report.events {
+      if event.tick != tick or event.kind is :flyer_landed | :climber_landed { continue }
+      expect frame.is_attached and is_taut == (event.kind is :went_slack)
+      is_taut = not is_taut
+    }
+  }
+}

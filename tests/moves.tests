@@ -69,6 +69,13 @@ test "the ladder's load counts in the tick on which the climber steps off" {
   expect loads[tick][2].is_near(80.0 * gravity, 1e-6) and loads[tick + 1][2] == 0.0
 }
 
+test "the ladder starts with the climber's share of the rope's pull, and not the flyer's" {
+  var act = standing_act(1, [at(0, :drop)])
+  act.rig.flyer.position = vec3(0.0, 5.0, 0.0)
+  act.rig.rope.length = 23.0 / (1.0 + 300.0 / act.rig.rope.stiffness)
+  expect rehearse(act).loads[0][2].is_near(80.0 * gravity - 300.0, 1e-6)
+}
+
 test "a climber who drops all the way is reported hitting the stage" {
   report = rehearse(standing_act(360, [at(0, :drop)]))
   landings = report.events.filter(event => event.kind is :climber_landed)
