@@ -118,8 +118,6 @@ pub fn overloads(ratings: [Rating], loads: [List<F64>]) -> List<Reading> {
 
   var found = List<Reading>()
   for tick, row in loads {
-    invariant is_in_order(found) and every reading in found { reading.tick < tick }
-
     for index, rating in ratings {
       invariant is_in_order(found) and every reading in found { reading.is_before(tick, index) }
 
