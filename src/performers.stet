@@ -215,7 +215,9 @@ fn Climb.fastest_descent(self, motion: Motion, climber: Climber) -> F64 {
   var above = motion.position.z + motion.velocity.z.powi(2) / (2.0 * downward) - @height
   if motion.position.z < @height {
     // A climb up can overshoot too, and then has to come back down.
-    above = max(above, @speed.powi(2) / (2.0 * downward) - slowing_distance(@speed, climber))
+    gained = 2.0 * max(full_braking(climber), 0.0) * (@height - motion.position.z)
+    rising = min((motion.velocity.z.powi(2) + gained).sqrt(), @speed)
+    above = max(above, rising.powi(2) / (2.0 * downward) - slowing_distance(rising, climber))
   }
 
   // Solve for the speed at which gathering it and losing it take up that distance between them.

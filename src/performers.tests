@@ -142,3 +142,9 @@ test "a weak climber's descent is secure just when it would stop short of the st
     expect is_secure(start, climber, :climbing(Climb { height, speed })) == (height > overshoot)
   }
 }
+
+test "a speed that a climb could never reach doesn't count against the climber" {
+  climber = Climber { ..plain_rig().climber, acceleration: each(2.0, 1000.0) }
+  climb = Climb { height: each(3.0, 7.0), speed: each(100.0, 1e300) }
+  expect is_secure(at_rest(5.0), climber, :climbing(climb))
+}
