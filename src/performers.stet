@@ -137,7 +137,7 @@ fn Grip.wanted_velocity(self, motion: Motion, climber: Climber, seconds: F64) ->
 
       change = climber.acceleration * seconds
       speed = min(stoppable, climb.speed)
-      gathered = motion.velocity.z.abs() + speed * seconds / quickest_start
+      gathered = motion.velocity.z.abs() + speed * (seconds / quickest_start)
       ideal = min(speed, gathered).copysign(to_go)
       ideal.clamp(motion.velocity.z - change, motion.velocity.z + change)
     }

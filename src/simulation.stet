@@ -133,7 +133,8 @@ pub spec fn Simulation.carries(self, loads: [F64]) -> Bool {
     }
 }
 
-fn Simulation.measure(self, edit loads: [F64]) {
+// This runs twice in each substep, where a call would cost about 4%.
+inline fn Simulation.measure(self, edit loads: [F64]) {
   require loads.size == 4 + @line.pulleys.size
 
   claim @carries(loads)
