@@ -17,7 +17,8 @@
 ## Rules that must always hold
 1. The rope never pushes anyone, and slack rope carries exactly zero tension.
 2. The flyer never lets go until the cue's landing conditions hold, and lets go as soon as they do.
-3. Every overload is reported with its tick and anchor, even if it lasts for one substep.
+3. Every overload is reported with its tick and anchor, even if it lasts for one substep, and none
+   is reported that didn't happen.
 4. An anchor's peak is never less than a load that it carried, and a catch is as hard as physics says.
 5. No cue disappears. Each is either done between its tick and its deadline, or reported as missed.
 6. Nobody gains energy from the rope or the pulleys.
