@@ -1,18 +1,7 @@
 # Notes
 
 ## Open questions
-- **Who lets go?** The spec doesn't say. Here it's the flyer who lets go of the rope. The climber's
-  `drop` off the ladder has no landing conditions, and happens on its tick.
-- **How long does a cue to let go wait?** Until a deadline that the caller gives. Then it's missed,
-  and the flyer stays on the rope.
-- **Do later cues wait behind it?** No, since the music doesn't. So a `drop` that was planned for
-  after the release still happens if the release is missed, and the report shows what follows.
-- **How hard is a slow grab?** A `hold` from over 0.1 m/s puts the climber's full strength on the
-  ladder, which errs high. From less, as just after a climb, the climber comes evenly to rest in
-  0.05 s. So the ladder's load jumps at that speed. A model of the arms would smooth it, and lower it.
-- **Is a hard landing a finding?** No, since an act gives no limit for one. It's an event with its
-  speed. So a climber who hits the stage with the flyer still on the rope leaves `has_findings` false.
-- **What is an anchor?** Each pulley, the ladder, both harnesses, and the rope itself.
+None.
 
 ## Rules that must always hold
 1. The rope never pushes anyone, and slack rope carries exactly zero tension.
@@ -25,6 +14,15 @@
 7. A rig that makes no sense is refused, and an act that was cut short never looks finished.
 
 ## Other rules
+- It's the flyer who lets go. The climber's `drop` has no landing conditions, and happens on its tick.
+- A cue to let go waits until its deadline. Then it's missed, and the flyer stays on the rope.
+- Later cues don't wait behind it. So a `drop` that was planned for after the release still happens if
+  the release is missed, and the report shows what follows.
+- A `hold` from over 0.1 m/s counts the climber's full strength on the ladder. From less, as just after
+  a climb, the climber comes evenly to rest in 0.05 s.
+- A landing is an event and not a finding, however hard. So a climber who hits the stage leaves
+  `has_findings` false.
+- The anchors are each pulley, the ladder, both harnesses, and the rope itself.
 - The climber starts out holding the ladder, and the ladder has no top. It takes any sideways pull,
   even while the climber drops along it.
 - Cues for one tick run in the order that they're listed, but letting go is judged last. Its
