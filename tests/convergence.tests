@@ -1,11 +1,11 @@
 // Checks that peaks come from the act, and not from the length of its ticks or substeps.
 
 import /counterweight { Act, rehearse }
-import /src/cues { Cue, Move }
+import /src/cues { Cue }
 import /src/performers { Climb }
 import /src/samples { readme_rig }
 import /src/simulation
-import ./scenes { Hanging, Mat, Drawn, Scene }
+import ./scenes { Hanging, Drawn, Scene, as_performed, with_ticks_split }
 
 // Whether two runs' peaks agree to within 1%, or 5 N for a small load.
 fn have_same_peaks(one: Act, other: Act) -> Bool {
@@ -25,9 +25,7 @@ fn has_no_higher_peak(one: Act, other: Act) -> Bool {
 fn in_slow_motion(act: Act) -> Act {
   rate = simulation.substep_rate(act.rig)
   pieces = (act.tick_seconds * rate * 10.0).ceil().to_int() else panic("the rate is small")
-  cues =
-    act.cues.map(cue => Cue { ..cue, tick: cue.tick * pieces, deadline: cue.deadline * pieces })
-  Act { ..act, tick_seconds: act.tick_seconds / F64(pieces), ticks: act.ticks * pieces, cues }
+  with_ticks_split(act, pieces)
 }
 
 // An undamped rope bounces on and on, and each bounce magnifies the last one's error, without limit
@@ -64,23 +62,6 @@ test "a catch that's ended by the climber hitting the stage is measured as close
   }.act()
 
   expect have_same_peaks(act, in_slow_motion(act))
-}
-
-// A jump or a release waits for a tick, so it would come sooner with shorter ones. This pins each
-// to the tick on which it was done.
-fn as_performed(act: Act) -> Act {
-  var cues = List<Cue>()
-  for index, outcome in rehearse(act).outcomes {
-    cue = act.cues[index]
-    if cue.move is :climb(_) | :hold | :drop {
-      cues.push(cue)
-    } else if outcome is :done(tick) {
-      move: Move = if cue.move is :let_go(_) { :let_go(Mat.reckless.landing()) } else { cue.move }
-      cues.push(Cue { tick, deadline: tick + 1, move })
-    }
-  }
-
-  Act { ..act, cues }
 }
 
 // A hold takes full strength from over 0.1 m/s, and is gentle from less. A move's timing is only

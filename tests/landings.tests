@@ -3,10 +3,11 @@
 import vectors { vec3 }
 import /counterweight { Act, Report, fitted_rope_length, rehearse }
 import /src/cues { Cue }
-import /src/performers { Climb }
-import /src/rig { Rig }
+import /src/performers { Climb, Motion }
+import /src/rig { Rig, gravity }
 import /src/samples { readme_rig }
 import /src/simulation { Event, EventKind }
+import ./scenes { Drawn, as_performed, with_ticks_split }
 
 fn landings(report: Report) -> List<Event> {
   report.events.filter(event => event.kind is :flyer_landed | :climber_landed)
@@ -93,4 +94,96 @@ test "a flyer who starts 0.5 mm above the stage lands" {
   var rig = readme_rig()
   rig.flyer.position.z = 0.0005
   expect_landings(fitted_act(rig, 1.0, []), [(:flyer_landed, 0, 0.10)])
+}
+
+// What one performer did in a substep.
+data Stride {
+  from: Motion,
+  to: Motion,
+  // The most that gravity, the rope and the ladder could have changed the velocity, in m/s.
+  kick: F64,
+  // The speed of each landing that's listed in it.
+  impacts: List<F64>,
+}
+
+// The act's ticks have to be one substep long, so that its frames show the whole path.
+fn strides(act: Act, report: Report, kind: EventKind) -> List<Stride> {
+  listed = report.events.filter(event => event.kind == kind)
+  List.filled_by(report.frames.size - 1, tick => {
+    (from, to, loads) = (report.frames[tick], report.frames[tick + 1], report.loads[tick])
+    impacts = listed.filter(event => event.tick == tick).map(event => event.speed)
+    if kind is :flyer_landed {
+      kick = (gravity + loads[0] / act.rig.flyer.mass) * act.tick_seconds
+      Stride { from: from.flyer, to: to.flyer, kick, impacts }
+    } else {
+      kick = (gravity + (loads[1] + loads[2]) / act.rig.climber.mass) * act.tick_seconds
+      Stride { from: from.climber, to: to.climber, kick, impacts }
+    }
+  })
+}
+
+fn expect_a_landing_for_each_touchdown(path: [Stride], seconds: F64) {
+  // Whether the performer has started above the stage or been over 1 mm, and not landed since.
+  var is_aloft = path.first() is some(first) and first.from.position.z > 0.0
+  for stride in path {
+    is_aloft = is_aloft or stride.from.position.z > 0.001
+
+    // A performer can touch the stage and leave it within a substep, so the heights that the forces
+    // allow count too.
+    coasted = stride.from.position.z + stride.from.velocity.z * seconds
+    must_touch = stride.to.position.z == 0.0 or coasted + stride.kick * seconds < 0.0
+    may_touch = min(stride.from.position.z, coasted) - stride.kick * seconds <= 0.0
+
+    if is_aloft and must_touch { expect not stride.impacts.is_empty() }
+    for speed in stride.impacts {
+      expect is_aloft and may_touch
+      expect speed.is_near(stride.from.velocity.length(), stride.kick)
+      is_aloft = false
+    }
+  }
+}
+
+fn expect_landings_to_match_paths(act: Act) {
+  substeps = (act.tick_seconds * simulation.substep_rate(act.rig)).ceil().to_int()
+    else panic("the rate is small")
+  close_up = with_ticks_split(as_performed(act), substeps)
+  report = rehearse(close_up)
+  for kind in [EventKind.flyer_landed, :climber_landed] {
+    expect_a_landing_for_each_touchdown(strides(close_up, report, kind), close_up.tick_seconds)
+  }
+
+  // The act's own ticks hide most of that path, and give the same landings.
+  expect landings(rehearse(act))
+    == landings(report).map(event => Event { ..event, tick: event.tick / substeps })
+}
+
+test "each touchdown in the paths is listed once, and no other landing is" (drawn: Drawn) {
+  set_time_limit(300s)
+  expect_landings_to_match_paths(drawn.act())
+}
+
+// The same routine within a few millimetres of the stage, where the 1 mm decides most landings.
+fn in_miniature(act: Act) -> Act {
+  (shrink, slow) = (0.0003, 0.06)
+  var rig = copy act.rig, cues = copy act.cues
+  spare = rig.rope.length - fitted_rope_length(rig, 0.0)
+  rig.flyer.position.z *= shrink
+  rig.flyer.velocity = rig.flyer.velocity * slow
+  rig.climber.position.z *= shrink
+  for edit cue in cues {
+    cue.move = match cue.move {
+      :climb(climb) => :climb(Climb { ..climb, height: climb.height * shrink })
+      :jump(velocity) => :jump(velocity * slow)
+      else => cue.move
+    }
+  }
+
+  // The shortest ropes start out bearing up to 500 N, and the longest are slack.
+  rig.rope.length = fitted_rope_length(rig, max(1.0 - spare, 0.0) * 500.0) + max(spare - 1.0, 0.0)
+  Act { ..act, rig, cues }
+}
+
+test "near the stage too, each touchdown is listed once, and no other landing is" (drawn: Drawn) {
+  set_time_limit(300s)
+  expect_landings_to_match_paths(in_miniature(drawn.act()))
 }

@@ -2,7 +2,7 @@
 
 import random { Rng }
 import vectors { vec3 }
-import /counterweight { Act }
+import /counterweight { Act, rehearse }
 import /src/cues { Cue, Move }
 import /src/landing { Landing }
 import /src/performers { Climb }
@@ -185,4 +185,28 @@ fn draw_figure(edit rng: Rng) -> Figure {
 pub fn climber_move(act: Act, tick: Int) -> Move {
   latest = act.cues.last_where(cue => cue.tick <= tick and cue.move is :climb(_) | :hold | :drop)
   latest?.move else :hold
+}
+
+// A jump or a release waits for a tick, so it would come sooner with shorter ones. This pins each
+// to the tick on which it was done.
+pub fn as_performed(act: Act) -> Act {
+  var cues = List<Cue>()
+  for index, outcome in rehearse(act).outcomes {
+    cue = act.cues[index]
+    if cue.move is :climb(_) | :hold | :drop {
+      cues.push(cue)
+    } else if outcome is :done(tick) {
+      move: Move = if cue.move is :let_go(_) { :let_go(Mat.reckless.landing()) } else { cue.move }
+      cues.push(Cue { tick, deadline: tick + 1, move })
+    }
+  }
+
+  Act { ..act, cues }
+}
+
+// The same act, with each tick cut into this many.
+pub fn with_ticks_split(act: Act, pieces: Int) -> Act {
+  cues =
+    act.cues.map(cue => Cue { ..cue, tick: cue.tick * pieces, deadline: cue.deadline * pieces })
+  Act { ..act, tick_seconds: act.tick_seconds / F64(pieces), ticks: act.ticks * pieces, cues }
 }
