@@ -12,6 +12,8 @@ None.
 5. No cue disappears. Each is either done between its tick and its deadline, or reported as missed.
 6. Nobody gains energy from the rope or the pulleys.
 7. A rig that makes no sense is refused, and an act that was cut short never looks finished.
+8. Each touchdown is listed exactly once, and none is listed that didn't happen.
+9. Nobody comes down to the stage from more than 1 mm without a landing in the report.
 
 ## Other rules
 - It's the flyer who lets go. The climber's `drop` has no landing conditions, and happens on its tick.

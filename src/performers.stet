@@ -49,15 +49,10 @@ pub fn Motion.is_about_to_land(self, seconds: F64) -> Bool {
   0.0 < @position.z <= -2.0 * @velocity.z * seconds
 }
 
-// Moves on at the present velocity, and returns true if that brings the performer down on the
-// stage.
-pub fn Motion.drift(edit self, seconds: F64) -> Bool {
-  was_in_the_air = @position.z > 0.0
+// Moves on at the present velocity, but not through the stage.
+pub fn Motion.drift(edit self, seconds: F64) {
   @position = @position + @velocity * seconds
-  if @position.z > 0.0 { return false }
-
-  @position.z = max(@position.z, 0.0)
-  was_in_the_air
+  if @position.z < 0.0 { @position.z = 0.0 }
 }
 
 // Changes the flyer's velocity by the forces that act over these seconds.

@@ -13,17 +13,18 @@ fn run_climber(edit motion: Motion, grip: Grip, lift: F64, strength: F64, ms: In
   for _ in 0..ms {
     load = accelerate_climber(edit motion, climber, grip, vec3(0.0, 0.0, lift), step)
     peak = max(peak, load.length())
-    _ = motion.drift(step)
+    motion.drift(step)
   }
 
   peak
 }
 
-test "coming down on the stage is noticed once" {
+test "a descent ends on the stage" {
   var motion = Motion { position: vec3(0.0, 0.0, 0.15), velocity: vec3(0.0, 0.0, -1.0) }
-  expect not motion.drift(0.1)
-  expect motion.drift(0.1) and motion.position.z == 0.0
-  expect not motion.drift(0.1) and motion.position.z == 0.0
+  for is_down in [false, true, true] {
+    motion.drift(0.1)
+    expect (motion.position.z == 0.0) == is_down
+  }
 }
 
 test "a standing flyer stays put until the pull beats traction or weight" {
@@ -133,7 +134,7 @@ test "a weak climber's descent is secure just when it would stop short of the st
       Vector.zero(),
       step,
     )
-    _ = motion.drift(step)
+    motion.drift(step)
     overshoot = max(overshoot, 100.0 - motion.position.z)
   }
 

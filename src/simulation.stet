@@ -1,5 +1,6 @@
 // Steps the performers and the rope together through time.
 
+import ./footing { Footing }
 import ./line { Line }
 import ./performers { Grip, Motion }
 import ./rig { Pulley, Rig, Vector, clearance, is_clear_of, top_speed }
@@ -55,6 +56,8 @@ pub type Simulation {
   pub readonly line: Line,
   flyer: Motion,
   pub readonly climber: Motion,
+  flyer_footing: Footing,
+  climber_footing: Footing,
   grip: Grip = :holding,
   // The force that was last on the ladder.
   on_ladder: Vector,
@@ -94,6 +97,8 @@ pub fn Simulation.new(rig: Rig) -> Simulation {
     line,
     flyer: Motion { position: rig.flyer.position, velocity: rig.flyer.velocity },
     climber: Motion { position: rig.climber.position, velocity: Vector.zero() },
+    flyer_footing: Footing(rig.flyer.position.z),
+    climber_footing: Footing(rig.climber.position.z),
   }
 }
 
@@ -272,11 +277,13 @@ fn Simulation.accelerate(edit self, seconds: F64, edit loads: [F64]) {
 }
 
 fn Simulation.drift(edit self, tick: Int, seconds: F64, edit events: List<Event>) {
-  if @flyer.drift(seconds) {
+  @flyer.drift(seconds)
+  if @flyer_footing.follow(@flyer) {
     events.push(Event { tick, kind: :flyer_landed, speed: @flyer.velocity.length() })
   }
 
-  if @climber.drift(seconds) {
+  @climber.drift(seconds)
+  if @climber_footing.follow(@climber) {
     events.push(Event { tick, kind: :climber_landed, speed: @climber.velocity.length() })
   }
 

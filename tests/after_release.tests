@@ -1,9 +1,10 @@
 // Checks each release against what really happens afterward. Nothing here calls a prediction.
 
+import vectors { vec3 }
 import /counterweight { Act, rehearse }
 import /src/cues { Cue }
 import /src/landing { Landing }
-import /src/performers { Climb }
+import /src/performers { Climb, Motion }
 import /src/rig { Vector, gravity }
 import /src/samples { any_landing, readme_rig }
 import ./scenes { Mat, Drawn }
@@ -32,22 +33,32 @@ fn aftermath(act: Act, tick: Int) -> Aftermath? {
 
   frames = report.frames[tick..]
   events = report.events.filter(event => event.tick >= tick)
-  var spot = frames[0].flyer.position, speed = frames[0].flyer.velocity.length()
+  var last = frames[0].flyer, speed = speed_after_hop(last)
   if events.first_where(event => event.kind is :flyer_landed) is some(landed) {
-    // The flyer slides on, so the spot comes from the last frame in the air and the speed gained.
     last = report.frames[landed.tick].flyer
-    sinking =
-      (landed.speed.powi(2) - last.velocity.x.powi(2) - last.velocity.y.powi(2)).abs().sqrt()
-    spot = last.position + last.velocity * ((last.velocity.z + sinking) / gravity)
     speed = landed.speed
+  } else {
+    expect frames.all(frame => frame.flyer.position.z <= 0.001)
   }
 
+  // The flyer slides on, so the spot comes from the last frame in the air and the speed gained.
+  sinking = (speed.powi(2) - last.velocity.x.powi(2) - last.velocity.y.powi(2)).abs().sqrt()
+  spot = last.position + last.velocity * ((last.velocity.z + sinking) / gravity)
+
+  climber = frames[0].climber
+  comes_down = not climber.is_standing() and frames.any(frame => frame.climber.is_standing())
   Aftermath {
     spot,
     speed,
     climber_lowest: try frames.map(frame => frame.climber.position.z).min(),
-    climber_impact: events.first_where(event => event.kind is :climber_landed)?.speed else 0.0,
+    climber_impact: events.first_where(event => event.kind is :climber_landed)?.speed
+      else if comes_down { speed_after_hop(climber) } else { 0.0 },
   }
+}
+
+// A hop of up to 1 mm ends with no landing to give its speed, so it's taken as a free fall.
+fn speed_after_hop(motion: Motion) -> F64 {
+  (motion.velocity.length_squared() + 2.0 * gravity * motion.position.z).sqrt()
 }
 
 // Returns the tick on which the flyer lets go, if this is the act's only cue to.
@@ -149,4 +160,9 @@ test "a weak climber who is hoisted past a climb's height, and would fall back, 
   act.rig.climber.acceleration = 1000.0
   expect aftermath(act, 35) is some(after) and after.climber_impact > 1.0
   expect release(act, 35, 35, any_landing) is none
+}
+
+test "a release in a hop that's too low for a landing is judged like any other" {
+  hop = Cue { tick: 0, deadline: 0, move: :jump(vec3(1.0, 0.0, 0.13)) }
+  expect_exact_verdict(readme_act([hop]), each(0, 1))
 }

@@ -64,10 +64,19 @@ test "the climber does what the latest cue says, as far as strength allows" (dra
   act = drawn.act()
   climber = act.rig.climber
   report = rehearse(act)
+  var is_aloft = climber.position.z > 0.0
   for tick in 0..report.frames.size - 1 {
     (from, to) = (report.frames[tick].climber, report.frames[tick + 1].climber)
     expect to.position.x == climber.position.x and to.position.y == climber.position.y
-    if report.events.any(event => event.tick == tick and event.kind is :climber_landed) { continue }
+
+    // The stage may stop the climber in a landing, or in a hop that's too low for one.
+    is_aloft = is_aloft or from.position.z > 0.001
+    if report.events.any(event => event.tick == tick and event.kind is :climber_landed) {
+      is_aloft = false
+      continue
+    }
+
+    if not is_aloft and from.position.z > 0.0 { continue }
 
     (pull, on_ladder) = (report.loads[tick][1], report.loads[tick][2])
     is_overpowered = on_ladder >= climber.strength - 1e-6
