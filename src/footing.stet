@@ -14,10 +14,23 @@ pub type Footing {
 // A performer who starts above the stage, however little, has yet to land.
 pub fn Footing.new(height: F64) -> Footing { Footing { is_aloft: height > 0.0 } }
 
-// Follows the performer to the end of a substep, and returns true if that's a landing.
-pub fn Footing.follow(edit self, end: Motion) -> Bool {
-  if end.position.z > liftoff_height { @is_aloft = true }
-  has_landed = @is_aloft and end.position.z <= 0.0
+// Notes how high the performer got in a substep that lasted these seconds.
+pub fn Footing.follow(edit self, start: Motion, end: Motion, seconds: F64) {
+  if highest_point(start, end, seconds) > liftoff_height { @is_aloft = true }
+}
+
+// Returns true if coming to this height is a landing.
+pub fn Footing.land(edit self, height: F64) -> Bool {
+  has_landed = @is_aloft and height <= 0.0
   if has_landed { @is_aloft = false }
   has_landed
+}
+
+// A performer who turns from rising to sinking is highest partway through the substep.
+fn highest_point(start: Motion, end: Motion, seconds: F64) -> F64 {
+  (rising, sinking) = (start.velocity.z, -end.velocity.z)
+  if not (rising > 0.0 and sinking > 0.0) { return end.position.z }
+
+  until_the_turn = seconds * rising / (rising + sinking)
+  max(start.position.z + 0.5 * rising * until_the_turn, end.position.z)
 }

@@ -219,11 +219,14 @@ pub fn Simulation.run_tick(
       invariant piece == 0 or counts_line(highest, @line)
       invariant every Line.follow(line) returned _ { counts_line(highest, line) }
 
+      (flyer_before, climber_before) = (@flyer, @climber)
       @accelerate(seconds / 2.0, edit loads)
       raise(edit highest, loads)
       @drift(tick, seconds, edit events)
       @accelerate(seconds / 2.0, edit loads)
       raise(edit highest, loads)
+      @flyer_footing.follow(flyer_before, @flyer, seconds)
+      @climber_footing.follow(climber_before, @climber, seconds)
     }
 
     if @hazard() is not none { break }
@@ -278,12 +281,12 @@ fn Simulation.accelerate(edit self, seconds: F64, edit loads: [F64]) {
 
 fn Simulation.drift(edit self, tick: Int, seconds: F64, edit events: List<Event>) {
   @flyer.drift(seconds)
-  if @flyer_footing.follow(@flyer) {
+  if @flyer_footing.land(@flyer.position.z) {
     events.push(Event { tick, kind: :flyer_landed, speed: @flyer.velocity.length() })
   }
 
   @climber.drift(seconds)
-  if @climber_footing.follow(@climber) {
+  if @climber_footing.land(@climber.position.z) {
     events.push(Event { tick, kind: :climber_landed, speed: @climber.velocity.length() })
   }
 

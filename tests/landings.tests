@@ -96,6 +96,14 @@ test "a flyer who starts 0.5 mm above the stage lands" {
   expect_landings(fitted_act(rig, 1.0, []), [(:flyer_landed, 0, 0.10)])
 }
 
+test "a jump ends in a landing just if its top is over 1 mm, however long the ticks" {
+  (top, tick_seconds) = (each(0.000_999_99, 0.001_000_01), each(0.0001, 0.0007, 0.02, 1.0))
+  var act = fitted_act(readme_rig(), 1.0, [jump(0, (2.0 * gravity * top).sqrt())])
+  act.rig.rope.stiffness = each(3000.0, 150_000.0)
+  report = rehearse(Act { ..act, tick_seconds, ticks: if tick_seconds < 0.01 { 400 } else { 2 } })
+  expect landings(report).size == if top > 0.001 { 1 } else { 0 }
+}
+
 // What one performer did in a substep.
 data Stride {
   from: Motion,
@@ -122,12 +130,18 @@ fn strides(act: Act, report: Report, kind: EventKind) -> List<Stride> {
   })
 }
 
+// The greatest height after the stride's start. Within a substep, velocity changes evenly.
+fn Stride.top(self, seconds: F64) -> F64 {
+  (before, after) = (@from.velocity.z, @to.velocity.z)
+  if not (before > 0.0 > after) { return @to.position.z }
+  deceleration = (before - after) / seconds
+  @to.position.z + after.powi(2) / (2.0 * deceleration)
+}
+
 fn expect_a_landing_for_each_touchdown(path: [Stride], seconds: F64) {
   // Whether the performer has started above the stage or been over 1 mm, and not landed since.
   var is_aloft = path.first() is some(first) and first.from.position.z > 0.0
   for stride in path {
-    is_aloft = is_aloft or stride.from.position.z > 0.001
-
     // A performer can touch the stage and leave it within a substep, so the heights that the forces
     // allow count too.
     coasted = stride.from.position.z + stride.from.velocity.z * seconds
@@ -140,6 +154,8 @@ fn expect_a_landing_for_each_touchdown(path: [Stride], seconds: F64) {
       expect speed.is_near(stride.from.velocity.length(), stride.kick)
       is_aloft = false
     }
+
+    is_aloft = is_aloft or stride.top(seconds) > 0.001
   }
 }
 
