@@ -9,10 +9,10 @@ must not panic
 import ./src/anchors { Reading }
 import ./src/cues { Cue, Outcome, Sheet }
 import ./src/line { Line }
-import ./src/performers
+import ./src/performers { Motion }
 import ./src/refusal { Refusal, check, check_not_negative, check_positive, is_positive }
 import ./src/rig { Rig, Rope }
-import ./src/simulation { Event, Frame, Hazard, Simulation }
+import ./src/simulation { Event, Frame, Hazard, Simulation, lists }
 
 pub data Act {
   rig: Rig,
@@ -148,6 +148,9 @@ export fn rehearse(act: Act) -> Report fails Refusal {
     }
   }
 
+  // Nobody comes down from more than 1 mm, or from a start above the stage, without a landing.
+  claim if succeeds { lists_touchdowns(result.events, result.frames) }
+
   act.rig.check()
   check(act.ticks >= 0, "ticks", "0 or more")
   for index, cue in act.cues { cue.check("cues[{index}]") }
@@ -175,6 +178,21 @@ export fn rehearse(act: Act) -> Report fails Refusal {
 
     invariant if stage.line.is_attached {
       every at, frame in frames { not may_let_go(act.cues, at, frame) }
+    }
+
+    invariant stage.has_true_footings() and lists_touchdowns(events, frames)
+    invariant if tick == 0 {
+      stage.flyer_footing.is_aloft == (stage.flyer.position.z > 0.0)
+        and stage.climber_footing.is_aloft == (stage.climber.position.z > 0.0)
+    }
+
+    invariant every at, frame in frames {
+      (if is_off_stage(frame.flyer, at) {
+        stage.flyer_footing.is_aloft or lists(events, :flyer_landed, at, tick)
+      })
+        and (if is_off_stage(frame.climber, at) {
+          stage.climber_footing.is_aloft or lists(events, :climber_landed, at, tick)
+        })
     }
 
     opening = stage.loads()
@@ -232,6 +250,25 @@ spec fn is_justified(cue: Cue, outcome: Outcome, frames: [Frame]) -> Bool {
 spec fn may_let_go(cues: [Cue], tick: Int, frame: Frame) -> Bool {
   any cue in cues {
     cue.move is :let_go(landing) and cue.tick <= tick <= cue.deadline and landing.holds_in(frame)
+  }
+}
+
+spec fn is_off_stage(performer: Motion, tick: Int) -> Bool {
+  performer.position.z > 0.001 or (tick == 0 and performer.position.z > 0.0)
+}
+
+// Whether each performer who is off the stage in one frame, and on it in a later one, has a landing
+// in between.
+spec fn lists_touchdowns(events: [Event], frames: [Frame]) -> Bool {
+  every to, later in frames {
+    every from in 0..to {
+      (if is_off_stage(frames[from].flyer, from) and later.flyer.position.z <= 0.0 {
+        lists(events, :flyer_landed, from, to)
+      })
+        and (if is_off_stage(frames[from].climber, from) and later.climber.position.z <= 0.0 {
+          lists(events, :climber_landed, from, to)
+        })
+    }
   }
 }
 

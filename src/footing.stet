@@ -11,12 +11,18 @@ pub type Footing {
   pub readonly is_aloft: Bool,
 }
 
+// Whether the footing suits a performer at this height.
+pub spec fn Footing.fits(self, height: F64) -> Bool {
+  (if height > 0.001 { @is_aloft }) and (if height <= 0.0 { not @is_aloft })
+}
+
 // A performer who starts above the stage, however little, has yet to land.
 pub fn Footing.new(height: F64) -> Footing { Footing { is_aloft: height > 0.0 } }
 
-// Notes how high the performer got in a substep that lasted these seconds.
+// Notes whether the performer left the stage in a substep that lasted these seconds.
 pub fn Footing.follow(edit self, start: Motion, end: Motion, seconds: F64) {
-  if highest_point(start, end, seconds) > liftoff_height { @is_aloft = true }
+  if end.position.z > liftoff_height { @is_aloft = true }
+  if turning_height(start, end, seconds) is some(top) and top > liftoff_height { @is_aloft = true }
 }
 
 // Returns true if coming to this height is a landing.
@@ -27,10 +33,10 @@ pub fn Footing.land(edit self, height: F64) -> Bool {
 }
 
 // A performer who turns from rising to sinking is highest partway through the substep.
-fn highest_point(start: Motion, end: Motion, seconds: F64) -> F64 {
+fn turning_height(start: Motion, end: Motion, seconds: F64) -> F64? {
   (rising, sinking) = (start.velocity.z, -end.velocity.z)
-  if not (rising > 0.0 and sinking > 0.0) { return end.position.z }
+  if not (rising > 0.0 and sinking > 0.0) { return none }
 
   until_the_turn = seconds * rising / (rising + sinking)
-  max(start.position.z + 0.5 * rising * until_the_turn, end.position.z)
+  start.position.z + 0.5 * rising * until_the_turn
 }

@@ -44,6 +44,8 @@ pub fn Grip.hold(motion: Motion) -> Grip {
 
 pub fn Motion.is_standing(self) -> Bool { @position.z <= 0.0 and @velocity.z <= 0.0 }
 
+pub spec fn Motion.is_sinking_in(self) -> Bool { @position.z <= 0.0 and @velocity.z < 0.0 }
+
 // This looks twice as far ahead as it's asked to, since the performer may be gathering speed.
 pub fn Motion.is_about_to_land(self, seconds: F64) -> Bool {
   0.0 < @position.z <= -2.0 * @velocity.z * seconds

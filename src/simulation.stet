@@ -48,19 +48,49 @@ pub data Event {
   speed: F64,
 }
 
+// Whether there's an event of this kind on tick `from` or later, and before tick `to`.
+pub spec fn lists(events: [Event], kind: EventKind, from: Int, to: Int) -> Bool {
+  any event in events { event.kind == kind and from <= event.tick < to }
+}
+
+// Whether these events begin with all of those from before.
+spec fn extends(events: [Event], before: [Event]) -> Bool {
+  events.size >= before.size and every index, event in before { identical(events[index], event) }
+}
+
 // Something that the model can't see past, so that the act has to stop.
 pub type Hazard = flyer_hit_pulley | climber_hit_pulley | too_fast
 
 pub type Simulation {
   pub readonly rig: Rig,
   pub readonly line: Line,
-  flyer: Motion,
+  pub readonly flyer: Motion,
   pub readonly climber: Motion,
-  flyer_footing: Footing,
-  climber_footing: Footing,
+  pub readonly flyer_footing: Footing,
+  pub readonly climber_footing: Footing,
   grip: Grip = :holding,
   // The force that was last on the ladder.
   on_ladder: Vector,
+}
+
+pub spec fn Simulation.has_true_footings(self) -> Bool {
+  @flyer_footing.fits(@flyer.position.z) and @climber_footing.fits(@climber.position.z)
+}
+
+// Whether each performer who was off the stage before is still off it, or has a landing on this
+// tick.
+spec fn Simulation.lists_landings_since(
+  self,
+  before: Simulation,
+  tick: Int,
+  events: [Event],
+) -> Bool {
+  (if before.flyer_footing.is_aloft and not @flyer_footing.is_aloft {
+    lists(events, :flyer_landed, tick, tick + 1)
+  })
+    and (if before.climber_footing.is_aloft and not @climber_footing.is_aloft {
+      lists(events, :climber_landed, tick, tick + 1)
+    })
 }
 
 // A substep is never longer than this, so nobody can pass through a pulley's clearance unseen.
@@ -205,11 +235,17 @@ pub fn Simulation.run_tick(
     every Simulation.hazard returned hazard { hazard is none }
   }
 
+  // Nobody gets back to the stage without a landing, and no earlier event is lost.
+  claim if (old self).has_true_footings() { @has_true_footings() }
+  claim extends(events, old events) and @lists_landings_since(old self, tick, events)
+
   var loads = copy opening, highest = copy opening
   for substep in 0..substeps {
     invariant substep == 0 or counts_line(highest, @line)
     invariant every Line.follow(line) returned _ { counts_line(highest, line) }
     invariant Simulation.hazard.calls.size == substep
+    invariant if (old self).has_true_footings() { @has_true_footings() }
+    invariant extends(events, old events) and @lists_landings_since(old self, tick, events)
 
     is_landing =
       @flyer.is_about_to_land(substep_seconds) or @climber.is_about_to_land(substep_seconds)
@@ -218,6 +254,8 @@ pub fn Simulation.run_tick(
     for piece in 0..pieces {
       invariant piece == 0 or counts_line(highest, @line)
       invariant every Line.follow(line) returned _ { counts_line(highest, line) }
+      invariant if (old self).has_true_footings() { @has_true_footings() }
+      invariant extends(events, old events) and @lists_landings_since(old self, tick, events)
 
       (flyer_before, climber_before) = (@flyer, @climber)
       @accelerate(seconds / 2.0, edit loads)
@@ -270,6 +308,8 @@ fn Simulation.accelerate(edit self, seconds: F64, edit loads: [F64]) {
   require loads.size == 4 + @line.pulleys.size
 
   claim identical(@line, old @line)
+  claim identical(@flyer.position, old @flyer.position) and not @flyer.is_sinking_in()
+  claim identical(@climber.position, old @climber.position) and not @climber.is_sinking_in()
   claim last performers.accelerate_climber returned force and identical(@on_ladder, force)
   claim @carries(loads)
 
@@ -280,6 +320,10 @@ fn Simulation.accelerate(edit self, seconds: F64, edit loads: [F64]) {
 }
 
 fn Simulation.drift(edit self, tick: Int, seconds: F64, edit events: List<Event>) {
+  claim extends(events, old events) and @lists_landings_since(old self, tick, events)
+  claim if @flyer.position.z <= 0.0 { not @flyer_footing.is_aloft }
+  claim if @climber.position.z <= 0.0 { not @climber_footing.is_aloft }
+
   @flyer.drift(seconds)
   if @flyer_footing.land(@flyer.position.z) {
     events.push(Event { tick, kind: :flyer_landed, speed: @flyer.velocity.length() })
