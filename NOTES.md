@@ -1,7 +1,10 @@
 # Notes
 
 ## Open questions
-None.
+- **Does a climb down to height 0 end in a landing?** Not today. A climb eases toward its height, so
+  the climber ends less than a nanometre above the stage and still on the ladder, which keeps the load.
+  With no contact there's no landing, until a `drop` lists one. To list one on arrival, the climber
+  would have to step off, which changes the ladder's load, or "contact" would need a height of its own.
 
 ## Rules that must always hold
 1. The rope never pushes anyone, and slack rope carries exactly zero tension.
