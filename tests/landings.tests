@@ -104,14 +104,14 @@ test "a jump ends in a landing just if its top is over 1 mm, however long the ti
   expect landings(report).size == if top > 0.001 { 1 } else { 0 }
 }
 
-test "a climber who climbs down to height 0 is still on the ladder, and lands on stepping off" {
+test "a climber who climbs down to height 0 lands, and the stage takes the ladder's load" {
   down = Cue { tick: 0, deadline: 240, move: :climb(Climb { height: 0.0, speed: 4.0 }) }
   off = Cue { tick: 300, deadline: 300, move: :drop }
   act = Act { ..fitted_act(readme_rig(), 10.0, [down, off]), ticks: 310 }
   report = rehearse(act)
-  expect 0.0 < report.frames[299].climber.position.z < 1e-9
-  expect report.loads[299][2].is_near(80.0 * gravity, 0.01)
-  expect_landings(act, [(:climber_landed, 300, 0.0)])
+  expect report.outcomes == [:done(217), :done(300)]
+  expect report.frames[299].climber.is_standing() and report.loads[299][2] == 0.0
+  expect_landings(act, [(:climber_landed, 240, 0.0)])
 }
 
 // What one performer did in a substep.

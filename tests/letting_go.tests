@@ -107,6 +107,16 @@ test "the flyer doesn't drop the climber, even one who steps off on that very ti
   expect fall.events.map(event => event.kind) == [:flyer_landed, :climber_landed]
 }
 
+test "the flyer may let go once a weak climber has climbed down to the stage" {
+  var rig = readme_rig()
+  rig.climber.position.z = 2.0
+  rig.climber.strength = 700.0
+  rig.rope.length = fitted_rope_length(rig, 0.0)
+  down = Cue { tick: 0, deadline: 150, move: :climb(Climb { height: 0.0, speed: 1.0 }) }
+  act = Act { rig, tick_seconds: 0.02, ticks: 300, cues: [down, let_go(200, 299, any_landing)] }
+  expect rehearse(act).outcomes == [:done(126), :done(200)]
+}
+
 test "conditions that only hold after the deadline are too late" {
   report = rehearse(hanging_act(100, [at(0, :drop), let_go(0, 39, any_landing), at(40, :hold)]))
   expect report.missed_cues == [1] and report.frames[99].is_attached
