@@ -7,7 +7,7 @@ import /src/performers { Climb, Motion }
 import /src/rig { Rig, gravity }
 import /src/samples { readme_rig }
 import /src/simulation { Event, EventKind }
-import ./scenes { Drawn, as_performed, with_ticks_split }
+import ./scenes { Drawn, Speed, as_performed, with_ticks_split }
 
 fn landings(report: Report) -> List<Event> {
   report.events.filter(event => event.kind is :flyer_landed | :climber_landed)
@@ -112,6 +112,25 @@ test "a climber who climbs down to height 0 lands, and the stage takes the ladde
   expect report.outcomes == [:done(217), :done(300)]
   expect report.frames[299].climber.is_standing() and report.loads[299][2] == 0.0
   expect_landings(act, [(:climber_landed, 240, 0.0)])
+}
+
+test "whatever came before, a climber who arrives at height 0 is standing within a second" (
+  drawn: Drawn,
+  speed: Speed,
+) {
+  var act = drawn.act()
+  down = Climb { height: 0.0, speed: F64(speed) }
+  act.cues.push(Cue { tick: act.ticks, deadline: act.ticks + 250, move: :climb(down) })
+  act.ticks += 301
+  report = rehearse(act)
+  :done(arrival) = report.outcomes[act.cues.size - 1] else return
+  if report.cut_short is not none { return }
+
+  // The rope can still tear the climber away.
+  if report.loads[arrival..].any(row => row[2] >= act.rig.climber.strength) { return }
+  for frame in report.frames[arrival + 50..] {
+    expect frame.climber.position.z == 0.0 and frame.is_climber_secure
+  }
 }
 
 // What one performer did in a substep.
