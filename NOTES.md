@@ -1,10 +1,9 @@
 # Notes
 
 ## Open questions
-- **Does a climb down to height 0 end in a landing?** Not today. A climb eases toward its height, so
-  the climber ends less than a nanometre above the stage and still on the ladder, which keeps the load.
-  With no contact there's no landing, until a `drop` lists one. To list one on arrival, the climber
-  would have to step off, which changes the ladder's load, or "contact" would need a height of its own.
+- **Should a `hold` just after a climb to height 0 leave the climber on the stage?** The climb is marked
+  done within 1 cm, about half a second before it lands. A `hold` in that time stops the climber on the
+  ladder, a few millimetres up at most, with no landing. It could be made to finish the descent instead.
 
 ## Rules that must always hold
 1. The rope never pushes anyone, and slack rope carries exactly zero tension.
@@ -36,6 +35,8 @@
   no rope. It isn't enough that a grab would, if no `hold` has been cued.
 - The flyer can't take the rope again after letting go.
 - A climb has arrived when it's within 1 cm of its height, at 0.1 m/s or less. A late one carries on.
+- A climb down to height 0 ends on the stage once it's within 1 µm, and the stage then bears the climber.
+  Coming to rest there counts as secure.
 - A climb changes speed no faster than the climber's `acceleration`, even if it begins in mid-drop.
   It takes at least 5 ms to gather its speed.
 - A harness has hit its pulley when it's within 0.25 m of it, and mustn't start that close.

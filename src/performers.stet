@@ -33,6 +33,9 @@ const quickest_start = 0.005
 const arrival_distance = 0.01
 const arrival_speed = 0.1
 
+// A climb down to the stage ends on it from this height, since easing alone would never get there.
+const last_step = 1e-6
+
 // Returns the grip of a climber who is told to hold. One who is all but still comes gently to rest,
 // or the last creep of a finished climb would put full strength on the ladder.
 pub fn Grip.hold(motion: Motion) -> Grip {
@@ -141,12 +144,19 @@ fn Grip.wanted_velocity(self, motion: Motion, climber: Climber, seconds: F64) ->
   }
 }
 
+// Puts a climber who has all but finished a climb down to the stage on it.
+pub fn Grip.step_down(self, edit motion: Motion) {
+  is_nearly_down = motion.position.z <= last_step and motion.velocity.z < 0.0
+  if is_nearly_down and self is :climbing(climb) and climb.height == 0.0 { motion.position.z = 0.0 }
+}
+
 pub fn Climb.is_finished(self, motion: Motion) -> Bool {
   (motion.position.z - @height).abs() <= arrival_distance
     and motion.velocity.z.abs() <= arrival_speed
 }
 
-// Whether the climber is standing, or would stop above the stage with this grip and no rope.
+// Whether the climber is standing, or would stop above the stage with this grip and no rope. A
+// climb that eases to rest on the stage counts as stopping.
 pub fn is_secure(motion: Motion, climber: Climber, grip: Grip) -> Bool {
   // Nobody in the air is secure who is off the ladder, or hasn't the strength or the room to stop.
   claim if result {

@@ -7,7 +7,7 @@ import /src/landing { Landing }
 import /src/performers { Climb, Motion }
 import /src/rig { Vector, gravity }
 import /src/samples { any_landing, readme_rig }
-import ./scenes { Mat, Drawn }
+import ./scenes { Mat, Drawn, climber_move }
 
 data Aftermath {
   // Where and how fast the flyer came down.
@@ -45,14 +45,20 @@ fn aftermath(act: Act, tick: Int) -> Aftermath? {
   sinking = (speed.powi(2) - last.velocity.x.powi(2) - last.velocity.y.powi(2)).abs().sqrt()
   spot = last.position + last.velocity * ((last.velocity.z + sinking) / gravity)
 
-  climber = frames[0].climber
-  comes_down = not climber.is_standing() and frames.any(frame => frame.climber.is_standing())
+  var impact = 0.0
+  if events.first_where(event => event.kind is :climber_landed) is some(landed) {
+    impact = landed.speed
+  } else if frames.find_where(frame => frame.climber.is_standing()) is some(down) and down > 0 {
+    impact = speed_after_hop(frames[down - 1].climber)
+  }
+
+  // A climb to height 0 is meant to end on the stage, so long as it has come to rest.
+  is_stepping_down = climber_move(act, tick) is :climb(climb) and climb.height == 0.0
   Aftermath {
     spot,
     speed,
     climber_lowest: try frames.map(frame => frame.climber.position.z).min(),
-    climber_impact: events.first_where(event => event.kind is :climber_landed)?.speed
-      else if comes_down { speed_after_hop(climber) } else { 0.0 },
+    climber_impact: if is_stepping_down and impact <= speed_tolerance { 0.0 } else { impact },
   }
 }
 
