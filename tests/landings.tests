@@ -70,6 +70,20 @@ test "a flyer who is lowered and then jumps lands twice" {
   expect_landings(act, [(:flyer_landed, 107, 0.97), (:flyer_landed, 220, 2.00)])
 }
 
+test "a flyer who has been lowered can jump on the very next tick" {
+  var act = Act { ..lowering(0.0), tick_seconds: 0.01 }
+  act.rig.flyer.position.z = 2.0044
+  act.rig.rope.length = fitted_rope_length(act.rig, 0.0)
+  next = landings(rehearse(act))[0].tick + 1
+  act.cues.push(jump(next, 2.0))
+  expect rehearse(act).outcomes[1] == :done(next)
+}
+
+test "a climber who drops to the stage on a bungee is secure on the very next tick" {
+  report = rehearse(drop_from_three_metres(3430.0))
+  expect report.frames[landings(report)[0].tick + 1].is_climber_secure
+}
+
 test "a climber who lands and is lifted by the rope lands again" {
   expect_landings(drop_from_three_metres(150_000.0), [
     (:climber_landed, 88, 2.98),
