@@ -6,8 +6,8 @@ import /src/cues { Cue }
 import /src/performers { Climb, Motion }
 import /src/rig { Rig, gravity }
 import /src/samples { readme_rig }
-import /src/simulation { Event, EventKind }
-import ./scenes { Drawn, Speed, as_performed, with_ticks_split }
+import /src/simulation { Event, EventKind, Frame }
+import ./scenes { Drawn, Speed, as_performed, climber_move, path, with_ticks_split }
 
 fn landings(report: Report) -> List<Event> {
   report.events.filter(event => event.kind is :flyer_landed | :climber_landed)
@@ -202,9 +202,13 @@ fn expect_a_landing_for_each_touchdown(path: [Stride], seconds: F64) {
   }
 }
 
-fn expect_landings_to_match_paths(act: Act) {
-  substeps = (act.tick_seconds * simulation.substep_rate(act.rig)).ceil().to_int()
+fn substeps_in_a_tick(act: Act) -> Int {
+  (act.tick_seconds * simulation.substep_rate(act.rig)).ceil().to_int()
     else panic("the rate is small")
+}
+
+fn expect_landings_to_match_paths(act: Act) {
+  substeps = substeps_in_a_tick(act)
   close_up = with_ticks_split(as_performed(act), substeps)
   report = rehearse(close_up)
   for kind in [EventKind.flyer_landed, :climber_landed] {
@@ -245,4 +249,36 @@ fn in_miniature(act: Act) -> Act {
 test "near the stage too, each touchdown is listed once, and no other landing is" (drawn: Drawn) {
   set_time_limit(300s)
   expect_landings_to_match_paths(in_miniature(drawn.act()))
+}
+
+// Returns the upward pull on each performer, from the frame's positions and velocities alone. The
+// pulleys have to be frictionless.
+fn lifts(rig: Rig, frame: Frame) -> (F64, F64) {
+  if not frame.is_attached { return (0.0, 0.0) }
+  (flyer, climber) = (frame.flyer, frame.climber)
+  to_first = (rig.pulleys[0].position - flyer.position).normalize_or_zero()
+  to_last = (rig.pulleys[rig.pulleys.size - 1].position - climber.position).normalize_or_zero()
+
+  strain = max(path(rig, flyer.position, climber.position) / rig.rope.length - 1.0, 0.0)
+  closing = flyer.velocity.dot(to_first) + climber.velocity.dot(to_last)
+  tension = rig.rope.stiffness * strain * max(1.0 - rig.rope.damping * closing, 0.0)
+  (tension * to_first.z, tension * to_last.z)
+}
+
+test "a performer who lands stays down, unless the rope can lift them" (drawn: Drawn) {
+  set_time_limit(300s)
+  var act = drawn.act()
+  for edit pulley in act.rig.pulleys { pulley.efficiency = 1.0 }
+  act.cues.retain(cue => cue.move is not :jump(_))
+  close_up = with_ticks_split(act, substeps_in_a_tick(act))
+  report = rehearse(close_up)
+  for landed in landings(report) {
+    frame = report.frames.get(landed.tick + 1) else continue
+    (on_flyer, on_climber) = lifts(act.rig, frame)
+    if landed.kind is :flyer_landed {
+      expect frame.flyer.is_standing() or on_flyer > 0.98 * act.rig.flyer.mass * gravity
+    } else if not (climber_move(close_up, landed.tick) is :climb(climb) and climb.height > 0.0) {
+      expect frame.climber.is_standing() or on_climber > 0.98 * act.rig.climber.mass * gravity
+    }
+  }
 }
