@@ -47,7 +47,8 @@ pub fn Grip.hold(motion: Motion) -> Grip {
 
 pub fn Motion.is_standing(self) -> Bool { @position.z <= 0.0 and @velocity.z <= 0.0 }
 
-pub spec fn Motion.is_sinking_in(self) -> Bool { @position.z <= 0.0 and @velocity.z < 0.0 }
+// Whether the performer has reached the stage, and it has yet to stop them.
+pub fn Motion.is_sinking_in(self) -> Bool { @position.z <= 0.0 and @velocity.z < 0.0 }
 
 // This looks twice as far ahead as it's asked to, since the performer may be gathering speed.
 pub fn Motion.is_about_to_land(self, seconds: F64) -> Bool {
@@ -86,6 +87,7 @@ pub fn accelerate_climber(
   seconds: F64,
 ) -> Vector {
   is_on_stage = motion.position.z <= 0.0
+  is_being_stopped = motion.is_sinking_in()
   if motion.is_standing() { motion.velocity.z = 0.0 }
   unaided = motion.velocity.z + (pull.z / climber.mass - gravity) * seconds
 
@@ -109,7 +111,7 @@ pub fn accelerate_climber(
     motion.velocity.z = unaided
   }
 
-  if motion.is_standing() { motion.velocity.z = 0.0 }
+  if is_being_stopped or motion.is_standing() { motion.velocity.z = 0.0 }
   vec3(pull.x, pull.y, -effort)
 }
 

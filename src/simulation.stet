@@ -227,6 +227,9 @@ pub fn Simulation.run_tick(
       or any Simulation.accelerate(_, _, loads) returned _ {
         index < loads.size and identical(load, loads[index])
       }
+      or any Simulation.loads returned loads {
+        index < loads.size and identical(load, loads[index])
+      }
   }
 
   // A tick that ends with no hazard was checked for one after each substep, and had none.
@@ -261,8 +264,16 @@ pub fn Simulation.run_tick(
       @accelerate(seconds / 2.0, edit loads)
       raise(edit highest, loads)
       @drift(tick, seconds, edit events)
+      has_hit_stage = @flyer.is_sinking_in() or @climber.is_sinking_in()
       @accelerate(seconds / 2.0, edit loads)
       raise(edit highest, loads)
+
+      // Damping goes by speed, so the rope's pull changes as soon as the stage has stopped someone.
+      if has_hit_stage {
+        @line.follow(@flyer, @climber)
+        raise(edit highest, @loads())
+      }
+
       @flyer_footing.follow(flyer_before, @flyer, seconds)
       @climber_footing.follow(climber_before, @climber, seconds)
     }
