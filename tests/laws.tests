@@ -1,7 +1,9 @@
 // Laws of physics, tried on generated acts. None of this calls the library's own mechanics.
 
-import /counterweight { Act, rehearse }
+import vectors { vec3 }
+import /counterweight { Act, fitted_rope_length, rehearse }
 import /src/rig { Rig, Vector, gravity }
+import /src/samples { plain_rig }
 import /src/simulation { Frame }
 import ./scenes { Hanging, Drawn, Scene, climber_move, path }
 
@@ -104,6 +106,24 @@ test "a bungee that's pinned by a stiff pulley gives no energy" {
     climber_height: 7,
     drop_tick: 1,
   })
+}
+
+// The flyer hangs at rest, with the least energy that there can be, and is given this velocity. So
+// any greater speed later on is energy from nowhere, however small the nudge.
+fn expect_no_growth(take rig: Rig, nudge: Vector, seconds: Int) {
+  rig.rope.length = fitted_rope_length(rig, rig.flyer.mass * gravity)
+  rig.flyer.velocity = nudge
+  for frame in rehearse(Act { rig, tick_seconds: 0.1, ticks: 10 * seconds }).frames {
+    expect frame.flyer.velocity.length() <= 1.002 * nudge.length()
+  }
+}
+
+test "a bounce on rope that's pinned by a pulley doesn't grow" {
+  var rig = plain_rig()
+  rig.flyer.position.z = 10.5
+  rig.rope.stiffness = 3000.0
+  for edit pulley in rig.pulleys { pulley.efficiency = 0.8 }
+  expect_no_growth(rig, vec3(0.0, 0.0, 0.02), 120)
 }
 
 fn expect_no_loss(scene: Scene) {
