@@ -126,6 +126,17 @@ test "a bounce on rope that's pinned by a pulley doesn't grow" {
   expect_no_growth(rig, vec3(0.0, 0.0, 0.02), 120)
 }
 
+test "on any rig, a hanging flyer who is nudged never goes faster than the nudge" (drawn: Drawn) {
+  set_time_limit(300s)
+  var rig = drawn.act().rig
+  nudge = rig.flyer.velocity * 0.01 + vec3(0.0, 0.0, 0.005)
+  rig.flyer.velocity = Vector.zero()
+  rig.flyer.position = rig.pulleys[0].position - vec3(0.0, 0.0, 1.0 + rig.flyer.position.z)
+  rig.climber.strength = 1e6
+  rig.rope.damping = 0.0
+  expect_no_growth(rig, nudge, 10)
+}
+
 fn expect_no_loss(scene: Scene) {
   var act = Scene { ..scene, is_damped: false, drop_tick: 0 }.act()
   for edit pulley in act.rig.pulleys { pulley.efficiency = 1.0 }
