@@ -14,6 +14,8 @@ type Run {
   length: F64 = 0.0,
   // The unstretched rope in this span and all those before it. This is the friction's memory.
   rope_so_far: F64 = 0.0,
+  // The unstretched rope in this span alone, going by its last length and tension.
+  share: F64 = 0.0,
   tension: F64 = 0.0,
 }
 
@@ -21,7 +23,7 @@ pub type Line {
   pub readonly rope: Rope,
   pub readonly pulleys: List<Pulley>,
   runs: List<Run>,
-  // The friction solver's view of the runs, as of the last substep in which they were taut.
+  // The friction solver's view of the runs. It's only kept to save allocating it in each substep.
   spans: List<Span>,
   // The distance from harness to harness, by way of the pulleys.
   pub readonly path: F64,
@@ -74,6 +76,7 @@ pub fn Line.follow(edit self, flyer: Motion, climber: Motion) {
     span = @spans[index]
     rope_so_far += @runs[index].length - span.tension * span.compliance
     @runs[index].rope_so_far = rope_so_far
+    @runs[index].share = @runs[index].length * (@rope.stiffness / (@rope.stiffness + span.tension))
 
     // If the ends close faster than the rope can recoil, it doesn't push them apart.
     @runs[index].tension = max(span.tension * damping, 0.0)
@@ -102,7 +105,8 @@ fn lay_out(edit runs: [Run], pulleys: [Pulley], flyer: Vector, climber: Vector) 
 fn spread_evenly(edit runs: [Run], rope_per_metre: F64) {
   var rope_so_far = 0.0
   for edit run in runs {
-    rope_so_far += run.length * rope_per_metre
+    run.share = run.length * rope_per_metre
+    rope_so_far += run.share
     run.rope_so_far = rope_so_far
   }
 }
@@ -110,20 +114,17 @@ fn spread_evenly(edit runs: [Run], rope_per_metre: F64) {
 fn describe_spans(edit spans: [Span], runs: [Run], pulleys: [Pulley], rope: Rope) {
   require runs.size == pulleys.size + 1, spans.size == runs.size
 
-  // A span's compliance goes by the unstretched rope in it, or a bungee would gain energy. The last
-  // substep's tensions give the shares, and they're scaled so that the whole rope's is exact.
+  // A span's compliance goes by the unstretched rope in it, or a bungee would gain energy. The
+  // shares are the last substep's, and they're scaled so that the whole rope's is exact.
   var all_shares = 0.0
-  for index, run in runs {
-    spans[index].compliance = run.length / (rope.stiffness + spans[index].tension)
-    all_shares += spans[index].compliance
-  }
+  for run in runs { all_shares += run.share }
 
   scale = rope.length / (rope.stiffness * all_shares)
   var path_so_far = 0.0
   for index, run in runs {
     path_so_far += run.length
     rope_so_far = if index < pulleys.size { run.rope_so_far } else { rope.length }
-    spans[index].compliance *= scale
+    spans[index].compliance = run.share * scale
     spans[index].stretch_so_far = path_so_far - rope_so_far
     if index == 0 { continue }
 
