@@ -82,6 +82,14 @@ test "a climber who drops all the way is reported hitting the stage" {
   expect landings.size == 1 and landings[0].speed.is_near((16.0 * gravity / 7.0).sqrt(), 0.05)
 }
 
+test "a climber with no real limit on acceleration still climbs" {
+  var act = standing_act(400, [climb(0, 399, 5.0)])
+  act.rig.climber.acceleration = each(1e30, F64.max_value())
+  report = rehearse(act)
+  expect report.missed_cues.is_empty() and report.frames[399].flyer.position.z > 2.8
+  expect report.loads[399][2] < 1000.0
+}
+
 test "a climb that's late is missed, and carries on" {
   report = rehearse(standing_act(500, [climb(0, 351, 5.0)]))
   expect report.outcomes == [:missed(:not_arrived)] and report.missed_cues == [0]
