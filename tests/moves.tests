@@ -90,6 +90,42 @@ test "a climber with no real limit on acceleration still climbs" {
   expect report.loads[399][2] < 1000.0
 }
 
+type Bound = acceleration | strength | speed | height | traction
+
+// The climber goes down a metre, and then sets off upward.
+fn act_with(bounds: [Bound], value: F64) -> Act {
+  var act = standing_act(200, []), down = Climb { height: 7.0, speed: 2.0 }, height = 9.0
+  act.rig.flyer.velocity.y = 1.0
+  for bound in bounds {
+    match bound {
+      :acceleration => act.rig.climber.acceleration = value
+      :strength => act.rig.climber.strength = value
+      :speed => down.speed = value
+      :height => height = value
+      :traction => act.rig.flyer.traction = value
+    }
+  }
+
+  Act { ..act, cues: [Cue { tick: 0, deadline: 160, move: :climb(down) }, climb(160, 199, height)] }
+}
+
+type Exponent = Int where 10 <= it <= 308
+
+test "numbers that are too large to matter give the same act, however large they are" (
+  bounds: List<Bound>,
+  exponent: Exponent,
+) {
+  large = rehearse(act_with(bounds, 1e9))
+  larger = rehearse(act_with(bounds, F64(10.0).pow(F64(exponent))))
+  expect larger.outcomes == large.outcomes and larger.frames.size == large.frames.size
+  for tick, frame in larger.frames {
+    expected = large.frames[tick]
+    expect (frame.flyer.position - expected.flyer.position).length() < 1e-4
+    expect (frame.climber.position - expected.climber.position).length() < 1e-4
+    expect frame.is_climber_secure == expected.is_climber_secure
+  }
+}
+
 test "a climb that's late is missed, and carries on" {
   report = rehearse(standing_act(500, [climb(0, 351, 5.0)]))
   expect report.outcomes == [:missed(:not_arrived)] and report.missed_cues == [0]
