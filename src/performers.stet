@@ -132,13 +132,9 @@ fn Grip.wanted_velocity(self, motion: Motion, climber: Climber, seconds: F64) ->
     }
     :off => none
     :climbing(climb) => {
-      // This is the speed from which the climber can just stop in time, rounded off near the end.
       to_go = climb.height - motion.position.z
-      easing = climber.acceleration * settling_time
-      stoppable = (easing * easing + 2.0 * climber.acceleration * to_go.abs()).sqrt() - easing
-
       change = climber.acceleration * seconds
-      speed = min(stoppable, climb.speed)
+      speed = min(stoppable_speed(to_go.abs(), climber.acceleration), climb.speed)
       gathered = motion.velocity.z.abs() + speed * (seconds / quickest_start)
       ideal = min(speed, gathered).copysign(to_go)
       ideal.clamp(motion.velocity.z - change, motion.velocity.z + change)
@@ -229,13 +225,19 @@ fn Climb.fastest_descent(self, motion: Motion, climber: Climber) -> F64 {
     above = max(above, rising.powi(2) / (2.0 * downward) - slowing_distance(rising, climber))
   }
 
-  // Solve for the speed at which gathering it and losing it take up that distance between them.
-  both = 1.0 / downward + 1.0 / climber.acceleration
-  reached = ((settling_time.powi(2) + 2.0 * both * max(above, 0.0)).sqrt() - settling_time) / both
-  min(reached, @speed)
+  // Gathering the speed and losing it take up that distance between them.
+  both = 1.0 / (1.0 / downward + 1.0 / climber.acceleration)
+  min(stoppable_speed(max(above, 0.0), both), @speed)
 }
 
-// How far from its height a climb starts to slow from this speed, by `wanted_velocity`.
+// The speed from which a climb can just ease to rest in this distance, which is the inverse of
+// `slowing_distance`. It subtracts nothing, so that a huge acceleration can't round it away.
+fn stoppable_speed(distance: F64, acceleration: F64) -> F64 {
+  easing = 0.5 * settling_time / distance
+  1.0 / (easing + (easing * easing + 0.5 / (acceleration * distance)).sqrt())
+}
+
+// How far from its height a climb starts to slow from this speed.
 fn slowing_distance(speed: F64, climber: Climber) -> F64 {
   speed.powi(2) / (2.0 * climber.acceleration) + speed * settling_time
 }
