@@ -58,6 +58,17 @@ void an_overload_between_frames_names_its_tick_and_anchor() {
   CHECK(overload.tick == 5 && overload.load > 5750 && overload.limit == 5750);
 }
 
+void a_loop_can_read_a_report_that_has_no_name() {
+  auto act = catch_act();
+  act.ticks = 3000;
+  const auto report = cw::rehearse(act);
+  std::size_t tick = 0;
+  for (const auto& frame : cw::rehearse(act).frames()) {
+    CHECK(frame.flyer.position.z == report.frames()[tick++].flyer.position.z);
+  }
+  CHECK(tick == 3000);
+}
+
 void every_kind_of_cue_gets_through() {
   auto act = catch_act();
   act.rope.damping = 0.5;
@@ -151,6 +162,7 @@ void a_ten_minute_act_on_eight_pulleys_runs_to_its_end() {
 int main() {
   a_catch_has_the_textbook_peak();
   an_overload_between_frames_names_its_tick_and_anchor();
+  a_loop_can_read_a_report_that_has_no_name();
   every_kind_of_cue_gets_through();
   an_act_that_is_cut_short_is_a_finding();
   mistakes_throw();
