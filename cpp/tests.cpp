@@ -1,7 +1,9 @@
 // Tests the built library through its C++ interface.
+#include <algorithm>
 #include <cmath>
 #include <cstdio>
 #include <cstdlib>
+#include <functional>
 #include <future>
 
 #include "counterweight.hpp"
@@ -67,6 +69,34 @@ void a_loop_can_read_a_report_that_has_no_name() {
     CHECK(frame.flyer.position.z == report.frames()[tick++].flyer.position.z);
   }
   CHECK(tick == 3000);
+}
+
+// `list_of` gets one of a report's lists, and `number_in` gets a number from one of its items.
+void check_list_outlives_report(auto list_of, auto number_in) {
+  auto act = catch_act();
+  act.ticks = 3000;
+  act.flyer.harness_limit = 1000;
+  act.cues = {cw::hold(7), cw::hold(3000)};
+  const auto report = cw::rehearse(act);
+  const auto kept = list_of(cw::rehearse(act));
+
+  // This takes over any memory that was freed.
+  act.flyer.mass = 70;
+  act.cues = {cw::hold(3000), cw::hold(8)};
+  const auto other = cw::rehearse(act);
+  CHECK(!kept.empty() && std::ranges::equal(kept, list_of(report), {}, number_in, number_in));
+}
+
+#define LIST(call) [](auto&& report) { return std::forward<decltype(report)>(report).call; }
+
+void every_list_outlives_a_report_that_has_no_name() {
+  check_list_outlives_report(LIST(frames()), &cw::Frame::flyer_tension);
+  check_list_outlives_report(LIST(events()), &cw::Event::speed);
+  check_list_outlives_report(LIST(outcomes()), &cw::Outcome::kind);
+  check_list_outlives_report(LIST(peaks()), &cw::Reading::load);
+  check_list_outlives_report(LIST(overloads()), &cw::Reading::load);
+  check_list_outlives_report(LIST(missed_cues()), std::identity{});
+  check_list_outlives_report(LIST(loads(5)), std::identity{});
 }
 
 void every_kind_of_cue_gets_through() {
@@ -163,6 +193,7 @@ int main() {
   a_catch_has_the_textbook_peak();
   an_overload_between_frames_names_its_tick_and_anchor();
   a_loop_can_read_a_report_that_has_no_name();
+  every_list_outlives_a_report_that_has_no_name();
   every_kind_of_cue_gets_through();
   an_act_that_is_cut_short_is_a_finding();
   mistakes_throw();
