@@ -103,6 +103,12 @@ inline counterweight_Act borrow_act(const Act& act) {
 
 }  // namespace detail
 
+// A span that keeps its report's memory alive. A plain std::span that's made from it doesn't.
+template <typename Item>
+struct OwningSpan : std::span<const Item> {
+  std::shared_ptr<const void> owner;
+};
+
 // The result of a rehearsal. Copies share its memory, and its spans last until the last copy goes.
 class Report {
  public:
@@ -112,24 +118,34 @@ class Report {
     return data_.cut_short.value;
   }
 
-  std::span<const Frame> frames() const { return {data_.frames.data, data_.frames.size}; }
-  std::span<const Event> events() const { return {data_.events.data, data_.events.size}; }
-  std::span<const Outcome> outcomes() const { return {data_.outcomes.data, data_.outcomes.size}; }
-  std::span<const Reading> peaks() const { return {data_.peaks.data, data_.peaks.size}; }
+  std::span<const Frame> frames() const& { return {data_.frames.data, data_.frames.size}; }
+  std::span<const Event> events() const& { return {data_.events.data, data_.events.size}; }
+  std::span<const Outcome> outcomes() const& { return {data_.outcomes.data, data_.outcomes.size}; }
+  std::span<const Reading> peaks() const& { return {data_.peaks.data, data_.peaks.size}; }
 
-  std::span<const Reading> overloads() const {
+  std::span<const Reading> overloads() const& {
     return {data_.overloads.data, data_.overloads.size};
   }
 
-  std::span<const std::int64_t> missed_cues() const {
+  std::span<const std::int64_t> missed_cues() const& {
     return {data_.missed_cues.data, data_.missed_cues.size};
   }
 
   // Each anchor's highest load during one tick, in the order of peaks().
-  std::span<const double> loads(std::size_t tick) const {
+  std::span<const double> loads(std::size_t tick) const& {
     if (tick >= data_.loads.size) throw std::out_of_range("that tick wasn't run");
     return {data_.loads.data[tick].data, data_.loads.data[tick].size};
   }
+
+  // A report with no name, as in `for (auto& frame : rehearse(act).frames())`, is gone before its
+  // list is read. So these lists hold on to its memory.
+  OwningSpan<Frame> frames() const&& { return {frames(), heap_}; }
+  OwningSpan<Event> events() const&& { return {events(), heap_}; }
+  OwningSpan<Outcome> outcomes() const&& { return {outcomes(), heap_}; }
+  OwningSpan<Reading> peaks() const&& { return {peaks(), heap_}; }
+  OwningSpan<Reading> overloads() const&& { return {overloads(), heap_}; }
+  OwningSpan<std::int64_t> missed_cues() const&& { return {missed_cues(), heap_}; }
+  OwningSpan<double> loads(std::size_t tick) const&& { return {loads(tick), heap_}; }
 
   // Whether anything went wrong. Even if nothing did, the loads are for a rigger to review.
   bool has_findings() const {
