@@ -62,6 +62,13 @@ export fn rehearse(act: Act) -> Report fails Refusal {
     every Simulation.hazard returned hazard { hazard is none }
   }
 
+  // An act is only cut short by the hazard that it ended in, and never before its first tick.
+  claim if succeeds {
+    last Simulation.hazard returned hazard and hazard == result.cut_short
+  }
+
+  claim if succeeds { min(act.ticks, 1) <= result.frames.size <= act.ticks }
+
   // A rope only pulls, and slack rope carries exactly zero tension.
   claim if succeeds {
     every frame in result.frames { frame.has_honest_rope() }
@@ -120,6 +127,8 @@ export fn rehearse(act: Act) -> Report fails Refusal {
       result.missed_cues.has(index) == (outcome is :missed(_))
     }
   }
+
+  claim if succeeds { are_rising_indexes(result.missed_cues, act.cues.size) }
 
   // The flyer is only ever off the rope because a cue to let go was done on an earlier tick.
   claim if succeeds {
@@ -272,7 +281,14 @@ spec fn lists_touchdowns(events: [Event], frames: [Frame]) -> Bool {
   }
 }
 
+// Whether each is an index of a list of this size, and none is repeated or out of order.
+spec fn are_rising_indexes(indexes: [Int], size: Int) -> Bool {
+  (every index in indexes { 0 <= index < size })
+    and every at in 1..indexes.size { indexes[at - 1] < indexes[at] }
+}
+
 fn missed(outcomes: [Outcome]) -> List<Int> {
+  claim are_rising_indexes(result, outcomes.size)
   claim every index, outcome in outcomes { result.has(index) == (outcome is :missed(_)) }
 
   var indexes = List<Int>()

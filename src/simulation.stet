@@ -359,6 +359,15 @@ pub fn Simulation.hazard(self) -> Hazard? {
     == (is_in_bounds(@flyer, @line.pulleys[0])
       and is_in_bounds(@climber, @line.pulleys[@line.pulleys.size - 1]))
 
+  // The hazard that's named is one that really happened.
+  claim if result is some(hazard) {
+    match hazard {
+      :flyer_hit_pulley => not is_clear(@flyer, @line.pulleys[0])
+      :climber_hit_pulley => not is_clear(@climber, @line.pulleys[@line.pulleys.size - 1])
+      :too_fast => not (is_slow_enough(@flyer) and is_slow_enough(@climber))
+    }
+  }
+
   // This is written so that a speed that isn't a number counts too.
   if not (@flyer.velocity.length() <= top_speed and @climber.velocity.length() <= top_speed) {
     return :too_fast
@@ -371,5 +380,11 @@ pub fn Simulation.hazard(self) -> Hazard? {
 }
 
 spec fn is_in_bounds(performer: Motion, pulley: Pulley) -> Bool {
-  performer.velocity.length() <= 100.0 and (performer.position - pulley.position).length() >= 0.25
+  is_slow_enough(performer) and is_clear(performer, pulley)
+}
+
+spec fn is_slow_enough(performer: Motion) -> Bool { performer.velocity.length() <= 100.0 }
+
+spec fn is_clear(performer: Motion, pulley: Pulley) -> Bool {
+  (performer.position - pulley.position).length() >= 0.25
 }
