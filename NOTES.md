@@ -4,6 +4,16 @@
 - **Should a `hold` just after a climb to height 0 leave the climber on the stage?** The climb is marked
   done within 1 cm, about half a second before it lands. A `hold` in that time stops the climber on the
   ladder, a few millimetres up at most, with no landing. It could be made to finish the descent instead.
+- **Should "secure" leave a margin?** It has none, so a climber who would only just stop can still touch
+  the stage. That was 3 of 12,000 extreme releases, at up to 0.36 m/s. A margin would need a size, and
+  would make some releases wait that are safe.
+- **Should any pulley stop an act?** Only the one at a performer's own end of the rope does, so a flyer
+  can pass through another with no finding. Every pulley could count, for both performers.
+- **Should a fitted rope allow for the flyer's starting speed?** It's fitted at rest, so with a damping of
+  0.3, a flyer who starts down at 1 m/s has 30% more tension than was asked for. It could match the
+  first frame instead, but would then be very tight, or impossible, for a flyer who starts upward.
+- **Should a very long act be refused?** None is, and a call can't be canceled. A ten-minute act whose
+  ticks are given in milliseconds by mistake keeps the caller waiting for about five minutes.
 
 ## Rules that must always hold
 1. The rope never pushes anyone, and slack rope carries exactly zero tension.

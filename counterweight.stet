@@ -229,6 +229,7 @@ export fn rehearse(act: Act) -> Report fails Refusal {
 
 // Returns the rope length that gives this tension at the start of an act, whatever length the rig
 // has now. Pass 0 for a rope that's just tight, or the flyer's weight for one who starts hanging.
+// That's the tension at rest. If the flyer starts out moving along the rope, damping changes it.
 export fn fitted_rope_length(rig: Rig, tension: F64) -> F64 fails Refusal {
   any_length = Rig { ..rig, rope: Rope { ..rig.rope, length: 1.0 } }
   any_length.check()

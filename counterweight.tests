@@ -213,6 +213,14 @@ test "a fitted rope starts with the tension that was asked for" {
   expect frame.flyer_tension.is_near(tension, 1e-6) and frame.slack == 0.0
 }
 
+test "a rope is fitted at rest, and damping acts on top of that if the flyer starts out moving" {
+  var act = plain_act(1)
+  act.rig.rope.damping = 0.3
+  act.rig.flyer.velocity.z = -1.0
+  act.rig.rope.length = fitted_rope_length(act.rig, weight)
+  expect rehearse(act).frames[0].flyer_tension.is_near(1.3 * weight, 1e-6)
+}
+
 test "a rope can't be fitted to a bad rig, or to push" {
   expect fitted_rope_length(plain_rig(), -1.0) fails Refusal { field: "tension", .. }
   expect fitted_rope_length(Rig { ..plain_rig(), pulleys: [] }, 0.0) fails Refusal {
