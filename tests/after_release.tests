@@ -7,7 +7,7 @@ import /src/landing { Landing }
 import /src/performers { Climb, Motion }
 import /src/rig { Vector, gravity }
 import /src/samples { any_landing, readme_rig }
-import ./scenes { Mat, Drawn, climber_move }
+import ./scenes { Mat, Drawn, is_climbing_to_stage }
 
 data Aftermath {
   // Where and how fast the flyer came down.
@@ -53,12 +53,12 @@ fn aftermath(act: Act, tick: Int) -> Aftermath? {
   }
 
   // A climb to height 0 is meant to end on the stage, so long as it has come to rest.
-  is_stepping_down = climber_move(act, tick) is :climb(climb) and climb.height == 0.0
+  if is_climbing_to_stage(act, tick) and impact <= speed_tolerance { impact = 0.0 }
   Aftermath {
     spot,
     speed,
     climber_lowest: try frames.map(frame => frame.climber.position.z).min(),
-    climber_impact: if is_stepping_down and impact <= speed_tolerance { 0.0 } else { impact },
+    climber_impact: impact,
   }
 }
 

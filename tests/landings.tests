@@ -7,7 +7,9 @@ import /src/performers { Climb, Motion }
 import /src/rig { Rig, gravity }
 import /src/samples { readme_rig }
 import /src/simulation { Event, EventKind, Frame }
-import ./scenes { Drawn, Speed, as_performed, climber_move, path, with_ticks_split }
+import ./scenes {
+  Drawn, Speed, as_performed, climber_move, is_climbing_to_stage, path, with_ticks_split,
+}
 
 fn landings(report: Report) -> List<Event> {
   report.events.filter(event => event.kind is :flyer_landed | :climber_landed)
@@ -155,6 +157,8 @@ data Stride {
   kick: F64,
   // The speed of each landing that's listed in it.
   impacts: List<F64>,
+  // The height from which the performer may step onto the stage.
+  last_step: F64 = 0.0,
 }
 
 // The act's ticks have to be one substep long, so that its frames show the whole path.
@@ -168,7 +172,8 @@ fn strides(act: Act, report: Report, kind: EventKind) -> List<Stride> {
       Stride { from: from.flyer, to: to.flyer, kick, impacts }
     } else {
       kick = (gravity + (loads[1] + loads[2]) / act.rig.climber.mass) * act.tick_seconds
-      Stride { from: from.climber, to: to.climber, kick, impacts }
+      last_step = if is_climbing_to_stage(act, tick) { 1e-6 } else { 0.0 }
+      Stride { from: from.climber, to: to.climber, kick, impacts, last_step }
     }
   })
 }
@@ -189,7 +194,7 @@ fn expect_a_landing_for_each_touchdown(path: [Stride], seconds: F64) {
     // allow count too.
     coasted = stride.from.position.z + stride.from.velocity.z * seconds
     must_touch = stride.to.position.z == 0.0 or coasted + stride.kick * seconds < 0.0
-    may_touch = min(stride.from.position.z, coasted) - stride.kick * seconds <= 0.0
+    may_touch = min(stride.from.position.z, coasted) - stride.kick * seconds <= stride.last_step
 
     if is_aloft and must_touch { expect not stride.impacts.is_empty() }
     for speed in stride.impacts {
@@ -249,6 +254,10 @@ fn in_miniature(act: Act) -> Act {
 test "near the stage too, each touchdown is listed once, and no other landing is" (drawn: Drawn) {
   set_time_limit(300s)
   expect_landings_to_match_paths(in_miniature(drawn.act()))
+}
+
+test "a climb's last step onto the stage is a touchdown, however short the substeps" {
+  expect_landings_to_match_paths(in_miniature(Drawn.busy(11_299_524_501_832_664_540).act()))
 }
 
 // Returns the upward pull on each performer, from the frame's positions and velocities alone. The

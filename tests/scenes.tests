@@ -187,6 +187,10 @@ pub fn climber_move(act: Act, tick: Int) -> Move {
   latest?.move else :hold
 }
 
+pub fn is_climbing_to_stage(act: Act, tick: Int) -> Bool {
+  climber_move(act, tick) is :climb(climb) and climb.height == 0.0
+}
+
 // A jump or a release waits for a tick, so it would come sooner with shorter ones. This pins each
 // to the tick on which it was done.
 pub fn as_performed(act: Act) -> Act {
