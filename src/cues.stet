@@ -79,9 +79,9 @@ pub data Entry { cue: Cue, outcome: Outcome = :missed(:not_reached) }
 pub type Sheet {
   pub readonly entries: List<Entry>,
   // The climber's latest cue.
-  leader: Size? = none,
+  climber_cue: Size? = none,
 }
-  claim if @leader is some(index) {
+  claim if @climber_cue is some(index) {
     index < @entries.size and @entries[index].cue.move is not :let_go(_)
   }
 
@@ -122,9 +122,11 @@ pub fn Sheet.make_moves(edit self, tick: Int, edit stage: Simulation) {
     if not @entries[index].is_due(tick) { continue }
     cue = @entries[index].cue
     match cue.move {
-      :climb(climb) => if tick == cue.tick { @lead(index, :climbing(climb), tick, edit stage) }
-      :hold => @lead(index, Grip.hold(stage.climber), tick, edit stage)
-      :drop => @lead(index, :off, tick, edit stage)
+      :climb(climb) => if tick == cue.tick {
+        @direct_climber(index, :climbing(climb), tick, edit stage)
+      }
+      :hold => @direct_climber(index, Grip.hold(stage.climber), tick, edit stage)
+      :drop => @direct_climber(index, :off, tick, edit stage)
       :jump(velocity) => {
         has_jumped = stage.jump(velocity)
         @entries[index].outcome = if has_jumped { :done(tick) } else { :missed(:not_standing) }
@@ -167,21 +169,21 @@ pub fn Sheet.decide_release(edit self, tick: Int, frame: Frame) -> Bool {
 }
 
 // Has the climber follow this cue, in place of the one before.
-fn Sheet.lead(edit self, index: Size, grip: Grip, tick: Int, edit stage: Simulation) {
+fn Sheet.direct_climber(edit self, index: Size, grip: Grip, tick: Int, edit stage: Simulation) {
   require index < @entries.size and @entries[index].cue.move is not :let_go(_)
 
-  if @leader is some(before) and @entries[before].is_due(tick) {
+  if @climber_cue is some(before) and @entries[before].is_due(tick) {
     @entries[before].outcome = :missed(:interrupted)
   }
 
-  @leader = index
+  @climber_cue = index
   stage.set_grip(grip)
   @entries[index].outcome = if grip is :climbing(_) { :missed(:not_arrived) } else { :done(tick) }
   @check_arrival(tick, stage)
 }
 
 fn Sheet.check_arrival(edit self, tick: Int, stage: Simulation) {
-  index = @leader else return
+  index = @climber_cue else return
   edit entry = @entries[index]
   if entry.is_due(tick) and entry.cue.move is :climb(climb) and climb.is_finished(stage.climber) {
     entry.outcome = :done(tick)
