@@ -33,6 +33,8 @@ pub data Report {
   frames: List<Frame>,
   // Each slackening, catch and landing, in order.
   events: List<Event>,
+  // The tick on which each cue started, in the act's order, or none for one that never did.
+  starts: List<Int?>,
   // What became of each cue, in the act's order.
   outcomes: List<Outcome>,
   // The index of each cue that was missed.
@@ -219,6 +221,7 @@ export fn rehearse(act: Act) -> Report fails Refusal {
     cut_short: stage.hazard(),
     frames,
     events,
+    starts: sheet.entries.map(entry => entry.start),
     outcomes,
     missed_cues: missed(outcomes),
     peaks: anchors.peaks(ratings, loads),

@@ -28,6 +28,7 @@ using Landing = counterweight_Landing;
 using Cue = counterweight_Cue;
 using Frame = counterweight_Frame;
 using Event = counterweight_Event;
+using Start = counterweight_IntOrNone;  // `value` is the tick, if `is_some`.
 using Outcome = counterweight_Outcome;
 using Miss = counterweight_Miss;
 using Anchor = counterweight_Anchor;
@@ -120,6 +121,7 @@ class Report {
 
   std::span<const Frame> frames() const& { return {data_.frames.data, data_.frames.size}; }
   std::span<const Event> events() const& { return {data_.events.data, data_.events.size}; }
+  std::span<const Start> starts() const& { return {data_.starts.data, data_.starts.size}; }
   std::span<const Outcome> outcomes() const& { return {data_.outcomes.data, data_.outcomes.size}; }
   std::span<const Reading> peaks() const& { return {data_.peaks.data, data_.peaks.size}; }
 
@@ -141,6 +143,7 @@ class Report {
   // list is read. So these lists hold on to its memory.
   OwningSpan<Frame> frames() const&& { return {frames(), heap_}; }
   OwningSpan<Event> events() const&& { return {events(), heap_}; }
+  OwningSpan<Start> starts() const&& { return {starts(), heap_}; }
   OwningSpan<Outcome> outcomes() const&& { return {outcomes(), heap_}; }
   OwningSpan<Reading> peaks() const&& { return {peaks(), heap_}; }
   OwningSpan<Reading> overloads() const&& { return {overloads(), heap_}; }

@@ -92,6 +92,7 @@ void check_list_outlives_report(auto list_of, auto number_in) {
 void every_list_outlives_a_report_that_has_no_name() {
   check_list_outlives_report(LIST(frames()), &cw::Frame::flyer_tension);
   check_list_outlives_report(LIST(events()), &cw::Event::speed);
+  check_list_outlives_report(LIST(starts()), &cw::Start::is_some);
   check_list_outlives_report(LIST(outcomes()), &cw::Outcome::kind);
   check_list_outlives_report(LIST(peaks()), &cw::Reading::load);
   check_list_outlives_report(LIST(overloads()), &cw::Reading::load);
@@ -115,6 +116,7 @@ void every_kind_of_cue_gets_through() {
   CHECK(miss.kind == counterweight_Miss_unmet && miss.unmet == counterweight_Condition_height);
 
   const cw::Tick release = report.outcomes()[2].done;
+  CHECK(report.starts()[2].is_some && report.starts()[2].value == 10);
   CHECK(report.frames()[release - 1].flyer.position.z > 0.5);
   CHECK(report.frames()[release].flyer.position.z <= 0.5);
   CHECK(!report.frames()[release + 1].is_attached);

@@ -74,7 +74,7 @@ pub fn Cue.check(self, name: Str) fails Refusal {
 }
 
 // A cue counts as missed until it's done, so there's no way to forget one.
-pub data Entry { cue: Cue, outcome: Outcome = :missed(:not_reached) }
+pub data Entry { cue: Cue, start: Int? = none, outcome: Outcome = :missed(:not_reached) }
 
 pub type Sheet {
   pub readonly entries: List<Entry>,
@@ -105,11 +105,15 @@ pub spec fn Entry.has_let_go(self) -> Bool { @cue.move is :let_go(_) and @outcom
 
 pub fn Sheet.new(cues: [Cue]) -> Sheet { Sheet { entries: cues.map(cue => Entry { cue }) } }
 
-fn Entry.is_due(self, tick: Int) -> Bool {
+// Whether this tick is in the cue's window, and the cue is still to be done.
+fn Entry.is_open(self, tick: Int) -> Bool {
   @cue.tick <= tick <= @cue.deadline and @outcome is :missed(_)
 }
 
-// Makes the moves that are due at the start of this tick, in the order that they're listed.
+fn Entry.is_due(self, tick: Int) -> Bool { @is_open(tick) and @start is not none }
+
+// Starts the cues whose time has come, and makes the moves that are due at the start of this tick,
+// in the order that they're listed.
 pub fn Sheet.make_moves(edit self, tick: Int, edit stage: Simulation) {
   claim follows(old @entries, @entries, tick)
   claim every index, entry in @entries { entry.has_let_go() == (old @entries)[index].has_let_go() }
@@ -119,12 +123,12 @@ pub fn Sheet.make_moves(edit self, tick: Int, edit stage: Simulation) {
   @check_arrival(tick, stage)
 
   for index in 0..@entries.size {
-    if not @entries[index].is_due(tick) { continue }
-    cue = @entries[index].cue
-    match cue.move {
-      :climb(climb) => if tick == cue.tick {
-        @direct_climber(index, :climbing(climb), tick, edit stage)
-      }
+    if not @entries[index].is_open(tick) { continue }
+    is_starting = @entries[index].start is none
+    if is_starting { @entries[index].start = tick }
+
+    match @entries[index].cue.move {
+      :climb(climb) => if is_starting { @direct_climber(index, :climbing(climb), tick, edit stage) }
       :hold => @direct_climber(index, Grip.hold(stage.climber), tick, edit stage)
       :drop => @direct_climber(index, :off, tick, edit stage)
       :jump(velocity) => {

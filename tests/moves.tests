@@ -168,6 +168,11 @@ test "a cue after the end is missed" {
     == [:done(9), :missed(:not_reached)]
 }
 
+test "a cue starts on its own tick if the act gets that far, whenever it's done" {
+  report = rehearse(standing_act(400, [climb(5, 399, 5.0), at(399, :drop), at(400, :hold)]))
+  expect report.starts == [5, 399, none] and report.outcomes[0] == :done(357)
+}
+
 test "a cue that makes no sense is refused" {
   (cue, field) = each(
     (at(-1, :hold), "cues[1].tick"),

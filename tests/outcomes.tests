@@ -32,10 +32,11 @@ test "each cue's outcome is the one that the paths show" (drawn: Drawn, ends_ear
     outcome = report.outcomes[index]
     if outcome is :missed(_) { missed.push(index) }
     if cue.tick >= frames.size {
-      expect outcome == :missed(:not_reached)
+      expect outcome == :missed(:not_reached) and report.starts[index] is none
       continue
     }
 
+    expect report.starts[index] == cue.tick
     match cue.move {
       :hold | :drop => expect outcome == :done(cue.tick)
       :climb(climb) => expect outcome == climb_outcome(cue, climb, act.cues[index + 1..], frames)
