@@ -21,7 +21,8 @@ pub data Act {
   tick_seconds: F64,
   // How long the act lasts. The first tick is 0.
   ticks: Int,
-  // In any order. Moves that are due on the same tick are made in the order that they're listed.
+  // In any order, so long as a lead comes before the cues that are linked to it. Moves that are due
+  // on the same tick are made in the order that they're listed.
   cues: List<Cue> = [],
 }
 
@@ -164,7 +165,7 @@ export fn rehearse(act: Act) -> Report fails Refusal {
 
   act.rig.check()
   check(act.ticks >= 0, "ticks", "0 or more")
-  for index, cue in act.cues { cue.check("cues[{index}]") }
+  for index, cue in act.cues { cue.check("cues[{index}]", act.cues[..index]) }
   substeps = substeps_per_tick(act)
   substep_seconds = act.tick_seconds / F64(substeps)
 
@@ -243,7 +244,7 @@ export fn fitted_rope_length(rig: Rig, tension: F64) -> F64 fails Refusal {
 spec fn Act.makes_sense(self) -> Bool {
   @rig.makes_sense()
     and @ticks >= 0
-    and (every cue in @cues { cue.makes_sense() })
+    and (every index, cue in @cues { cue.makes_sense(@cues[..index]) })
     and @has_countable_substeps()
 }
 

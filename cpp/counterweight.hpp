@@ -47,19 +47,34 @@ struct Act {
 };
 
 inline Cue climb(Tick tick, Tick arrive_by, double height, double speed) {
-  return {tick, arrive_by, {.kind = counterweight_Move_climb, .climb = {height, speed}}};
+  return {tick, arrive_by, {.kind = counterweight_Move_climb, .climb = {height, speed}}, {}};
 }
 
-inline Cue hold(Tick tick) { return {tick, tick, {.kind = counterweight_Move_hold, .climb = {}}}; }
+// A hold or a drop is done as it starts, so only a linked one needs a deadline after its tick.
+inline Cue hold(Tick tick, Tick deadline) {
+  return {tick, deadline, {.kind = counterweight_Move_hold, .climb = {}}, {}};
+}
 
-inline Cue drop(Tick tick) { return {tick, tick, {.kind = counterweight_Move_drop, .climb = {}}}; }
+inline Cue drop(Tick tick, Tick deadline) {
+  return {tick, deadline, {.kind = counterweight_Move_drop, .climb = {}}, {}};
+}
+
+inline Cue hold(Tick tick) { return hold(tick, tick); }
+
+inline Cue drop(Tick tick) { return drop(tick, tick); }
 
 inline Cue jump(Tick tick, Tick deadline, Vector velocity) {
-  return {tick, deadline, {.kind = counterweight_Move_jump, .jump = velocity}};
+  return {tick, deadline, {.kind = counterweight_Move_jump, .jump = velocity}, {}};
 }
 
 inline Cue let_go(Tick tick, Tick deadline, Landing landing) {
-  return {tick, deadline, {.kind = counterweight_Move_let_go, .let_go = landing}};
+  return {tick, deadline, {.kind = counterweight_Move_let_go, .let_go = landing}, {}};
+}
+
+// Has the cue wait until `delay` ticks after its lead is done. `lead` is an earlier cue's index.
+[[nodiscard]] inline Cue follow_on(Cue cue, std::int64_t lead, Tick delay = 0) {
+  cue.link = {.is_some = true, .value = {lead, delay}};
+  return cue;
 }
 
 // The act makes no sense. `field` names the input at fault, such as "pulleys[1].efficiency".

@@ -65,6 +65,7 @@ const char* reason(cw::Miss miss) {
     case counterweight_Miss_not_standing: return "the flyer wasn't standing";
     case counterweight_Miss_unmet: return unmet(miss.unmet);
     case counterweight_Miss_already_let_go: return "the flyer had already let go";
+    case counterweight_Miss_not_called_in_time: return "it wasn't called in time";
   }
   throw std::logic_error("unknown reason");
 }

@@ -125,6 +125,17 @@ void every_kind_of_cue_gets_through() {
   CHECK(report.frames()[99].climber.velocity.z == 0);
 }
 
+void a_follow_on_waits_for_its_lead() {
+  auto act = catch_act();
+  act.cues = {cw::hold(2), cw::follow_on(cw::drop(0, 9), 0, 3), cw::follow_on(cw::hold(0, 9), 1),
+              cw::follow_on(cw::drop(0, 4), 1)};
+  const auto report = cw::rehearse(act);
+  CHECK(report.starts()[1].value == 5 && report.outcomes()[1].done == 5);
+  CHECK(report.starts()[2].value == 5 && report.outcomes()[2].done == 5);
+  CHECK(!report.starts()[3].is_some && report.has_findings());
+  CHECK(report.outcomes()[3].missed.kind == counterweight_Miss_not_called_in_time);
+}
+
 void an_act_that_is_cut_short_is_a_finding() {
   auto act = catch_act();
   act.flyer.velocity.z = 20;
@@ -197,6 +208,7 @@ int main() {
   a_loop_can_read_a_report_that_has_no_name();
   every_list_outlives_a_report_that_has_no_name();
   every_kind_of_cue_gets_through();
+  a_follow_on_waits_for_its_lead();
   an_act_that_is_cut_short_is_a_finding();
   mistakes_throw();
   threads_get_the_same_answer();

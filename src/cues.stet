@@ -21,12 +21,24 @@ pub type Move =
   // The flyer lets go of the rope for good. It waits until the landing's conditions hold.
   | let_go(Landing)
 
+// Makes a cue wait to be called. That's on the tick that its lead is done, plus the delay, but no
+// sooner than the next tick if the lead is a cue to let go.
+pub data Link {
+  // The index of an earlier cue in the act's list.
+  lead: Int,
+  // In ticks, 0 or more.
+  delay: Int = 0,
+}
+
 pub data Cue {
   // The first tick on which the move may be made.
   tick: Int,
   // The last tick on which it may be done. It can't be before `tick`.
   deadline: Int,
   move: Move,
+  // A linked cue starts on its call or on `tick`, whichever is later, unless that's past
+  // `deadline`.
+  link: Link? = none,
 }
 
 // What stood in a cue's way when it was last tried.
@@ -41,12 +53,15 @@ pub type Miss =
   // The first of the landing's conditions that didn't hold.
   | unmet(Condition)
   | already_let_go
+  // The cue is linked, and wasn't called by its deadline or by the end of the act.
+  | not_called_in_time
 
 // A cue was done at the start of a tick, or it was missed.
 pub type Outcome = done(Int) | missed(Miss)
 
-pub spec fn Cue.makes_sense(self) -> Bool {
-  0 <= @tick <= @deadline and match @move {
+// `earlier` is the cues that are listed before this one.
+pub spec fn Cue.makes_sense(self, earlier: [Cue]) -> Bool {
+  0 <= @tick <= @deadline and @has_sound_link(earlier) and match @move {
     :climb(climb) => is_not_negative(climb.height) and is_positive(climb.speed)
     :jump(velocity) => velocity.length() <= 100.0 and velocity.z > 0.0
     :let_go(landing) => landing.makes_sense()
@@ -54,8 +69,13 @@ pub spec fn Cue.makes_sense(self) -> Bool {
   }
 }
 
-pub fn Cue.check(self, name: Str) fails Refusal {
-  claim succeeds == @makes_sense()
+spec fn Cue.has_sound_link(self, earlier: [Cue]) -> Bool {
+  link = @link else return true
+  0 <= link.lead < earlier.size and link.delay >= 0
+}
+
+pub fn Cue.check(self, name: Str, earlier: [Cue]) fails Refusal {
+  claim succeeds == @makes_sense(earlier)
 
   check(@tick >= 0, "{name}.tick", "0 or more")
   check(@deadline >= @tick, "{name}.deadline", "its tick or later")
@@ -71,6 +91,10 @@ pub fn Cue.check(self, name: Str) fails Refusal {
     :let_go(landing) => landing.check("{name}.move.let_go")
     :hold | :drop => {}
   }
+
+  link = @link else return
+  check(0 <= link.lead < earlier.size, "{name}.link.lead", "the index of an earlier cue")
+  check(link.delay >= 0, "{name}.link.delay", "0 or more")
 }
 
 // A cue counts as missed until it's done, so there's no way to forget one.
@@ -125,7 +149,14 @@ pub fn Sheet.make_moves(edit self, tick: Int, edit stage: Simulation) {
   for index in 0..@entries.size {
     if not @entries[index].is_open(tick) { continue }
     is_starting = @entries[index].start is none
-    if is_starting { @entries[index].start = tick }
+    if is_starting {
+      if not @is_called(index, tick) {
+        @entries[index].outcome = :missed(:not_called_in_time)
+        continue
+      }
+
+      @entries[index].start = tick
+    }
 
     match @entries[index].cue.move {
       :climb(climb) => if is_starting { @direct_climber(index, :climbing(climb), tick, edit stage) }
@@ -170,6 +201,13 @@ pub fn Sheet.decide_release(edit self, tick: Int, frame: Frame) -> Bool {
   }
 
   lets_go
+}
+
+// Whether this cue's call has come by this tick. A cue with no lead needs none. A release is
+// decided after the tick's other moves, so its follow-ons only hear of it on the next tick.
+fn Sheet.is_called(self, index: Size, tick: Int) -> Bool {
+  link = @entries[index].cue.link else return true
+  @entries[link.lead].outcome is :done(when) and when <= tick - link.delay
 }
 
 // Has the climber follow this cue, in place of the one before.

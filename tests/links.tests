@@ -1,0 +1,148 @@
+// Cues that are called by another cue, in acts on the README's rig.
+
+import vectors { vec3 }
+import /counterweight { Act, Report, fitted_rope_length, rehearse }
+import /src/cues { Cue, Link, Move, Outcome }
+import /src/landing { Landing }
+import /src/performers { Climb }
+import /src/rig { Rig }
+import /src/samples { any_landing, readme_rig }
+
+const forever = Int.max_value()
+const uncalled = Outcome.missed(:not_called_in_time)
+
+fn fitted_act(take rig: Rig, cues: [Cue]) -> Act {
+  rig.rope.length = fitted_rope_length(rig, 0.0)
+  Act { rig, tick_seconds: 0.02, ticks: 250, cues }
+}
+
+fn rehearse_cues(cues: [Cue]) -> Report { rehearse(fitted_act(readme_rig(), cues)) }
+
+fn cue(tick: Int, deadline: Int, move: Move) -> Cue { Cue { tick, deadline, move } }
+
+fn climb(height: F64, speed: F64 = 1.0) -> Move { :climb(Climb { height, speed }) }
+
+fn Cue.following(self, lead: Int, delay: Int = 0) -> Cue {
+  Cue { ..self, link: Link { lead, delay } }
+}
+
+fn Report.has_findings(self) -> Bool {
+  @cut_short is not none or not @overloads.is_empty() or not @missed_cues.is_empty()
+}
+
+fn Report.last_climber_height(self) -> F64 { @frames[@frames.size - 1].climber.position.z }
+
+fn refused_field(cues: [Cue]) -> Text? {
+  _ = rehearse_cues(cues) catch refusal { return refusal.field }
+  none
+}
+
+// The flyer is swung, and lets go over a mat at (mat_x, 0). The climber then comes down.
+fn duet(flyer_mass: F64, mat_x: F64) -> Act {
+  var rig = readme_rig()
+  rig.flyer.position.y = -3.0
+  rig.flyer.mass = flyer_mass
+  mat = Landing { ..any_landing, x: mat_x, radius: 1.5, max_height: 0.6, max_speed: 4.5 }
+  cues = [
+    cue(25, 175, climb(7.0)),
+    cue(200, 200, :drop),
+    cue(275, 275, :hold),
+    cue(425, 750, climb(8.4)),
+    cue(600, 950, :let_go(mat)),
+    cue(0, 1499, climb(0.0)).following(4, delay: 25),
+  ]
+
+  Act { ..fitted_act(rig, cues), ticks: 1500 }
+}
+
+test "a follow-on keeps its distance from a release that moves" {
+  (flyer_mass, release, start, arrival) = each((55.0, 722, 747, 1193), (56.0, 600, 625, 1071))
+  report = rehearse(duet(flyer_mass, 0.0))
+  expect report.starts[4] == 600 and report.outcomes[4] == :done(release)
+  expect report.starts[5] == start and report.outcomes[5] == :done(arrival)
+  expect not report.has_findings()
+}
+
+test "a follow-on acts on the same tick as its lead, and interrupts nothing before that" {
+  var rig = readme_rig()
+  rig.flyer.position.z = 2.0
+  rig.climber.position.z = 3.0
+  cues = [
+    cue(0, 240, climb(6.0)),
+    cue(0, 240, :jump(vec3(0.0, 0.0, 2.0))),
+    cue(0, 240, :drop).following(1),
+    cue(0, 240, :hold).following(2, delay: 30),
+  ]
+
+  report = rehearse(fitted_act(rig, cues))
+  expect report.events.first_where(event => event.kind is :flyer_landed)?.tick == 107
+  expect report.starts == [0, 0, 108, 138]
+  expect report.outcomes == [:missed(:interrupted), :done(108), :done(108), :done(138)]
+  expect report.last_climber_height().is_near(4.46, 0.01)
+}
+
+test "a follow-on to a release is called on the next tick, with a delay of 0 or 1" {
+  var rig = readme_rig()
+  rig.climber.position.z = 0.5
+  cues = [cue(5, 5, :let_go(any_landing)), cue(0, 100, :drop).following(0, delay: each(0, 1))]
+  report = rehearse(fitted_act(rig, cues))
+  expect report.starts == [5, 6] and report.outcomes == [:done(5), :done(6)]
+
+  landings = report.events.filter(event => event.kind is :climber_landed)
+  expect landings.size == 1 and landings[0].tick == 21 and landings[0].speed.is_near(3.13, 0.01)
+}
+
+test "a follow-on to a climb is called on its arrival, and a release can follow at once" {
+  report = rehearse_cues([
+    cue(20, 200, climb(7.0)),
+    cue(0, 200, :hold).following(0),
+    cue(0, 200, :let_go(any_landing)).following(1),
+  ])
+
+  expect report.starts == [20, 146, 146] and report.outcomes == [:done(146), :done(146), :done(146)]
+}
+
+fn climb_with_hold(tick: Int, deadline: Int, delay: Int) -> Report {
+  hold = cue(tick, deadline, :hold).following(0, delay)
+  rehearse_cues([cue(20, 20, :hold), cue(20, 200, climb(7.0)), hold])
+}
+
+test "a follow-on starts on its call or its own tick, whichever is later" {
+  (tick, deadline, start) = each((0, 30, 30), (50, 60, 50))
+  report = climb_with_hold(tick, deadline, 10)
+  expect report.starts[2] == start
+  expect report.outcomes == [:done(20), :missed(:interrupted), :done(start)]
+}
+
+test "a follow-on that's called after its deadline never starts" {
+  (deadline, delay) = each((29, 10), (forever, forever))
+  report = climb_with_hold(0, deadline, delay)
+  expect report.starts[2] is none and report.missed_cues == [2]
+  expect report.outcomes == [:done(20), :done(146), uncalled]
+}
+
+test "a climb that arrives late calls no follow-on" {
+  report = rehearse_cues([cue(20, 145, climb(7.0)), cue(0, 249, :drop).following(0)])
+  expect report.outcomes == [:missed(:not_arrived), uncalled]
+}
+
+test "a follow-on that the act ends without is only not reached if its own tick wasn't" {
+  report = rehearse_cues([
+    cue(240, 240, :hold),
+    cue(249, 300, :drop).following(0, delay: 10),
+    cue(250, 300, :drop).following(0),
+  ])
+
+  expect report.starts == [240, none, none]
+  expect report.outcomes == [:done(240), uncalled, :missed(:not_reached)]
+}
+
+test "a lead has to be an earlier cue, and a delay can't be negative" {
+  (first, second) = (cue(0, 50, climb(7.0)), cue(0, 56, :hold))
+  for lead in [Int.min_value(), -1, 1, 2, forever] {
+    expect refused_field([first, second.following(lead)]) == "cues[1].link.lead"
+  }
+
+  expect refused_field([first, second.following(0, delay: -1)]) == "cues[1].link.delay"
+  expect refused_field([first.following(1), second]) == "cues[0].link.lead"
+}
