@@ -212,6 +212,7 @@ export fn rehearse(act: Act) -> Report fails Refusal {
     frame = stage.frame()
     frames.push(frame)
     if sheet.decide_release(tick, frame) { stage.release() }
+    sheet.dismiss_unneeded(tick)
     loads.push(stage.run_tick(tick, opening, substeps, substep_seconds, edit events))
     if stage.hazard() is not none { break }
   }

@@ -73,7 +73,14 @@ inline Cue let_go(Tick tick, Tick deadline, Landing landing) {
 
 // Has the cue wait until `delay` ticks after its lead is done. `lead` is an earlier cue's index.
 [[nodiscard]] inline Cue follow_on(Cue cue, std::int64_t lead, Tick delay = 0) {
-  cue.link = {.is_some = true, .value = {lead, delay}};
+  cue.link = {.is_some = true, .value = {counterweight_LinkKind_follow_on, lead, delay}};
+  return cue;
+}
+
+// Has the cue run only if its lead is missed, `delay` ticks after the tick that follows the lead's
+// deadline. `lead` is an earlier cue's index.
+[[nodiscard]] inline Cue fallback(Cue cue, std::int64_t lead, Tick delay = 0) {
+  cue.link = {.is_some = true, .value = {counterweight_LinkKind_fallback, lead, delay}};
   return cue;
 }
 

@@ -107,6 +107,8 @@ void print_report(const cw::Report& report) {
   for (int index = 0; const auto& outcome : report.outcomes()) {
     if (outcome.kind == counterweight_Outcome_done) {
       std::printf("  %d  done at tick %lld\n", index++, static_cast<long long>(outcome.done));
+    } else if (outcome.kind == counterweight_Outcome_not_needed) {
+      std::printf("  %d  not needed\n", index++);
     } else {
       std::printf("  %d  MISSED: %s\n", index++, reason(outcome.missed));
     }

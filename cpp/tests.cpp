@@ -136,6 +136,19 @@ void a_follow_on_waits_for_its_lead() {
   CHECK(report.outcomes()[3].missed.kind == counterweight_Miss_not_called_in_time);
 }
 
+void a_fallback_runs_only_if_its_lead_is_missed() {
+  auto act = catch_act();
+  act.cues = {cw::hold(2), cw::fallback(cw::hold(0, 9), 0, 3)};
+  const auto unneeded = cw::rehearse(act);
+  CHECK(unneeded.outcomes()[1].kind == counterweight_Outcome_not_needed);
+  CHECK(!unneeded.starts()[1].is_some && !unneeded.has_findings());
+
+  act.cues[0] = cw::jump(0, 2, {0, 0, 1});
+  const auto needed = cw::rehearse(act);
+  CHECK(needed.starts()[1].value == 6 && needed.outcomes()[1].done == 6);
+  CHECK(needed.has_findings() && needed.missed_cues().size() == 1);
+}
+
 void an_act_that_is_cut_short_is_a_finding() {
   auto act = catch_act();
   act.flyer.velocity.z = 20;
@@ -163,6 +176,10 @@ void mistakes_throw() {
   CHECK(thrown<cw::Refusal>([] { cw::fitted_rope_length(catch_act(), -1); }) ==
         "tension must be a finite number, 0 or more");
   CHECK(thrown<std::out_of_range>([] { cw::rehearse(catch_act()).loads(10); }) != "");
+
+  act = catch_act();
+  act.cues = {cw::hold(0, INT64_MAX), cw::fallback(cw::hold(0, INT64_MAX), 0)};
+  CHECK(thrown<cw::Refusal>([&] { cw::rehearse(act); }).starts_with("cues[1].deadline must be"));
 
   act = catch_act();
   act.ticks = INT64_MAX;
@@ -209,6 +226,7 @@ int main() {
   every_list_outlives_a_report_that_has_no_name();
   every_kind_of_cue_gets_through();
   a_follow_on_waits_for_its_lead();
+  a_fallback_runs_only_if_its_lead_is_missed();
   an_act_that_is_cut_short_is_a_finding();
   mistakes_throw();
   threads_get_the_same_answer();

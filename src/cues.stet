@@ -21,9 +21,17 @@ pub type Move =
   // The flyer lets go of the rope for good. It waits until the landing's conditions hold.
   | let_go(Landing)
 
-// Makes a cue wait to be called. That's on the tick that its lead is done, plus the delay, but no
-// sooner than the next tick if the lead is a cue to let go.
+pub type LinkKind =
+  // It's called on the tick that its lead is done, plus the delay. After a cue to let go, that's
+  // the next tick at the soonest.
+  | follow_on
+  // It's called if its lead is missed, on the tick after the lead's deadline, plus the delay. That
+  // can't be after its own deadline.
+  | fallback
+
+// Makes a cue wait for a call from another, which is its lead.
 pub data Link {
+  kind: LinkKind,
   // The index of an earlier cue in the act's list.
   lead: Int,
   // In ticks, 0 or more.
@@ -56,8 +64,13 @@ pub type Miss =
   // The cue is linked, and wasn't called by its deadline or by the end of the act.
   | not_called_in_time
 
-// A cue was done at the start of a tick, or it was missed.
-pub type Outcome = done(Int) | missed(Miss)
+// What became of a cue. It's final once the cue's deadline has passed.
+pub type Outcome =
+  // It was done at the start of this tick.
+  | done(Int)
+  | missed(Miss)
+  // It's a fallback whose lead was done, or any cue whose lead wasn't needed.
+  | not_needed
 
 // `earlier` is the cues that are listed before this one.
 pub spec fn Cue.makes_sense(self, earlier: [Cue]) -> Bool {
@@ -71,7 +84,9 @@ pub spec fn Cue.makes_sense(self, earlier: [Cue]) -> Bool {
 
 spec fn Cue.has_sound_link(self, earlier: [Cue]) -> Bool {
   link = @link else return true
-  0 <= link.lead < earlier.size and link.delay >= 0
+  0 <= link.lead < earlier.size
+    and link.delay >= 0
+    and (if link.kind is :fallback { earlier[link.lead].deadline + 1 + link.delay <= @deadline })
 }
 
 pub fn Cue.check(self, name: Str, earlier: [Cue]) fails Refusal {
@@ -95,9 +110,26 @@ pub fn Cue.check(self, name: Str, earlier: [Cue]) fails Refusal {
   link = @link else return
   check(0 <= link.lead < earlier.size, "{name}.link.lead", "the index of an earlier cue")
   check(link.delay >= 0, "{name}.link.delay", "0 or more")
+  if link.kind is :fallback {
+    // This subtracts, since the tick of the call may be too large for an Int.
+    check(
+      earlier[link.lead].deadline < @deadline - link.delay,
+      "{name}.deadline",
+      "later than its lead's deadline plus its delay, for a fallback to be called in time",
+    )
+  }
 }
 
-// A cue counts as missed until it's done, so there's no way to forget one.
+// Whether a cue with this link is of no more use, given what has become of its lead.
+fn Link.is_unneeded(self, lead: Outcome) -> Bool {
+  match lead {
+    :done(_) => @kind is :fallback
+    :missed(_) => false
+    :not_needed => true
+  }
+}
+
+// A cue counts as missed until it's done or not needed, so there's no way to forget one.
 pub data Entry { cue: Cue, start: Int? = none, outcome: Outcome = :missed(:not_reached) }
 
 pub type Sheet {
@@ -203,11 +235,26 @@ pub fn Sheet.decide_release(edit self, tick: Int, frame: Frame) -> Bool {
   lets_go
 }
 
+// Marks the cues that are no longer needed, apart from those whose deadlines have passed. A lead is
+// listed first, so one pass reaches the end of every chain.
+pub fn Sheet.dismiss_unneeded(edit self, tick: Int) {
+  for index in 0..@entries.size {
+    link = @entries[index].cue.link else continue
+    if tick <= @entries[index].cue.deadline and link.is_unneeded(@entries[link.lead].outcome) {
+      @entries[index].outcome = :not_needed
+    }
+  }
+}
+
 // Whether this cue's call has come by this tick. A cue with no lead needs none. A release is
 // decided after the tick's other moves, so its follow-ons only hear of it on the next tick.
 fn Sheet.is_called(self, index: Size, tick: Int) -> Bool {
   link = @entries[index].cue.link else return true
-  @entries[link.lead].outcome is :done(when) and when <= tick - link.delay
+  lead = @entries[link.lead]
+  match link.kind {
+    :follow_on => lead.outcome is :done(when) and when <= tick - link.delay
+    :fallback => lead.outcome is :missed(_) and lead.cue.deadline < tick - link.delay
+  }
 }
 
 // Has the climber follow this cue, in place of the one before.

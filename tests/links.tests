@@ -2,7 +2,7 @@
 
 import vectors { vec3 }
 import /counterweight { Act, Report, fitted_rope_length, rehearse }
-import /src/cues { Cue, Link, Move, Outcome }
+import /src/cues { Cue, Link, LinkKind, Move, Outcome }
 import /src/landing { Landing }
 import /src/performers { Climb }
 import /src/rig { Rig }
@@ -22,9 +22,13 @@ fn cue(tick: Int, deadline: Int, move: Move) -> Cue { Cue { tick, deadline, move
 
 fn climb(height: F64, speed: F64 = 1.0) -> Move { :climb(Climb { height, speed }) }
 
-fn Cue.following(self, lead: Int, delay: Int = 0) -> Cue {
-  Cue { ..self, link: Link { lead, delay } }
+fn Cue.linked(self, kind: LinkKind, lead: Int, delay: Int) -> Cue {
+  Cue { ..self, link: Link { kind, lead, delay } }
 }
+
+fn Cue.following(self, lead: Int, delay: Int = 0) -> Cue { @linked(:follow_on, lead, delay) }
+
+fn Cue.backing_up(self, lead: Int, delay: Int = 0) -> Cue { @linked(:fallback, lead, delay) }
 
 fn Report.has_findings(self) -> Bool {
   @cut_short is not none or not @overloads.is_empty() or not @missed_cues.is_empty()
@@ -137,12 +141,108 @@ test "a follow-on that the act ends without is only not reached if its own tick 
   expect report.outcomes == [:done(240), uncalled, :missed(:not_reached)]
 }
 
+// If the release is missed, the climber lowers the flyer to the stage.
+fn duet_with_rescue(mat_x: F64) -> Act {
+  var act = duet(55.0, mat_x)
+  act.cues += [
+    cue(0, 1200, climb(9.5, speed: 0.5)).backing_up(4),
+    cue(0, 1499, :hold).following(6, delay: 10),
+    cue(0, 1499, :drop).backing_up(6),
+  ]
+
+  act
+}
+
+test "a fallback whose lead is done isn't needed, nor is any cue that's linked to it" {
+  (report, plain) = (rehearse(duet_with_rescue(0.0)), rehearse(duet(55.0, 0.0)))
+  expect report.starts == plain.starts + [none, none, none]
+  expect report.outcomes == plain.outcomes + [:not_needed, :not_needed, :not_needed]
+  expect report.frames == plain.frames and report.loads == plain.loads
+  expect not report.has_findings()
+}
+
+test "a fallback gets the flyer down after a missed release, which stays a finding" {
+  report = rehearse(duet_with_rescue(5.0))
+  expect report.starts[4..] == [600, none, 951, 1083, none]
+  expect report.outcomes[4..]
+    == [:missed(:unmet(:spot)), uncalled, :done(1073), :done(1083), :not_needed]
+  expect report.missed_cues == [4, 5]
+
+  landings = report.events.filter(event => event.kind is :flyer_landed | :climber_landed)
+  expect landings.map(event => (event.tick, event.kind)) == [(1018, :flyer_landed)]
+  expect landings[0].speed.is_near(0.47, 0.01)
+}
+
+test "a fallback is called on the tick after its lead's deadline, plus its delay" {
+  report = rehearse_cues([cue(0, 50, climb(7.0)), cue(0, 56, :hold).backing_up(0, delay: 5)])
+  expect report.starts == [0, 56] and report.outcomes == [:missed(:not_arrived), :done(56)]
+  expect report.last_climber_height().is_near(8.11, 0.01)
+}
+
+test "a fallback waits for the deadline of a lead that was interrupted, or never called" {
+  report = rehearse_cues([
+    cue(0, 150, climb(7.0)),
+    cue(10, 10, :hold),
+    cue(0, 200, :hold).backing_up(0),
+    cue(0, 20, :drop).following(0),
+    cue(0, 200, :hold).backing_up(3),
+  ])
+
+  expect report.starts == [0, 10, 151, none, 21] and report.missed_cues == [0, 3]
+}
+
+test "a cue stays missed if its deadline passed before its lead turned out not to be needed" {
+  lead = cue(30, 40, each(Move.hold, :let_go(any_landing)))
+  (deadline, outcomes) = each((29, [uncalled, :done(41)]), (30, [Outcome.not_needed, :not_needed]))
+  report = rehearse_cues([
+    lead,
+    cue(0, 100, :drop).backing_up(0),
+    cue(0, deadline, :drop).following(1),
+    cue(41, 100, :hold).backing_up(2),
+  ])
+
+  expect report.outcomes[..2] == [:done(30), :not_needed] and report.outcomes[2..] == outcomes
+}
+
+test "a release on the last tick leaves its fallbacks not needed, though they're past the end" {
+  report = rehearse_cues([
+    cue(249, 300, :let_go(any_landing)),
+    cue(400, 500, :hold).backing_up(0),
+    cue(400, 500, :drop).following(1),
+  ])
+
+  expect report.outcomes == [:done(249), :not_needed, :not_needed] and not report.has_findings()
+}
+
+test "a fallback is missed if the act ends before its call" {
+  report = rehearse_cues([cue(240, 249, climb(7.0)), cue(0, 300, :hold).backing_up(0)])
+  expect report.starts[1] is none and report.outcomes == [:missed(:not_arrived), uncalled]
+}
+
 test "a lead has to be an earlier cue, and a delay can't be negative" {
   (first, second) = (cue(0, 50, climb(7.0)), cue(0, 56, :hold))
+  kind = each(LinkKind.all)
   for lead in [Int.min_value(), -1, 1, 2, forever] {
-    expect refused_field([first, second.following(lead)]) == "cues[1].link.lead"
+    expect refused_field([first, second.linked(kind, lead, 5)]) == "cues[1].link.lead"
   }
 
-  expect refused_field([first, second.following(0, delay: -1)]) == "cues[1].link.delay"
-  expect refused_field([first.following(1), second]) == "cues[0].link.lead"
+  expect refused_field([first, second.linked(kind, 0, -1)]) == "cues[1].link.delay"
+  expect refused_field([first.following(1), second.linked(kind, 0, 5)]) == "cues[0].link.lead"
+}
+
+test "a fallback that would be called too late is refused, even if it wouldn't be needed" {
+  move = each(climb(7.0), :hold)
+  for (lead_deadline, delay, deadline) in [
+    (50, 5, 55),
+    (forever, 5, 56),
+    (forever, 0, forever),
+    (0, forever, forever),
+    (forever, forever, forever),
+  ] {
+    cues = [cue(0, lead_deadline, move), cue(0, deadline, :hold).backing_up(0, delay)]
+    expect refused_field(cues) == "cues[1].deadline"
+  }
+
+  latest = cue(0, forever, :hold).backing_up(0, delay: forever - 1)
+  expect refused_field([cue(0, 0, move), latest]) is none
 }
