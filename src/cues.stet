@@ -136,6 +136,8 @@ pub type Sheet {
   pub readonly entries: List<Entry>,
   // The climber's latest cue.
   climber_cue: Size? = none,
+  // Without links, no tick has to look for cues that aren't needed.
+  has_links: Bool,
 }
   claim if @climber_cue is some(index) {
     index < @entries.size and @entries[index].cue.move is not :let_go(_)
@@ -159,7 +161,12 @@ pub spec fn Entry.can_let_go(self, tick: Int, frame: Frame) -> Bool {
 
 pub spec fn Entry.has_let_go(self) -> Bool { @cue.move is :let_go(_) and @outcome is :done(_) }
 
-pub fn Sheet.new(cues: [Cue]) -> Sheet { Sheet { entries: cues.map(cue => Entry { cue }) } }
+pub fn Sheet.new(cues: [Cue]) -> Sheet {
+  Sheet {
+    entries: cues.map(cue => Entry { cue }),
+    has_links: cues.any(cue => cue.link is not none),
+  }
+}
 
 // Whether this tick is in the cue's window, and the cue is still to be done.
 fn Entry.is_open(self, tick: Int) -> Bool {
@@ -238,6 +245,7 @@ pub fn Sheet.decide_release(edit self, tick: Int, frame: Frame) -> Bool {
 // Marks the cues that are no longer needed, apart from those whose deadlines have passed. A lead is
 // listed first, so one pass reaches the end of every chain.
 pub fn Sheet.dismiss_unneeded(edit self, tick: Int) {
+  if not @has_links { return }
   for index in 0..@entries.size {
     link = @entries[index].cue.link else continue
     if tick <= @entries[index].cue.deadline and link.is_unneeded(@entries[link.lead].outcome) {
