@@ -20,17 +20,26 @@ cw::Act duet() {
   act.rope = {.length = 0, .stiffness = 150'000, .damping = 0.3, .limit = 4000};
   act.rope.length = cw::fitted_rope_length(act, 0);
   act.tick_seconds = 0.02;
-  act.ticks = 1000;
+  act.ticks = 1500;
 
   const cw::Landing mat = {.x = 0, .y = 0, .radius = 1.5, .max_height = 0.6, .max_speed = 4.5,
                            .max_tension = INFINITY, .allows_falling_climber = false};
   act.cues = {
-      cw::climb(25, 175, 7, 1),    // The flyer is lifted into a swing.
-      cw::drop(200),               // The climber steps off, and the flyer soars.
-      cw::hold(275),               // The climber grabs on. The rope goes slack, and then catches.
-      cw::let_go(400, 425, mat),   // This is far too early.
-      cw::climb(425, 750, 8.4, 1),
-      cw::let_go(600, 950, mat),   // This waits for the swing to carry the flyer over the mat.
+      // 0 to 2. The flyer is lifted into a swing, and soars as the climber steps off. When the
+      // climber grabs on, the rope goes slack, and then catches.
+      cw::climb(25, 175, 7, 1),
+      cw::drop(200),
+      cw::hold(275),
+      // 3 and 4. This release is far too early, so its fallback lowers the flyer for another try.
+      cw::let_go(400, 424, mat),
+      cw::fallback(cw::climb(0, 750, 8.4, 1), 3),
+      // 5. This one waits for the swing to carry the flyer over the mat.
+      cw::let_go(600, 950, mat),
+      // 6. Half a second after that, whenever it is, the climber comes down.
+      cw::follow_on(cw::climb(0, 1499, 0, 1), 5, 25),
+      // 7 and 8. If it's missed too, the climber sets the flyer down on the stage, and holds.
+      cw::fallback(cw::climb(0, 1200, 9.5, 0.5), 5),
+      cw::follow_on(cw::hold(0, 1499), 7, 10),
   };
   return act;
 }
@@ -70,6 +79,19 @@ const char* reason(cw::Miss miss) {
   throw std::logic_error("unknown reason");
 }
 
+std::string when(cw::Start start) {
+  return start.is_some ? "started at tick " + std::to_string(start.value) : "never started";
+}
+
+std::string what_became(cw::Outcome outcome) {
+  switch (outcome.kind) {
+    case counterweight_Outcome_done: return "done at tick " + std::to_string(outcome.done);
+    case counterweight_Outcome_missed: return std::string("MISSED: ") + reason(outcome.missed);
+    case counterweight_Outcome_not_needed: return "not needed";
+  }
+  throw std::logic_error("unknown outcome");
+}
+
 const char* what_happened(cw::Event event) {
   switch (event.kind) {
     case counterweight_EventKind_went_slack: return "the rope goes slack";
@@ -104,14 +126,9 @@ void print_report(const cw::Report& report) {
   }
 
   std::printf("Cues\n");
-  for (int index = 0; const auto& outcome : report.outcomes()) {
-    if (outcome.kind == counterweight_Outcome_done) {
-      std::printf("  %d  done at tick %lld\n", index++, static_cast<long long>(outcome.done));
-    } else if (outcome.kind == counterweight_Outcome_not_needed) {
-      std::printf("  %d  not needed\n", index++);
-    } else {
-      std::printf("  %d  MISSED: %s\n", index++, reason(outcome.missed));
-    }
+  for (std::size_t index = 0; index < report.outcomes().size(); index++) {
+    std::printf("  %zu  %-20s %s\n", index, when(report.starts()[index]).c_str(),
+                what_became(report.outcomes()[index]).c_str());
   }
 
   std::printf("Events\n");

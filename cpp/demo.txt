@@ -1,15 +1,19 @@
 Cues
-  0  done at tick 151
-  1  done at tick 200
-  2  done at tick 275
-  3  MISSED: the flyer was too high
-  4  done at tick 611
-  5  done at tick 722
+  0  started at tick 25   done at tick 151
+  1  started at tick 200  done at tick 200
+  2  started at tick 275  done at tick 275
+  3  started at tick 400  MISSED: the flyer was too high
+  4  started at tick 425  done at tick 611
+  5  started at tick 600  done at tick 722
+  6  started at tick 747  done at tick 1193
+  7  never started        not needed
+  8  never started        not needed
 Events
   tick   25  the rope comes taut at 0.0 m/s
   tick  280  the rope goes slack at 1.5 m/s
   tick  294  the rope comes taut at 1.5 m/s
   tick  732  the flyer lands at 3.4 m/s
+  tick 1216  the climber lands at 0.0 m/s
 Estimated peak loads
   tick  300  flyer's harness    1490 N of 3000 N
   tick  300  climber's harness  1386 N of 3000 N

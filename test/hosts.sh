@@ -7,4 +7,4 @@ dist/tests
 
 dist/demo > dist/demo.txt
 diff cpp/demo.txt dist/demo.txt
-test "$(dist/demo --csv | wc -l)" -eq 1001
+test "$(dist/demo --csv | wc -l)" -eq 1501
