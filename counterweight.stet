@@ -133,6 +133,31 @@ export fn rehearse(act: Act) -> Report fails Refusal {
 
   claim if succeeds { are_rising_indexes(result.missed_cues, act.cues.size) }
 
+  // A cue never starts before its call or its own tick, and starts as soon as both have come.
+  claim if succeeds { result.starts.size == act.cues.size }
+  claim if succeeds {
+    every index, cue in act.cues {
+      cue.starts_on_time(
+        call(cue, act.cues, result.outcomes),
+        result.starts[index],
+        result.frames.size,
+      )
+    }
+  }
+
+  // Only a cue that has started is done. One that never did isn't needed, or is missed for that.
+  claim if succeeds {
+    every index, cue in act.cues {
+      cue.can_end_as(result.outcomes[index], result.starts[index], result.frames.size)
+    }
+  }
+
+  claim if succeeds {
+    every index, cue in act.cues {
+      is_rightly_excused(cue, result.outcomes[index], act.cues, result.outcomes)
+    }
+  }
+
   // The flyer is only ever off the rope because a cue to let go was done on an earlier tick.
   claim if succeeds {
     every tick, frame in result.frames {
@@ -155,7 +180,7 @@ export fn rehearse(act: Act) -> Report fails Refusal {
   claim if succeeds {
     every tick, frame in result.frames {
       if tick > 0 and frame.is_attached {
-        not may_let_go(act.cues, tick - 1, result.frames[tick - 1])
+        not may_let_go(act.cues, result.starts, tick - 1, result.frames[tick - 1])
       }
     }
   }
@@ -189,8 +214,20 @@ export fn rehearse(act: Act) -> Report fails Refusal {
     }
 
     invariant if stage.line.is_attached {
-      every at, frame in frames { not may_let_go(act.cues, at, frame) }
+      every at, frame in frames {
+        not any entry in sheet.entries { allows_release(entry.cue, entry.start, at, frame) }
+      }
     }
+
+    invariant every at in 1..tick {
+      if frames[at].is_attached {
+        not any entry in sheet.entries {
+          allows_release(entry.cue, entry.start, at - 1, frames[at - 1])
+        }
+      }
+    }
+
+    invariant sheet.has_run(tick) and every entry in sheet.entries { sheet.has_dismissed(entry) }
 
     invariant stage.has_true_footings() and lists_touchdowns(events, frames)
     invariant if tick == 0 {
@@ -262,10 +299,35 @@ spec fn is_justified(cue: Cue, outcome: Outcome, frames: [Frame]) -> Bool {
     and (if cue.move is :let_go(landing) { landing.holds_in(frames[tick]) })
 }
 
-spec fn may_let_go(cues: [Cue], tick: Int, frame: Frame) -> Bool {
-  any cue in cues {
-    cue.move is :let_go(landing) and cue.tick <= tick <= cue.deadline and landing.holds_in(frame)
+// A cue with no lead counts as called from the act's start.
+spec fn call(cue: Cue, cues: [Cue], outcomes: [Outcome]) -> Int? {
+  link = cue.link else return 0
+  link.call(try cues.get(link.lead), try outcomes.get(link.lead))
+}
+
+// A cue is only not needed if its lead excuses it. It always is then, unless its deadline is before
+// its lead's, and so may have passed first.
+spec fn is_rightly_excused(cue: Cue, outcome: Outcome, cues: [Cue], outcomes: [Outcome]) -> Bool {
+  link = cue.link else return outcome is not :not_needed
+  0 <= link.lead < min(cues.size, outcomes.size)
+    and if outcome is :not_needed {
+      link.is_excused_by(outcomes[link.lead])
+    } else {
+      not link.is_excused_by(outcomes[link.lead]) or cue.deadline < cues[link.lead].deadline
+    }
+}
+
+spec fn may_let_go(cues: [Cue], starts: [Int?], tick: Int, frame: Frame) -> Bool {
+  any index, cue in cues {
+    index < starts.size and allows_release(cue, starts[index], tick, frame)
   }
+}
+
+spec fn allows_release(cue: Cue, start: Int?, tick: Int, frame: Frame) -> Bool {
+  cue.move is :let_go(landing)
+    and start is some(started)
+    and started <= tick <= cue.deadline
+    and landing.holds_in(frame)
 }
 
 spec fn is_off_stage(performer: Motion, tick: Int) -> Bool {

@@ -140,17 +140,99 @@ pub type Sheet {
   has_links: Bool,
 }
   claim if @climber_cue is some(index) {
-    index < @entries.size and @entries[index].cue.move is not :let_go(_)
+    index < @entries.size
+      and @entries[index].cue.move is not :let_go(_)
+      and @entries[index].start is not none
+  }
+  claim every index, entry in @entries {
+    0 <= entry.cue.tick <= entry.cue.deadline
+      and (if entry.cue.link is some(link) {
+        @has_links and 0 <= link.lead < index and link.delay >= 0
+      })
   }
 
-// Whether the second list has the same cues as the first, and each outcome is as it was, or belongs
-// to a cue that was due on this tick and is now done on it or still missed.
+// Whether the second list has the same cues as the first, and each is as it was, or was open on
+// this tick and has since started on it, been done on it, or changed to some outcome other than
+// done.
 pub spec fn follows(before: [Entry], after: [Entry], tick: Int) -> Bool {
   after.size == before.size and every index, entry in after {
-    identical(entry.cue, before[index].cue)
-      and (entry.outcome == before[index].outcome
-        or (before[index].is_due(tick)
-          and (entry.outcome == :done(tick) or entry.outcome is :missed(_))))
+    was = before[index]
+    identical(entry.cue, was.cue)
+      and (entry.start == was.start
+        or (was.is_open(tick) and was.start is none and entry.start == tick))
+      and (entry.outcome == was.outcome
+        or (tick <= was.cue.deadline
+          and was.outcome is :missed(_)
+          and (if entry.outcome is :done(when) { when == tick and was.is_open(tick) })))
+  }
+}
+
+// The tick on which a cue with this link is called, if it ever is, given what became of its lead.
+pub spec fn Link.call(self, lead: Cue, outcome: Outcome) -> Int? {
+  match (@kind, outcome) {
+    (:follow_on, :done(tick)) => if lead.move is :let_go(_) and @delay == 0 {
+      tick + 1
+    } else {
+      tick + @delay
+    }
+    (:fallback, :missed(_)) => lead.deadline + 1 + @delay
+    else => none
+  }
+}
+
+// Whether a cue with this link isn't needed, now that this has become of its lead.
+pub spec fn Link.is_excused_by(self, outcome: Outcome) -> Bool {
+  outcome is :not_needed or (@kind is :fallback and outcome is :done(_))
+}
+
+// Whether the cue started on the later of its call and its own tick, if that was by its deadline
+// and among the ticks that were run, and otherwise never did.
+pub spec fn Cue.starts_on_time(self, call: Int?, start: Int?, ticks: Int) -> Bool {
+  if call is some(called) and max(called, @tick) <= min(@deadline, ticks - 1) {
+    start is some(started) and started == max(called, @tick)
+  } else {
+    start is none
+  }
+}
+
+// Whether a cue with this start can have this outcome, once this many ticks have been run.
+pub spec fn Cue.can_end_as(self, outcome: Outcome, start: Int?, ticks: Int) -> Bool {
+  match outcome {
+    :done(tick) => start is some(started) and started <= tick <= min(@deadline, ticks - 1)
+    :missed(why) => if start is none {
+      if @tick < ticks { why is :not_called_in_time } else { why is :not_reached }
+    }
+    :not_needed => start is none and @link is not none
+  }
+}
+
+spec fn is_on_track(entries: [Entry], index: Int, ticks: Int) -> Bool {
+  entry = entries[index]
+  entry.cue.can_end_as(entry.outcome, entry.start, ticks)
+    and if entry.cue.link is some(link) {
+      0 <= link.lead < index
+        and entry.cue.starts_on_time(
+          link.call(entries[link.lead].cue, entries[link.lead].outcome),
+          entry.start,
+          ticks,
+        )
+        and (if entry.outcome is :not_needed { link.is_excused_by(entries[link.lead].outcome) })
+    } else {
+      entry.cue.starts_on_time(0, entry.start, ticks)
+    }
+}
+
+// Whether every cue's start and outcome are right, for this many ticks.
+pub spec fn Sheet.has_run(self, ticks: Int) -> Bool {
+  every index in 0..@entries.size { is_on_track(@entries, index, ticks) }
+}
+
+// Whether this cue is marked as not needed, if its lead excused it by its deadline for certain.
+pub spec fn Sheet.has_dismissed(self, entry: Entry) -> Bool {
+  link = entry.cue.link else return true
+  lead = @entries.get(link.lead) else return false
+  if link.is_excused_by(lead.outcome) and lead.cue.deadline <= entry.cue.deadline {
+    entry.outcome is :not_needed
   }
 }
 
@@ -162,6 +244,10 @@ pub spec fn Entry.can_let_go(self, tick: Int, frame: Frame) -> Bool {
 pub spec fn Entry.has_let_go(self) -> Bool { @cue.move is :let_go(_) and @outcome is :done(_) }
 
 pub fn Sheet.new(cues: [Cue]) -> Sheet {
+  proved require every index, cue in cues { cue.makes_sense(cues[..index]) }
+
+  claim result.has_run(0)
+
   Sheet {
     entries: cues.map(cue => Entry { cue }),
     has_links: cues.any(cue => cue.link is not none),
@@ -178,6 +264,9 @@ fn Entry.is_due(self, tick: Int) -> Bool { @is_open(tick) and @start is not none
 // Starts the cues whose time has come, and makes the moves that are due at the start of this tick,
 // in the order that they're listed.
 pub fn Sheet.make_moves(edit self, tick: Int, edit stage: Simulation) {
+  proved require tick >= 0 and @has_run(tick)
+
+  claim @has_run(tick + 1)
   claim follows(old @entries, @entries, tick)
   claim every index, entry in @entries { entry.has_let_go() == (old @entries)[index].has_let_go() }
   claim identical(stage.line, old stage.line)
@@ -186,6 +275,18 @@ pub fn Sheet.make_moves(edit self, tick: Int, edit stage: Simulation) {
   @check_arrival(tick, stage)
 
   for index in 0..@entries.size {
+    invariant follows(old @entries, @entries, tick)
+    invariant every entry in @entries {
+      if entry.has_let_go() { entry.outcome != :done(tick) }
+    }
+
+    invariant every at in 0..index { is_on_track(@entries, at, tick + 1) }
+    invariant every at in index..@entries.size {
+      @entries[at].start == (old @entries)[at].start
+        and (@entries[at].outcome == (old @entries)[at].outcome
+          or (@entries[at].start is not none and @entries[at].outcome is not :not_needed))
+    }
+
     if not @entries[index].is_open(tick) { continue }
     is_starting = @entries[index].start is none
     if is_starting {
@@ -213,6 +314,9 @@ pub fn Sheet.make_moves(edit self, tick: Int, edit stage: Simulation) {
 // Returns true if the flyer is to let go now, and marks the cue that says so as done. This comes
 // after the tick's other moves, so that a drop on the same tick can't slip past the conditions.
 pub fn Sheet.decide_release(edit self, tick: Int, frame: Frame) -> Bool {
+  proved require @has_run(tick + 1)
+
+  claim @has_run(tick + 1)
   claim follows(old @entries, @entries, tick)
   claim result == any entry in old @entries { entry.can_let_go(tick, frame) }
   claim every index, entry in @entries {
@@ -245,6 +349,18 @@ pub fn Sheet.decide_release(edit self, tick: Int, frame: Frame) -> Bool {
 // Marks the cues that are no longer needed, apart from those whose deadlines have passed. A lead is
 // listed first, so one pass reaches the end of every chain.
 pub fn Sheet.dismiss_unneeded(edit self, tick: Int) {
+  proved require @has_run(tick + 1)
+
+  claim @has_run(tick + 1)
+  claim follows(old @entries, @entries, tick)
+  claim every index, entry in @entries {
+    entry.outcome == (old @entries)[index].outcome or entry.outcome is :not_needed
+  }
+
+  claim every entry in @entries {
+    if tick <= entry.cue.deadline { @has_dismissed(entry) }
+  }
+
   if not @has_links { return }
   for index in 0..@entries.size {
     link = @entries[index].cue.link else continue
@@ -257,6 +373,8 @@ pub fn Sheet.dismiss_unneeded(edit self, tick: Int) {
 // Whether this cue's call has come by this tick. A cue with no lead needs none. A release is
 // decided after the tick's other moves, so its follow-ons only hear of it on the next tick.
 fn Sheet.is_called(self, index: Size, tick: Int) -> Bool {
+  require index < @entries.size and tick >= 0
+
   link = @entries[index].cue.link else return true
   lead = @entries[link.lead]
   match link.kind {
@@ -268,6 +386,7 @@ fn Sheet.is_called(self, index: Size, tick: Int) -> Bool {
 // Has the climber follow this cue, in place of the one before.
 fn Sheet.direct_climber(edit self, index: Size, grip: Grip, tick: Int, edit stage: Simulation) {
   require index < @entries.size and @entries[index].cue.move is not :let_go(_)
+  require @entries[index].start is not none
 
   if @climber_cue is some(before) and @entries[before].is_due(tick) {
     @entries[before].outcome = :missed(:interrupted)
