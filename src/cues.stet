@@ -151,9 +151,9 @@ pub type Sheet {
       })
   }
 
-// Whether the second list has the same cues as the first, and each is as it was, or was open on
-// this tick and has since started on it, been done on it, or changed to some outcome other than
-// done.
+// Whether the second list has the same cues as the first, with only the changes that this tick can
+// bring. A cue can start or be done on it if it's open. Only a missed outcome can change, and not
+// once its deadline has passed.
 pub spec fn follows(before: [Entry], after: [Entry], tick: Int) -> Bool {
   after.size == before.size and every index, entry in after {
     was = before[index]
@@ -227,7 +227,8 @@ pub spec fn Sheet.has_run(self, ticks: Int) -> Bool {
   every index in 0..@entries.size { is_on_track(@entries, index, ticks) }
 }
 
-// Whether this cue is marked as not needed, if its lead excused it by its deadline for certain.
+// Whether this cue is marked as not needed, if its lead excuses it. One whose deadline is before
+// its lead's is left out, since that may have passed first.
 pub spec fn Sheet.has_dismissed(self, entry: Entry) -> Bool {
   link = entry.cue.link else return true
   lead = @entries.get(link.lead) else return false
