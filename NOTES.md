@@ -1,15 +1,15 @@
 # Notes
 
 ## Open questions
-- **Should a fallback be refused if its call would come after the act's last tick?** It can't work in an
-  act of that length, but only a call after its own deadline is refused, so that the first part of an act
-  can still be rehearsed alone. Such a fallback is missed if its lead is, and otherwise goes unnoticed.
-  So does a fallback climb that's called in time, but has too little left to arrive.
+- **Should the flyer's landing limit replace a let-go's own `max_speed`, even where that's lower?** It
+  doesn't, and both have to hold. Otherwise giving the flyer a limit of 4 would let a release that states
+  2 m/s go at 4, against rule 2 and SPEC.md. To judge a release by the limit alone, give it an infinite
+  `max_speed`.
 
 ## Rules that must always hold
 1. The rope never pushes anyone, and slack rope carries exactly zero tension.
 2. The flyer never lets go until the cue has started and its landing conditions hold, and lets go as soon
-   as they do.
+   as they do. They're the ones that the cue states, and the flyer's landing limit if there is one.
 3. Every overload is reported with its tick and anchor, even if it lasts for one substep, and none
    is reported that didn't happen.
 4. An anchor's peak is never less than a load that it carried, and a catch is as hard as physics says.
@@ -21,6 +21,8 @@
 10. A linked cue never starts before its call, and starts as soon as its call, tick and deadline allow.
 11. Paths and loads are exactly those of the same act with each started cue written at its starting tick,
     and the others left out.
+12. Every landing over its performer's limit is listed as hard exactly once, and no other is.
+13. An act with no landing limits gives the same answers as before there were any, and is written the same way.
 
 ## Other rules
 - It's the flyer who lets go. The climber's `drop` has no landing conditions, and happens as it starts.
@@ -42,10 +44,17 @@
 - A missed lead stays a finding, however well its fallback goes.
 - An act is refused if a lead isn't an earlier cue, a delay is negative, or a fallback's call would come
   after its own deadline. For the last, the refusal names the fallback's `deadline`.
+- A fallback isn't refused because its call would come after the act's last tick, or because a climb would
+  have too little time to arrive.
 - A `hold` from over 0.1 m/s counts the climber's full strength on the ladder. From less, as just after
   a climb, the climber comes evenly to rest in 0.05 s.
-- A landing is an event and not a finding, however hard. So a climber who hits the stage leaves
-  `has_findings` false.
+- A landing is hard if its reported speed, counting sideways speed, is over its performer's landing limit.
+  One that equals the limit isn't, and a performer with no limit has no hard landings.
+- A hard landing is a finding, and stays among the events. It isn't an overload, and doesn't stop the act.
+- A let-go waits while its predicted landing speed is over the flyer's limit, and is missed for speed if it
+  still is at the deadline. The climber's limit holds up no cue.
+- A landing limit that's given has to be a finite number above 0. The refusal names `flyer.landing_limit`
+  or `climber.landing_limit`.
 - The anchors are each pulley, the ladder, both harnesses, and the rope itself.
 - The climber starts out holding the ladder, and the ladder has no top. It takes any sideways pull,
   even while the climber drops along it.
