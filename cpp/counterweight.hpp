@@ -20,8 +20,6 @@
 namespace counterweight {
 
 using Vector = counterweight_Vec3F64;
-using Flyer = counterweight_Flyer;
-using Climber = counterweight_Climber;
 using Pulley = counterweight_Pulley;
 using Rope = counterweight_Rope;
 using Landing = counterweight_Landing;
@@ -35,6 +33,27 @@ using Anchor = counterweight_Anchor;
 using Reading = counterweight_Reading;
 using Hazard = counterweight_Hazard;
 using Tick = std::int64_t;
+
+// These two mirror the generated structs, so that a landing limit can be a plain number, or be left
+// out with no warning from -Wextra.
+struct Flyer {
+  double mass;
+  Vector position;
+  Vector velocity;
+  double traction;
+  double harness_limit;
+  std::optional<double> landing_limit = std::nullopt;
+};
+
+struct Climber {
+  double mass;
+  Vector position;
+  double strength;
+  double acceleration;
+  double harness_limit;
+  double ladder_limit;
+  std::optional<double> landing_limit = std::nullopt;
+};
 
 struct Act {
   Flyer flyer{};
@@ -113,10 +132,26 @@ inline Refusal to_exception(const counterweight_Refusal& refusal) {
   return {{refusal.field.data, refusal.field.size}, {refusal.must_be.data, refusal.must_be.size}};
 }
 
+inline counterweight_F64OrNone to_c(std::optional<double> number) {
+  return {.is_some = number.has_value(), .value = number.value_or(0)};
+}
+
+inline counterweight_Flyer to_c(const Flyer& flyer) {
+  return {.mass = flyer.mass, .position = flyer.position, .velocity = flyer.velocity,
+          .traction = flyer.traction, .harness_limit = flyer.harness_limit,
+          .landing_limit = to_c(flyer.landing_limit)};
+}
+
+inline counterweight_Climber to_c(const Climber& climber) {
+  return {.mass = climber.mass, .position = climber.position, .strength = climber.strength,
+          .acceleration = climber.acceleration, .harness_limit = climber.harness_limit,
+          .ladder_limit = climber.ladder_limit, .landing_limit = to_c(climber.landing_limit)};
+}
+
 // A list with no capacity is only borrowed, so the library never writes through these casts.
 inline counterweight_Rig borrow_rig(const Act& act) {
   auto* pulleys = const_cast<Pulley*>(act.pulleys.data());
-  return {act.flyer, {pulleys, act.pulleys.size(), 0}, act.rope, act.climber};
+  return {to_c(act.flyer), {pulleys, act.pulleys.size(), 0}, act.rope, to_c(act.climber)};
 }
 
 inline counterweight_Act borrow_act(const Act& act) {

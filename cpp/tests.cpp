@@ -187,6 +187,20 @@ void mistakes_throw() {
   CHECK(cw::rehearse(catch_act()).frames().size() == 10);
 }
 
+void a_bad_landing_limit_is_refused() {
+  for (const double bad : {0.0, -1.0, double{INFINITY}, double{NAN}}) {
+    auto act = catch_act();
+    act.climber.landing_limit = bad;
+    CHECK(thrown<cw::Refusal>([&] { cw::rehearse(act); }) ==
+          "climber.landing_limit must be a finite number above 0");
+
+    act = catch_act();
+    act.flyer.landing_limit = bad;
+    CHECK(thrown<cw::Refusal>([&] { cw::rehearse(act); }) ==
+          "flyer.landing_limit must be a finite number above 0");
+  }
+}
+
 void threads_get_the_same_answer() {
   auto act = catch_act();
   act.ticks = 300;
@@ -229,6 +243,7 @@ int main() {
   a_fallback_runs_only_if_its_lead_is_missed();
   an_act_that_is_cut_short_is_a_finding();
   mistakes_throw();
+  a_bad_landing_limit_is_refused();
   threads_get_the_same_answer();
   a_ten_minute_act_on_eight_pulleys_runs_to_its_end();
 }

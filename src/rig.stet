@@ -28,6 +28,8 @@ pub data Flyer {
   traction: F64,
   // The load above which the harness is overloaded.
   harness_limit: F64,
+  // The greatest speed at which the flyer may meet the stage.
+  landing_limit: F64? = none,
 }
 
 // The performer on the last end of the rope, who moves up and down a vertical ladder.
@@ -43,6 +45,8 @@ pub data Climber {
   harness_limit: F64,
   // The load above which the ladder is overloaded.
   ladder_limit: F64,
+  // The greatest speed at which the climber may meet the stage.
+  landing_limit: F64? = none,
 }
 
 // A pulley that swivels on a fixed anchor.
@@ -111,6 +115,7 @@ spec fn Flyer.makes_sense(self) -> Bool {
     and @velocity.length() <= 100.0
     and is_not_negative(@traction)
     and is_positive(@harness_limit)
+    and (if @landing_limit is some(limit) { is_positive(limit) })
 }
 
 spec fn Climber.makes_sense(self) -> Bool {
@@ -120,6 +125,7 @@ spec fn Climber.makes_sense(self) -> Bool {
     and is_positive(@acceleration)
     and is_positive(@harness_limit)
     and is_positive(@ladder_limit)
+    and (if @landing_limit is some(limit) { is_positive(limit) })
 }
 
 spec fn is_place(position: Vector) -> Bool { position.is_finite() and position.z >= 0.0 }
@@ -160,6 +166,7 @@ fn Flyer.check(self, pulley: Pulley) fails Refusal {
   check_velocity(@velocity, "flyer.velocity")
   check_not_negative(@traction, "flyer.traction")
   check_positive(@harness_limit, "flyer.harness_limit")
+  if @landing_limit is some(limit) { check_positive(limit, "flyer.landing_limit") }
 }
 
 fn Climber.check(self, pulley: Pulley) fails Refusal {
@@ -169,6 +176,7 @@ fn Climber.check(self, pulley: Pulley) fails Refusal {
   check_positive(@acceleration, "climber.acceleration")
   check_positive(@harness_limit, "climber.harness_limit")
   check_positive(@ladder_limit, "climber.ladder_limit")
+  if @landing_limit is some(limit) { check_positive(limit, "climber.landing_limit") }
 }
 
 fn check_start(position: Vector, pulley: Pulley, field: Str) fails Refusal {

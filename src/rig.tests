@@ -29,6 +29,14 @@ test "sizes and limits must be finite and positive" {
   expect refused_field((edit rig) => { rig.pulleys[0].efficiency = bad }) == "pulleys[0].efficiency"
 }
 
+test "a landing limit that's given must be finite and positive" {
+  (bad, good) = (each(0.0, -1.0, F64.infinity(), F64.nan()), each(1e-300, 4.0, 1e300))
+  expect refused_field((edit rig) => { rig.flyer.landing_limit = bad }) == "flyer.landing_limit"
+  expect refused_field((edit rig) => { rig.climber.landing_limit = bad }) == "climber.landing_limit"
+  expect refused_field((edit rig) => { rig.flyer.landing_limit = good }) is none
+  expect refused_field((edit rig) => { rig.climber.landing_limit = good }) is none
+}
+
 test "heights and coefficients must be finite and not negative" {
   bad = each(-0.001, F64.nan(), F64.infinity())
   expect refused_field((edit rig) => { rig.flyer.position.z = bad }) == "flyer.position"
