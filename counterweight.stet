@@ -8,6 +8,7 @@ must not panic
 
 import ./src/anchors { Reading }
 import ./src/cues { Cue, Outcome, Sheet }
+import ./src/impacts { HardLanding }
 import ./src/line { Line }
 import ./src/performers { Motion }
 import ./src/refusal { Refusal, check, check_not_negative, check_positive, is_positive }
@@ -34,6 +35,8 @@ pub data Report {
   frames: List<Frame>,
   // Each slackening, catch and landing, in order.
   events: List<Event>,
+  // Each landing that was over its performer's landing limit, in the order of their events.
+  hard_landings: List<HardLanding>,
   // The tick on which each cue started, in the act's order, or none for one that never did.
   starts: List<Int?>,
   // What became of each cue, in the act's order.
@@ -256,10 +259,12 @@ export fn rehearse(act: Act) -> Report fails Refusal {
 
   outcomes = sheet.entries.map(entry => entry.outcome)
   ratings = anchors.ratings(act.rig)
+  hard_landings = impacts.hard_landings(act.rig, events)
   Report {
     cut_short: stage.hazard(),
     frames,
     events,
+    hard_landings,
     starts: sheet.entries.map(entry => entry.start),
     outcomes,
     missed_cues: missed(outcomes),

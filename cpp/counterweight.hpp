@@ -26,6 +26,7 @@ using Landing = counterweight_Landing;
 using Cue = counterweight_Cue;
 using Frame = counterweight_Frame;
 using Event = counterweight_Event;
+using HardLanding = counterweight_HardLanding;
 using Start = counterweight_IntOrNone;  // `value` is the tick, if `is_some`.
 using Outcome = counterweight_Outcome;
 using Miss = counterweight_Miss;
@@ -186,6 +187,10 @@ class Report {
     return {data_.overloads.data, data_.overloads.size};
   }
 
+  std::span<const HardLanding> hard_landings() const& {
+    return {data_.hard_landings.data, data_.hard_landings.size};
+  }
+
   std::span<const std::int64_t> missed_cues() const& {
     return {data_.missed_cues.data, data_.missed_cues.size};
   }
@@ -204,12 +209,14 @@ class Report {
   OwningSpan<Outcome> outcomes() const&& { return {outcomes(), heap_}; }
   OwningSpan<Reading> peaks() const&& { return {peaks(), heap_}; }
   OwningSpan<Reading> overloads() const&& { return {overloads(), heap_}; }
+  OwningSpan<HardLanding> hard_landings() const&& { return {hard_landings(), heap_}; }
   OwningSpan<std::int64_t> missed_cues() const&& { return {missed_cues(), heap_}; }
   OwningSpan<double> loads(std::size_t tick) const&& { return {loads(tick), heap_}; }
 
   // Whether anything went wrong. Even if nothing did, the loads are for a rigger to review.
   bool has_findings() const {
-    return cut_short() || !overloads().empty() || !missed_cues().empty();
+    return cut_short() || !overloads().empty() || !missed_cues().empty() ||
+           !hard_landings().empty();
   }
 
  private:

@@ -60,6 +60,37 @@ void an_overload_between_frames_names_its_tick_and_anchor() {
   CHECK(overload.tick == 5 && overload.load > 5750 && overload.limit == 5750);
 }
 
+// The flyer falls 3 m on a rope that's too long, and the climber drops 8 m.
+cw::Act crash_act() {
+  auto act = catch_act();
+  act.rope.length = 40;
+  act.ticks = 20;
+  act.cues = {cw::drop(0)};
+  return act;
+}
+
+void a_landing_over_its_limit_is_a_finding() {
+  auto act = crash_act();
+  const auto unlimited = cw::rehearse(act);
+  CHECK(!unlimited.has_findings() && unlimited.hard_landings().empty());
+  CHECK(unlimited.events().size() == 2);
+
+  act.flyer.landing_limit = unlimited.events()[0].speed;
+  act.climber.landing_limit = 13;
+  CHECK(!cw::rehearse(act).has_findings());
+
+  act.flyer.landing_limit = 4;
+  act.climber.landing_limit = 5;
+  const auto report = cw::rehearse(act);
+  CHECK(report.has_findings() && report.hard_landings().size() == 2);
+  CHECK(report.overloads().empty() && report.missed_cues().empty() && !report.cut_short());
+
+  const auto first = report.hard_landings()[0], second = report.hard_landings()[1];
+  CHECK(first.performer == counterweight_Performer_flyer && first.tick == 7 && first.limit == 4);
+  CHECK(second.performer == counterweight_Performer_climber && second.tick == 12);
+  CHECK(second.limit == 5 && second.speed == report.events()[1].speed);
+}
+
 void a_loop_can_read_a_report_that_has_no_name() {
   auto act = catch_act();
   act.ticks = 3000;
@@ -72,8 +103,7 @@ void a_loop_can_read_a_report_that_has_no_name() {
 }
 
 // `list_of` gets one of a report's lists, and `number_in` gets a number from one of its items.
-void check_list_outlives_report(auto list_of, auto number_in) {
-  auto act = catch_act();
+void check_list_outlives_report(auto list_of, auto number_in, cw::Act act = catch_act()) {
   act.ticks = 3000;
   act.flyer.harness_limit = 1000;
   act.cues = {cw::hold(7), cw::hold(3000)};
@@ -98,6 +128,10 @@ void every_list_outlives_a_report_that_has_no_name() {
   check_list_outlives_report(LIST(overloads()), &cw::Reading::load);
   check_list_outlives_report(LIST(missed_cues()), std::identity{});
   check_list_outlives_report(LIST(loads(5)), std::identity{});
+
+  auto crash = crash_act();
+  crash.flyer.landing_limit = 4;
+  check_list_outlives_report(LIST(hard_landings()), &cw::HardLanding::speed, crash);
 }
 
 void every_kind_of_cue_gets_through() {
@@ -236,6 +270,7 @@ void a_ten_minute_act_on_eight_pulleys_runs_to_its_end() {
 int main() {
   a_catch_has_the_textbook_peak();
   an_overload_between_frames_names_its_tick_and_anchor();
+  a_landing_over_its_limit_is_a_finding();
   a_loop_can_read_a_report_that_has_no_name();
   every_list_outlives_a_report_that_has_no_name();
   every_kind_of_cue_gets_through();

@@ -7,6 +7,7 @@ import /src/landing { Landing }
 import /src/performers { Climb }
 import /src/rig { Rig }
 import /src/samples { any_landing, readme_rig }
+import ./scenes { has_findings }
 
 const forever = Int.max_value()
 const uncalled = Outcome.missed(:not_called_in_time)
@@ -29,10 +30,6 @@ fn Cue.linked(self, kind: LinkKind, lead: Int, delay: Int) -> Cue {
 fn Cue.following(self, lead: Int, delay: Int = 0) -> Cue { @linked(:follow_on, lead, delay) }
 
 fn Cue.backing_up(self, lead: Int, delay: Int = 0) -> Cue { @linked(:fallback, lead, delay) }
-
-fn Report.has_findings(self) -> Bool {
-  @cut_short is not none or not @overloads.is_empty() or not @missed_cues.is_empty()
-}
 
 fn Report.last_climber_height(self) -> F64 { @frames[@frames.size - 1].climber.position.z }
 
@@ -64,7 +61,7 @@ test "a follow-on keeps its distance from a release that moves" {
   report = rehearse(duet(flyer_mass, 0.0))
   expect report.starts[4] == 600 and report.outcomes[4] == :done(release)
   expect report.starts[5] == start and report.outcomes[5] == :done(arrival)
-  expect not report.has_findings()
+  expect not has_findings(report)
 }
 
 test "a follow-on acts on the same tick as its lead, and interrupts nothing before that" {
@@ -158,7 +155,7 @@ test "a fallback whose lead is done isn't needed, nor is any cue that's linked t
   expect report.starts == plain.starts + [none, none, none]
   expect report.outcomes == plain.outcomes + [:not_needed, :not_needed, :not_needed]
   expect report.frames == plain.frames and report.loads == plain.loads
-  expect not report.has_findings()
+  expect not has_findings(report)
 }
 
 test "a fallback gets the flyer down after a missed release, which stays a finding" {
@@ -211,7 +208,7 @@ test "a release on the last tick leaves its fallbacks not needed, though they're
     cue(400, 500, :drop).following(1),
   ])
 
-  expect report.outcomes == [:done(249), :not_needed, :not_needed] and not report.has_findings()
+  expect report.outcomes == [:done(249), :not_needed, :not_needed] and not has_findings(report)
 }
 
 test "a fallback is missed if the act ends before its call" {

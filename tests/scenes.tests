@@ -2,7 +2,7 @@
 
 import random { Rng }
 import vectors { vec3 }
-import /counterweight { Act, rehearse }
+import /counterweight { Act, Report, rehearse }
 import /src/cues { Cue, Move }
 import /src/landing { Landing }
 import /src/performers { Climb }
@@ -213,4 +213,12 @@ pub fn with_ticks_split(act: Act, pieces: Int) -> Act {
   cues =
     act.cues.map(cue => Cue { ..cue, tick: cue.tick * pieces, deadline: cue.deadline * pieces })
   Act { ..act, tick_seconds: act.tick_seconds / F64(pieces), ticks: act.ticks * pieces, cues }
+}
+
+// What the C++ header's `has_findings` says of this report.
+pub fn has_findings(report: Report) -> Bool {
+  report.cut_short is not none
+    or not report.overloads.is_empty()
+    or not report.missed_cues.is_empty()
+    or not report.hard_landings.is_empty()
 }

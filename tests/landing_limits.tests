@@ -1,0 +1,148 @@
+// Landings that are judged by their performers' limits.
+
+import vectors { vec3 }
+import /counterweight { Act, Report, fitted_rope_length, rehearse }
+import /src/cues { Cue }
+import /src/impacts { HardLanding, Performer }
+import /src/rig { Rig, Vector }
+import /src/samples { readme_rig }
+import /src/simulation { EventKind }
+import ./scenes { Drawn, has_findings }
+
+// Five seconds on this rig, with a rope that's `slack` metres longer than just tight.
+fn fitted_act(take rig: Rig, slack: F64, cues: [Cue]) -> Act {
+  rig.rope.length = fitted_rope_length(rig, 0.0) + slack
+  Act { rig, tick_seconds: 0.02, ticks: 250, cues }
+}
+
+fn with_limits(take act: Act, flyer: F64? = none, climber: F64? = none) -> Act {
+  act.rig.flyer.landing_limit = flyer
+  act.rig.climber.landing_limit = climber
+  act
+}
+
+// Each landing is given by its kind, tick and speed.
+fn expect_landings(report: Report, expected: [(EventKind, Int, F64)]) {
+  listed = report.events.filter(event => event.kind is :flyer_landed | :climber_landed)
+  expect listed.map(event => (event.kind, event.tick)) == expected.map(row => (row.0, row.1))
+  for index, event in listed { expect event.speed.is_near(expected[index].2, 0.01) }
+}
+
+fn expect_hard_landings(report: Report, expected: [HardLanding]) {
+  expect report.hard_landings.size == expected.size
+  for index, hard in report.hard_landings {
+    expect hard == HardLanding { ..expected[index], speed: hard.speed }
+    expect hard.speed.is_near(expected[index].speed, 0.01)
+  }
+}
+
+// The flyer falls 8 m on a rope that's too long.
+fn crash() -> Act {
+  var rig = readme_rig()
+  rig.flyer.position.z = 8.0
+  fitted_act(rig, 9.0, [])
+}
+
+test "a crash is a hard landing and a finding, but isn't an overload and doesn't stop the act" {
+  report = rehearse(with_limits(crash(), flyer: 4.0))
+  expect_landings(report, [(:flyer_landed, 63, 12.53)])
+  expect_hard_landings(report, [
+    HardLanding { tick: 63, performer: :flyer, speed: 12.53, limit: 4.0 },
+  ])
+
+  expect has_findings(report) and report.overloads.is_empty()
+  expect report.cut_short is none and report.frames.size == 250
+}
+
+test "a landing isn't hard if it's within its performer's limit, equals it, or has none" {
+  speed = rehearse(crash()).events[0].speed
+  report = rehearse(
+    each(
+      with_limits(crash(), flyer: 13.0),
+      with_limits(crash(), flyer: speed),
+      with_limits(crash(), climber: 4.0),
+      crash(),
+    )
+  )
+
+  expect report.hard_landings.is_empty() and not has_findings(report)
+  expect_landings(report, [(:flyer_landed, 63, 12.53)])
+}
+
+test "a landing is hard if it's over the limit by the least that it can be" {
+  speed = rehearse(crash()).events[0].speed
+  limit = F64.from_bits(speed.bits() - 1)
+  expect rehearse(with_limits(crash(), flyer: limit)).hard_landings
+    == [HardLanding { tick: 63, performer: :flyer, speed, limit }]
+}
+
+fn jump(tick: Int, velocity: Vector) -> Cue { Cue { tick, deadline: tick, move: :jump(velocity) } }
+
+test "hard landings are listed in order, each by its own performer's limit" {
+  var rig = readme_rig()
+  rig.climber.position.z = 0.5
+  act = fitted_act(rig, 2.0, [
+    jump(10, vec3(0.0, 0.0, 3.0)),
+    jump(100, vec3(0.0, 0.0, 2.0)),
+    jump(150, vec3(2.0, 0.0, 2.0)),
+    Cue { tick: 50, deadline: 50, move: :drop },
+  ])
+
+  report = rehearse(with_limits(act, flyer: 2.5, climber: 3.0))
+  expect_hard_landings(report, [
+    HardLanding { tick: 40, performer: :flyer, speed: 3.00, limit: 2.5 },
+    HardLanding { tick: 65, performer: :climber, speed: 3.13, limit: 3.0 },
+    HardLanding { tick: 170, performer: :flyer, speed: 2.83, limit: 2.5 },
+  ])
+
+  expect_landings(report, [
+    (:flyer_landed, 40, 3.00),
+    (:climber_landed, 65, 3.13),
+    (:flyer_landed, 120, 2.00),
+    (:flyer_landed, 170, 2.83),
+  ])
+}
+
+test "hard landings in one tick are all listed, even if that tick cuts the act short" {
+  var act = with_limits(Act { ..crash(), tick_seconds: 60.0 }, flyer: 4.0, climber: 4.0)
+  act.cues = [Cue { tick: 0, deadline: 0, move: :drop }]
+  act.rig.rope.length = 2000.0
+  act.rig.climber.position.z = 1.0
+  expect rehearse(Act { ..act, ticks: 1 }).hard_landings.map(hard => (hard.tick, hard.performer))
+    == [(0, :climber), (0, :flyer)]
+
+  act.rig.flyer.position.z = 1000.0
+  report = rehearse(act)
+  expect report.cut_short == :too_fast
+  expect report.hard_landings.map(hard => hard.performer) == [:climber]
+}
+
+// A limit in tenths of a metre a second.
+type Tenths = Int where 1 <= it <= 100
+
+fn limit_of(tenths: Tenths?) -> F64? { tenths.map(count => F64(count) / 10.0) }
+
+test "limits list just the landings that are over them, and change nothing else" (
+  drawn: Drawn,
+  flyer: Tenths?,
+  climber: Tenths?,
+) {
+  act = drawn.act()
+  plain = rehearse(act)
+  expect plain.hard_landings.is_empty()
+
+  var hard_landings = List<HardLanding>()
+  for event in plain.events {
+    for (kind, performer, tenths) in [
+      (EventKind.flyer_landed, Performer.flyer, flyer),
+      (EventKind.climber_landed, Performer.climber, climber),
+    ] {
+      if event.kind == kind and limit_of(tenths) is some(limit) and limit < event.speed {
+        hard_landings.push(HardLanding { tick: event.tick, performer, speed: event.speed, limit })
+      }
+    }
+  }
+
+  expect rehearse(with_limits(act, limit_of(flyer), limit_of(climber)))
+    == Report { ..plain, hard_landings }
+}
