@@ -12,7 +12,7 @@ import ./src/impacts { HardLanding }
 import ./src/line { Line }
 import ./src/performers { Motion }
 import ./src/refusal { Refusal, check, check_not_negative, check_positive, is_positive }
-import ./src/rig { Rig, Rope }
+import ./src/rig { Flyer, Rig, Rope }
 import ./src/simulation { Event, Frame, Hazard, Simulation, lists }
 
 pub data Act {
@@ -125,7 +125,9 @@ export fn rehearse(act: Act) -> Report fails Refusal {
   // Every cue is accounted for.
   claim if succeeds { result.outcomes.size == act.cues.size }
   claim if succeeds {
-    every index, cue in act.cues { is_justified(cue, result.outcomes[index], result.frames) }
+    every index, cue in act.cues {
+      is_justified(act.rig.flyer, cue, result.outcomes[index], result.frames)
+    }
   }
 
   claim if succeeds {
@@ -183,7 +185,7 @@ export fn rehearse(act: Act) -> Report fails Refusal {
   claim if succeeds {
     every tick, frame in result.frames {
       if tick > 0 and frame.is_attached {
-        not may_let_go(act.cues, result.starts, tick - 1, result.frames[tick - 1])
+        not may_let_go(act.rig.flyer, act.cues, result.starts, tick - 1, result.frames[tick - 1])
       }
     }
   }
@@ -202,7 +204,8 @@ export fn rehearse(act: Act) -> Report fails Refusal {
   for tick in 0..act.ticks {
     invariant frames.size == tick and sheet.entries.size == act.cues.size
     invariant every index, entry in sheet.entries {
-      identical(entry.cue, act.cues[index]) and is_justified(entry.cue, entry.outcome, frames)
+      identical(entry.cue, act.cues[index])
+        and is_justified(act.rig.flyer, entry.cue, entry.outcome, frames)
     }
 
     invariant loads.size == tick and every at, frame in frames { frame.is_counted_in(loads[at]) }
@@ -218,14 +221,16 @@ export fn rehearse(act: Act) -> Report fails Refusal {
 
     invariant if stage.line.is_attached {
       every at, frame in frames {
-        not any entry in sheet.entries { allows_release(entry.cue, entry.start, at, frame) }
+        not any entry in sheet.entries {
+          allows_release(act.rig.flyer, entry.cue, entry.start, at, frame)
+        }
       }
     }
 
     invariant every at in 1..tick {
       if frames[at].is_attached {
         not any entry in sheet.entries {
-          allows_release(entry.cue, entry.start, at - 1, frames[at - 1])
+          allows_release(act.rig.flyer, entry.cue, entry.start, at - 1, frames[at - 1])
         }
       }
     }
@@ -251,7 +256,7 @@ export fn rehearse(act: Act) -> Report fails Refusal {
     sheet.make_moves(tick, edit stage)
     frame = stage.frame()
     frames.push(frame)
-    if sheet.decide_release(tick, frame) { stage.release() }
+    if sheet.decide_release(tick, frame, act.rig.flyer.landing_limit) { stage.release() }
     sheet.dismiss_unneeded(tick)
     loads.push(stage.run_tick(tick, opening, substeps, substep_seconds, edit events))
     if stage.hazard() is not none { break }
@@ -297,11 +302,11 @@ spec fn Act.has_countable_substeps(self) -> Bool {
 }
 
 // A cue that was done was done in its window, and one to let go only where its conditions held.
-spec fn is_justified(cue: Cue, outcome: Outcome, frames: [Frame]) -> Bool {
+spec fn is_justified(flyer: Flyer, cue: Cue, outcome: Outcome, frames: [Frame]) -> Bool {
   :done(tick) = outcome else return true
   cue.tick <= tick <= cue.deadline
     and 0 <= tick < frames.size
-    and (if cue.move is :let_go(landing) { landing.holds_in(frames[tick]) })
+    and (if cue.move is :let_go(landing) { landing.holds_in(frames[tick], flyer.landing_limit) })
 }
 
 // A cue with no lead counts as called from the act's start.
@@ -322,17 +327,17 @@ spec fn is_rightly_excused(cue: Cue, outcome: Outcome, cues: [Cue], outcomes: [O
     }
 }
 
-spec fn may_let_go(cues: [Cue], starts: [Int?], tick: Int, frame: Frame) -> Bool {
+spec fn may_let_go(flyer: Flyer, cues: [Cue], starts: [Int?], tick: Int, frame: Frame) -> Bool {
   any index, cue in cues {
-    index < starts.size and allows_release(cue, starts[index], tick, frame)
+    index < starts.size and allows_release(flyer, cue, starts[index], tick, frame)
   }
 }
 
-spec fn allows_release(cue: Cue, start: Int?, tick: Int, frame: Frame) -> Bool {
+spec fn allows_release(flyer: Flyer, cue: Cue, start: Int?, tick: Int, frame: Frame) -> Bool {
   cue.move is :let_go(landing)
     and start is some(started)
     and started <= tick <= cue.deadline
-    and landing.holds_in(frame)
+    and landing.holds_in(frame, flyer.landing_limit)
 }
 
 spec fn is_off_stage(performer: Motion, tick: Int) -> Bool {

@@ -238,8 +238,11 @@ pub spec fn Sheet.has_dismissed(self, entry: Entry) -> Bool {
 }
 
 // Whether this is a cue to let go that's due, in a frame where the flyer may.
-pub spec fn Entry.can_let_go(self, tick: Int, frame: Frame) -> Bool {
-  @cue.move is :let_go(landing) and @is_due(tick) and frame.is_attached and landing.holds_in(frame)
+pub spec fn Entry.can_let_go(self, tick: Int, frame: Frame, limit: F64?) -> Bool {
+  @cue.move is :let_go(landing)
+    and @is_due(tick)
+    and frame.is_attached
+    and landing.holds_in(frame, limit)
 }
 
 pub spec fn Entry.has_let_go(self) -> Bool { @cue.move is :let_go(_) and @outcome is :done(_) }
@@ -314,15 +317,16 @@ pub fn Sheet.make_moves(edit self, tick: Int, edit stage: Simulation) {
 
 // Returns true if the flyer is to let go now, and marks the cue that says so as done. This comes
 // after the tick's other moves, so that a drop on the same tick can't slip past the conditions.
-pub fn Sheet.decide_release(edit self, tick: Int, frame: Frame) -> Bool {
+// `limit` is the flyer's landing limit.
+pub fn Sheet.decide_release(edit self, tick: Int, frame: Frame, limit: F64?) -> Bool {
   proved require @has_run(tick + 1)
 
   claim @has_run(tick + 1)
   claim follows(old @entries, @entries, tick)
-  claim result == any entry in old @entries { entry.can_let_go(tick, frame) }
+  claim result == any entry in old @entries { entry.can_let_go(tick, frame, limit) }
   claim every index, entry in @entries {
     if entry.outcome is :done(_) and (old @entries)[index].outcome is :missed(_) {
-      result and (old @entries)[index].can_let_go(tick, frame)
+      result and (old @entries)[index].can_let_go(tick, frame, limit)
     }
   }
 
@@ -336,7 +340,7 @@ pub fn Sheet.decide_release(edit self, tick: Int, frame: Frame) -> Bool {
     :let_go(landing) = entry.cue.move else continue
     if lets_go or not frame.is_attached {
       entry.outcome = :missed(:already_let_go)
-    } else if landing.first_unmet(frame) is some(condition) {
+    } else if landing.first_unmet(frame, limit) is some(condition) {
       entry.outcome = :missed(:unmet(condition))
     } else {
       entry.outcome = :done(tick)

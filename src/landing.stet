@@ -13,7 +13,8 @@ pub data Landing {
   radius: F64,
   // The greatest height to let go from.
   max_height: F64,
-  // The greatest speed at which to hit the stage, counting sideways speed.
+  // The greatest speed at which to hit the stage, counting sideways speed. The flyer's
+  // `landing_limit` has to be met too, so make this infinite to go by that alone.
   max_speed: F64,
   // The most tension that may be on the flyer's harness.
   max_tension: F64,
@@ -74,21 +75,25 @@ fn Landing.distance_to(self, touchdown: Touchdown) -> F64 {
   (east * east + north * north).sqrt()
 }
 
-pub spec fn Landing.holds_in(self, frame: Frame) -> Bool {
+// `limit` is the flyer's landing limit.
+pub spec fn Landing.holds_in(self, frame: Frame, limit: F64?) -> Bool {
   frame.flyer.position.z <= @max_height
     and touchdown(frame).speed <= @max_speed
+    and (if limit is some(fastest) { touchdown(frame).speed <= fastest })
     and @distance_to(touchdown(frame)) <= @radius
     and frame.flyer_tension <= @max_tension
     and (frame.is_climber_secure or @allows_falling_climber)
 }
 
 // Returns the first condition that doesn't hold. A number that isn't one meets no condition.
-pub fn Landing.first_unmet(self, frame: Frame) -> Condition? {
-  claim (result is none) == @holds_in(frame)
+// `limit` is the flyer's landing limit, which never excuses a speed that the cue itself rules out.
+pub fn Landing.first_unmet(self, frame: Frame, limit: F64?) -> Condition? {
+  claim (result is none) == @holds_in(frame, limit)
 
   expected = touchdown(frame)
   if not (frame.flyer.position.z <= @max_height) { return :height }
   if not (expected.speed <= @max_speed) { return :speed }
+  if limit is some(fastest) and not (expected.speed <= fastest) { return :speed }
   if not (@distance_to(expected) <= @radius) { return :spot }
   if not (frame.flyer_tension <= @max_tension) { return :tension }
   if not (frame.is_climber_secure or @allows_falling_climber) { return :climber_secure }

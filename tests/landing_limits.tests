@@ -2,10 +2,12 @@
 
 import vectors { vec3 }
 import /counterweight { Act, Report, fitted_rope_length, rehearse }
-import /src/cues { Cue }
+import /src/cues { Cue, Link }
 import /src/impacts { HardLanding, Performer }
+import /src/landing { Condition, Landing }
+import /src/performers { Climb }
 import /src/rig { Rig, Vector }
-import /src/samples { readme_rig }
+import /src/samples { any_landing, readme_rig }
 import /src/simulation { EventKind }
 import ./scenes { Drawn, has_findings }
 
@@ -117,18 +119,92 @@ test "hard landings in one tick are all listed, even if that tick cuts the act s
   expect report.hard_landings.map(hard => hard.performer) == [:climber]
 }
 
+// The climber lowers the flyer from 2 m, and the flyer may let go from tick 10.
+fn lowering(deadline: Int = 200, landing: Landing = any_landing) -> Act {
+  var rig = readme_rig()
+  rig.flyer.position.z = 2.0
+  rig.climber.position.z = 3.0
+  fitted_act(rig, 0.0, [
+    Cue { tick: 0, deadline: 240, move: :climb(Climb { height: 6.0, speed: 1.0 }) },
+    Cue { tick: 10, deadline, move: :let_go(landing) },
+  ])
+}
+
+test "a release waits until its landing is within the flyer's limit, and ignores the climber's" {
+  (act, release, landing, speed) = each(
+    (lowering(), 10, 36, 6.11),
+    (with_limits(lowering(), climber: 3.0), 10, 36, 6.11),
+    (with_limits(lowering(), flyer: 3.0), 88, 98, 2.99),
+  )
+
+  report = rehearse(act)
+  expect report.outcomes[1] == :done(release) and not has_findings(report)
+  expect_landings(report, [(:flyer_landed, landing, speed)])
+}
+
+test "a release that's still over the flyer's limit at its deadline is missed for speed" {
+  report = rehearse(with_limits(lowering(deadline: 60), flyer: 3.0))
+  expect report.outcomes[1] == :missed(:unmet(:speed))
+  expect report.frames.all(frame => frame.is_attached) and report.hard_landings.is_empty()
+  expect_landings(report, [(:flyer_landed, 107, 0.97)])
+}
+
+test "a drop that follows a release waits with it, and the climber's limit doesn't prevent it" {
+  var act = with_limits(lowering(), flyer: 3.0, climber: 4.0)
+  act.cues.push(Cue {
+    tick: 0,
+    deadline: 240,
+    move: :drop,
+    link: Link { kind: :follow_on, lead: 1 },
+  })
+
+  report = rehearse(act)
+  expect report.outcomes == [:missed(:interrupted), :done(88), :done(89)]
+  expect_hard_landings(report, [
+    HardLanding { tick: 142, performer: :climber, speed: 9.48, limit: 4.0 },
+  ])
+}
+
+test "a release has to meet both its own speed and the flyer's limit, whichever is lower" {
+  (max_speed, limit) = each((3.0, 7.0), (7.0, 3.0), (3.0, 3.0))
+  act = with_limits(lowering(landing: Landing { ..any_landing, max_speed }), flyer: limit)
+  expect rehearse(act).outcomes[1] == :done(88)
+}
+
+test "a release that's over the flyer's limit is missed for its height first, and then for speed" {
+  (landing, condition) = each(
+    (Landing { ..any_landing, max_height: 0.1 }, Condition.height),
+    (Landing { ..any_landing, x: 5.0, radius: 1.0, max_tension: 0.0 }, Condition.speed),
+  )
+
+  expect rehearse(with_limits(lowering(60, landing), flyer: 3.0)).outcomes[1]
+    == :missed(:unmet(condition))
+}
+
 // A limit in tenths of a metre a second.
 type Tenths = Int where 1 <= it <= 100
 
 fn limit_of(tenths: Tenths?) -> F64? { tenths.map(count => F64(count) / 10.0) }
 
-test "limits list just the landings that are over them, and change nothing else" (
+// Writes the flyer's limit into each release that would allow more.
+fn with_limit_copied(take act: Act, limit: F64?) -> Act {
+  fastest = limit else return act
+  for edit cue in act.cues {
+    if cue.move is :let_go(landing) and landing.max_speed > fastest {
+      cue.move = :let_go(Landing { ..landing, max_speed: fastest })
+    }
+  }
+
+  act
+}
+
+test "limits list just the landings that are over them, hold up releases, and do nothing else" (
   drawn: Drawn,
   flyer: Tenths?,
   climber: Tenths?,
 ) {
   act = drawn.act()
-  plain = rehearse(act)
+  plain = rehearse(with_limit_copied(act, limit_of(flyer)))
   expect plain.hard_landings.is_empty()
 
   var hard_landings = List<HardLanding>()
