@@ -53,6 +53,8 @@
 - A hard landing is a finding, and stays among the events. It isn't an overload, and doesn't stop the act.
 - A let-go waits while its predicted landing speed is over the flyer's limit, and is missed for speed if it
   still is at the deadline. The climber's limit holds up no cue.
+- That prediction has no margin, and the reported speed can differ from it by under 0.01 m/s. So a release
+  that only just meets the limit can still end in a hard landing.
 - A landing limit that's given has to be a finite number above 0. The refusal names `flyer.landing_limit`
   or `climber.landing_limit`.
 - The anchors are each pulley, the ladder, both harnesses, and the rope itself.

@@ -120,6 +120,23 @@ test "on any tick, the flyer may let go just if what would really follow is allo
   expect_exact_verdict(act, act.ticks * start / 100)
 }
 
+test "on any tick, the flyer's limit allows a release just if the real landing is within it" (
+  drawn: Drawn,
+  start: Percent,
+) {
+  var act = drawn.act()
+  tick = act.ticks * start / 100
+  after = aftermath(act, tick) else return
+
+  // Any earlier release is left out, so the limit can't change what leads up to this one.
+  act.rig.flyer.landing_limit = after.speed + speed_tolerance
+  expect release(act, tick, tick, Mat.reckless.landing()) == tick
+  if after.speed > speed_tolerance {
+    act.rig.flyer.landing_limit = after.speed - speed_tolerance
+    expect release(act, tick, tick, Mat.reckless.landing()) is none
+  }
+}
+
 fn climb(tick: Int, height: F64, speed: F64) -> Cue {
   Cue { tick, deadline: 399, move: :climb(Climb { height, speed }) }
 }

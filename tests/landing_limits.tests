@@ -4,7 +4,7 @@ import vectors { vec3 }
 import /counterweight { Act, Report, fitted_rope_length, rehearse }
 import /src/cues { Cue, Link }
 import /src/impacts { HardLanding, Performer }
-import /src/landing { Condition, Landing }
+import /src/landing { Condition, Landing, touchdown }
 import /src/performers { Climb }
 import /src/rig { Rig, Vector }
 import /src/samples { any_landing, readme_rig }
@@ -179,6 +179,23 @@ test "a release that's over the flyer's limit is missed for its height first, an
 
   expect rehearse(with_limits(lowering(60, landing), flyer: 3.0)).outcomes[1]
     == :missed(:unmet(condition))
+}
+
+test "a release that's predicted at just the limit goes, and is hard if it lands a hair faster" {
+  frames = rehearse(lowering(landing: Landing { ..any_landing, max_speed: 0.0 })).frames
+  var hard = 0
+  for tick in 80..90 {
+    limit = touchdown(frames[tick]).speed
+    report = rehearse(with_limits(lowering(), flyer: limit))
+    expect report.outcomes[1] == :done(tick)
+
+    landed = report.events.last() else panic("the flyer never landed")
+    expect landed.kind is :flyer_landed and landed.speed.is_near(limit, 0.001)
+    expect report.hard_landings.size == if landed.speed > limit { 1 } else { 0 }
+    hard += report.hard_landings.size
+  }
+
+  expect hard > 0
 }
 
 // A limit in tenths of a metre a second.
