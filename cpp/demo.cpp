@@ -12,9 +12,9 @@ namespace {
 cw::Act duet() {
   cw::Act act;
   act.flyer = {.mass = 55, .position = {0, -3, 0}, .velocity = {}, .traction = 0.8,
-               .harness_limit = 3000};
+               .harness_limit = 3000, .landing_limit = 4.5};
   act.climber = {.mass = 80, .position = {7, 0, 9}, .strength = 2000, .acceleration = 2,
-                 .harness_limit = 3000, .ladder_limit = 5000};
+                 .harness_limit = 3000, .ladder_limit = 5000, .landing_limit = 2.5};
   act.pulleys = {{.position = {0, 0, 12}, .efficiency = 0.95, .limit = 5000},
                  {.position = {7, 0, 12}, .efficiency = 0.95, .limit = 1950}};  // Too weak.
   act.rope = {.length = 0, .stiffness = 150'000, .damping = 0.3, .limit = 4000};
@@ -22,7 +22,8 @@ cw::Act duet() {
   act.tick_seconds = 0.02;
   act.ticks = 1500;
 
-  const cw::Landing mat = {.x = 0, .y = 0, .radius = 1.5, .max_height = 0.6, .max_speed = 4.5,
+  // The mat needs no speed of its own, since the flyer's landing limit applies to every release.
+  const cw::Landing mat = {.x = 0, .y = 0, .radius = 1.5, .max_height = 0.6, .max_speed = INFINITY,
                            .max_tension = INFINITY, .allows_falling_climber = false};
   act.cues = {
       // 0 to 2. The flyer is lifted into a swing, and soars as the climber steps off. When the
@@ -35,11 +36,13 @@ cw::Act duet() {
       cw::fallback(cw::climb(0, 750, 8.4, 1), 3),
       // 5. This one waits for the swing to carry the flyer over the mat.
       cw::let_go(600, 950, mat),
-      // 6. Half a second after that, whenever it is, the climber comes down.
-      cw::follow_on(cw::climb(0, 1499, 0, 1), 5, 25),
-      // 7 and 8. If it's missed too, the climber sets the flyer down on the stage, and holds.
+      // 6 and 7. Half a second after that, whenever it is, the climber comes down, and hops off the
+      // last half metre. That's too far for the climber's landing limit.
+      cw::follow_on(cw::climb(0, 1499, 0.5, 1), 5, 25),
+      cw::follow_on(cw::drop(0, 1499), 6),
+      // 8 and 9. If 5 is missed too, the climber sets the flyer down on the stage, and holds.
       cw::fallback(cw::climb(0, 1200, 9.5, 0.5), 5),
-      cw::follow_on(cw::hold(0, 1499), 7, 10),
+      cw::follow_on(cw::hold(0, 1499), 8, 10),
   };
   return act;
 }
@@ -53,6 +56,14 @@ std::string name(cw::Anchor anchor) {
     case counterweight_Anchor_pulley: return "pulley " + std::to_string(anchor.pulley);
   }
   throw std::logic_error("unknown anchor");
+}
+
+const char* who(cw::HardLanding landing) {
+  switch (landing.performer) {
+    case counterweight_Performer_flyer: return "flyer";
+    case counterweight_Performer_climber: return "climber";
+  }
+  throw std::logic_error("unknown performer");
 }
 
 const char* unmet(counterweight_Condition condition) {
@@ -135,6 +146,12 @@ void print_report(const cw::Report& report) {
   for (const auto& event : report.events()) {
     std::printf("  tick %4lld  %s at %.1f m/s\n", static_cast<long long>(event.tick),
                 what_happened(event), event.speed);
+  }
+
+  std::printf("%s\n", report.hard_landings().empty() ? "No hard landings" : "HARD LANDINGS");
+  for (const auto& landing : report.hard_landings()) {
+    std::printf("  tick %4lld  %-17s %5.2f m/s, over a limit of %.2f m/s\n",
+                static_cast<long long>(landing.tick), who(landing), landing.speed, landing.limit);
   }
 
   print_readings("Estimated peak loads", report.peaks());

@@ -5,15 +5,18 @@ Cues
   3  started at tick 400  MISSED: the flyer was too high
   4  started at tick 425  done at tick 611
   5  started at tick 600  done at tick 722
-  6  started at tick 747  done at tick 1193
-  7  never started        not needed
+  6  started at tick 747  done at tick 1168
+  7  started at tick 1168 done at tick 1168
   8  never started        not needed
+  9  never started        not needed
 Events
   tick   25  the rope comes taut at 0.0 m/s
   tick  280  the rope goes slack at 1.5 m/s
   tick  294  the rope comes taut at 1.5 m/s
   tick  732  the flyer lands at 3.4 m/s
-  tick 1216  the climber lands at 0.0 m/s
+  tick 1183  the climber lands at 3.2 m/s
+HARD LANDINGS
+  tick 1183  climber            3.15 m/s, over a limit of 2.50 m/s
 Estimated peak loads
   tick  300  flyer's harness    1490 N of 3000 N
   tick  300  climber's harness  1386 N of 3000 N
