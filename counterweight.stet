@@ -9,6 +9,7 @@ must not panic
 import ./src/anchors { Reading }
 import ./src/cues { Cue, Outcome, Sheet }
 import ./src/impacts { HardLanding }
+import ./src/landing { touchdown }
 import ./src/line { Line }
 import ./src/performers { Motion }
 import ./src/refusal { Refusal, check, check_not_negative, check_positive, is_positive }
@@ -192,6 +193,21 @@ export fn rehearse(act: Act) -> Report fails Refusal {
 
   // Nobody comes down from more than 1 mm, or from a start above the stage, without a landing.
   claim if succeeds { lists_touchdowns(result.events, result.frames) }
+
+  // Every landing over its performer's limit is listed as hard exactly once, and no other is.
+  claim if succeeds {
+    impacts.lists_hard_landings(result.hard_landings, act.rig, result.events)
+  }
+
+  // Whatever the cues say, the flyer never leaves the rope for a fall that's predicted to be too
+  // fast.
+  claim if succeeds and act.rig.flyer.landing_limit is some(limit) {
+    every tick in 1..result.frames.size {
+      if result.frames[tick - 1].is_attached and not result.frames[tick].is_attached {
+        touchdown(result.frames[tick - 1]).speed <= limit
+      }
+    }
+  }
 
   act.rig.check()
   check(act.ticks >= 0, "ticks", "0 or more")
