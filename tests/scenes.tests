@@ -2,7 +2,7 @@
 
 import random { Rng }
 import vectors { vec3 }
-import /counterweight { Act, Report, rehearse }
+import /counterweight { Act, Report, fitted_rope_length, rehearse }
 import /src/cues { Cue, Move }
 import /src/landing { Landing }
 import /src/performers { Climb }
@@ -214,6 +214,15 @@ pub fn with_ticks_split(act: Act, pieces: Int) -> Act {
     act.cues.map(cue => Cue { ..cue, tick: cue.tick * pieces, deadline: cue.deadline * pieces })
   Act { ..act, tick_seconds: act.tick_seconds / F64(pieces), ticks: act.ticks * pieces, cues }
 }
+
+// Five seconds on this rig. The rope is fitted to the tension, and then lengthened by the slack.
+pub fn act_on(take rig: Rig, cues: [Cue], tension: F64 = 0.0, slack: F64 = 0.0) -> Act {
+  rig.rope.length = fitted_rope_length(rig, tension) + slack
+  Act { rig, tick_seconds: 0.02, ticks: 250, cues }
+}
+
+// Whether a load is within the README's 1% and 5 N of what it should be.
+pub fn is_about(load: F64, expected: F64) -> Bool { load.is_near(expected, 0.01 * expected + 5.0) }
 
 // What the C++ header's `has_findings` says of this report.
 pub fn has_findings(report: Report) -> Bool {
