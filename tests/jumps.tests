@@ -1,12 +1,13 @@
 // Jumps on a taut rope, whose tension changes as soon as the flyer's velocity does.
 
 import vectors { vec3 }
-import /counterweight { Act, rehearse }
+import /counterweight { Act, fitted_rope_length, rehearse }
 import /src/cues { Cue }
 import /src/landing { Landing }
-import /src/rig { Vector }
+import /src/rig { Rig, Vector, gravity }
 import /src/samples { any_landing, readme_rig }
-import ./scenes { act_on, is_about }
+import /src/simulation { Frame }
+import ./scenes { Drawn, Mat, Metres, Speed, act_on, is_about, path }
 
 fn jump(tick: Int, velocity: Vector) -> Cue { Cue { tick, deadline: tick, move: :jump(velocity) } }
 
@@ -44,4 +45,70 @@ test "a load that a jump brings on counts from its tick, even if the flyer lets 
   report = rehearse(act)
   expect report.outcomes == [:done(5), :done(5)] and is_about(report.peaks[0].load, 432.0)
   expect report.overloads.map(overload => (overload.tick, overload.anchor)) == [(5, :flyer_harness)]
+}
+
+// The flyer stands on a rope that bears `tenths` of their weight, and jumps.
+data Takeoff { tenths: Int where 1 <= it <= 9, x: Metres, y: Metres, z: Speed }
+
+fn Takeoff.velocity(self) -> Vector { vec3(F64(@x), F64(@y), F64(@z)) }
+
+fn Takeoff.rig(self, take rig: Rig) -> Rig {
+  rig.flyer.position.z = 0.0
+  rig.flyer.velocity = Vector.zero()
+  rig.rope.length = fitted_rope_length(rig, F64(@tenths) / 10.0 * rig.flyer.mass * gravity)
+  rig
+}
+
+// Returns the tension that the frame's positions and velocities call for, if its ends were parting
+// faster by `error`. The pulleys have to be frictionless.
+fn true_tension(rig: Rig, frame: Frame, error: F64) -> F64 {
+  if not frame.is_attached { return 0.0 }
+  (flyer, climber) = (frame.flyer, frame.climber)
+  length = path(rig, flyer.position, climber.position)
+  soon =
+    path(rig, flyer.position + flyer.velocity * 1e-7, climber.position + climber.velocity * 1e-7)
+  damping = 1.0 + rig.rope.damping * ((soon - length) / 1e-7 + error)
+  rig.rope.stiffness * max(length / rig.rope.length - 1.0, 0.0) * max(damping, 0.0)
+}
+
+type Early = Int where 0 <= it <= 10
+
+// It's proved that a release goes by its frame.
+test "whatever the cues, each frame has the tension that its positions and velocities call for" (
+  drawn: Drawn,
+  takeoff: Takeoff,
+  tick: Early,
+) {
+  var act = drawn.act()
+  for edit pulley in act.rig.pulleys { pulley.efficiency = 1.0 }
+  act.rig = takeoff.rig(act.rig)
+  act.cues.push(Cue { tick, deadline: act.ticks, move: :jump(takeoff.velocity()) })
+  report = rehearse(act)
+
+  // Damping goes by the velocities from the middle of the last substep.
+  half_substep = 0.5 / simulation.substep_rate(act.rig)
+  for at, frame in report.frames {
+    loads = report.loads[max(at - 1, 0)]
+    kicks = loads[0] / act.rig.flyer.mass + (loads[1] + loads[2]) / act.rig.climber.mass
+    error = (3.0 * gravity + kicks) * half_substep
+    (least, most) = (true_tension(act.rig, frame, -error), true_tension(act.rig, frame, error))
+    expect least - 1e-6 <= frame.flyer_tension <= most + 1e-6
+    expect least - 1e-6 <= frame.climber_tension <= most + 1e-6
+  }
+}
+
+test "a jump loads each anchor as starting at its velocity does, and as standing did before it" (
+  drawn: Drawn,
+  takeoff: Takeoff,
+) {
+  release = each(List<Cue>(), [Cue { tick: 0, deadline: 0, move: :let_go(Mat.reckless.landing()) }])
+  standing = Act { rig: takeoff.rig(drawn.act().rig), tick_seconds: 1e-6, ticks: 1 }
+  var moving = Act { ..standing, cues: release }
+  moving.rig.flyer.velocity = takeoff.velocity()
+
+  (before, after) = (rehearse(standing).loads[0], rehearse(moving).loads[0])
+  jumping = Act { ..standing, cues: [jump(0, takeoff.velocity())] + release }
+  for index, load in rehearse(jumping).loads[0] {
+    expect is_about(load, max(before[index], after[index]))
+  }
 }
