@@ -112,14 +112,17 @@ export fn rehearse(act: Act) -> Report fails Refusal {
     anchors.lists_peaks(result.peaks, anchors.ratings(act.rig), result.loads)
   }
 
-  // No frame shows a tension that's left out of its tick's loads, or those of the tick before.
+  // No frame shows a tension that's left out of its tick's loads, or, unless a jump has just
+  // changed it, those of the tick before.
   claim if succeeds {
     every tick, frame in result.frames { frame.is_counted_in(result.loads[tick]) }
   }
 
   claim if succeeds {
     every tick in 1..result.frames.size {
-      result.frames[tick].is_counted_in(result.loads[tick - 1])
+      result.frames[tick].is_counted_in(result.loads[tick - 1]) or any index, cue in act.cues {
+        cue.move is :jump(_) and result.outcomes[index] == :done(tick)
+      }
     }
   }
 
@@ -225,7 +228,10 @@ export fn rehearse(act: Act) -> Report fails Refusal {
     }
 
     invariant loads.size == tick and every at, frame in frames { frame.is_counted_in(loads[at]) }
-    invariant every at in 1..tick { frames[at].is_counted_in(loads[at - 1]) }
+    invariant every at in 1..tick {
+      frames[at].is_counted_in(loads[at - 1]) or any entry in sheet.entries { entry.has_jumped(at) }
+    }
+
     invariant if tick > 0 { simulation.counts_line(loads[tick - 1], stage.line) }
     invariant Simulation.run_tick.calls.size == tick
     invariant stage.line.is_attached == not any entry in sheet.entries { entry.has_let_go() }
@@ -272,9 +278,9 @@ export fn rehearse(act: Act) -> Report fails Refusal {
     sheet.make_moves(tick, edit stage)
     frame = stage.frame()
     frames.push(frame)
-    if sheet.decide_release(tick, frame, act.rig.flyer.landing_limit) { stage.release() }
+    lets_go = sheet.decide_release(tick, frame, act.rig.flyer.landing_limit)
     sheet.dismiss_unneeded(tick)
-    loads.push(stage.run_tick(tick, opening, substeps, substep_seconds, edit events))
+    loads.push(stage.run_tick(tick, opening, lets_go, substeps, substep_seconds, edit events))
     if stage.hazard() is not none { break }
   }
 

@@ -247,6 +247,10 @@ pub spec fn Entry.can_let_go(self, tick: Int, frame: Frame, limit: F64?) -> Bool
 
 pub spec fn Entry.has_let_go(self) -> Bool { @cue.move is :let_go(_) and @outcome is :done(_) }
 
+pub spec fn Entry.has_jumped(self, tick: Int) -> Bool {
+  @cue.move is :jump(_) and @outcome == :done(tick)
+}
+
 pub fn Sheet.new(cues: [Cue]) -> Sheet {
   proved require every index, cue in cues { cue.makes_sense(cues[..index]) }
 
@@ -273,7 +277,11 @@ pub fn Sheet.make_moves(edit self, tick: Int, edit stage: Simulation) {
   claim @has_run(tick + 1)
   claim follows(old @entries, @entries, tick)
   claim every index, entry in @entries { entry.has_let_go() == (old @entries)[index].has_let_go() }
-  claim identical(stage.line, old stage.line)
+
+  // Only a jump changes the rope, and then only its tension.
+  claim identical(stage.line, old stage.line) or any entry in @entries { entry.has_jumped(tick) }
+  claim identical(stage.line.pulleys, old stage.line.pulleys)
+  claim stage.line.is_attached == old stage.line.is_attached
 
   // A climb that ends just as the next cue begins wasn't interrupted.
   @check_arrival(tick, stage)

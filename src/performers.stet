@@ -115,6 +115,12 @@ pub fn accelerate_climber(
   vec3(pull.x, pull.y, -effort)
 }
 
+// Returns the force that this pull puts on the ladder, with no time for it to move the climber.
+pub fn present_force(motion: Motion, climber: Climber, grip: Grip, pull: Vector) -> Vector {
+  var trial = motion
+  accelerate_climber(edit trial, climber, grip, pull, 1e-6)
+}
+
 // Returns the force on the ladder as an act begins, with the climber holding still.
 pub fn starting_force(climber: Climber, pull: Vector) -> Vector {
   unborne = climber.mass * gravity - pull.z

@@ -183,27 +183,25 @@ inline fn Simulation.measure(self, edit loads: [F64]) {
 
 pub fn Simulation.set_grip(edit self, grip: Grip) { @grip = grip }
 
-pub fn Simulation.release(edit self) {
-  claim not @line.is_attached and identical(@line.pulleys, old @line.pulleys)
-
-  @line.release()
-}
-
 // Returns false, and does nothing, unless the flyer has the stage to push against.
 pub fn Simulation.jump(edit self, velocity: Vector) -> Bool {
   if not @flyer.is_standing() { return false }
   @flyer.velocity = velocity
+
+  // Damping goes by speed, so the rope's pull changes at once.
+  @line.follow(@flyer, @climber)
   true
 }
 
 // Runs one tick, or as much of it as comes before a hazard, and returns each anchor's highest load.
 // That counts `opening`, the loads from before the tick's cues, which may have taken them away.
-// Each substep is velocity Verlet, which neither feeds nor drains a swing, and is exact in free
-// fall.
+// If the flyer `lets_go`, that comes first. Each substep is velocity Verlet, which neither feeds
+// nor drains a swing, and is exact in free fall.
 pub fn Simulation.run_tick(
   edit self,
   tick: Int,
   opening: [F64],
+  lets_go: Bool,
   substeps: Int,
   substep_seconds: F64,
   edit events: List<Event>,
@@ -211,15 +209,18 @@ pub fn Simulation.run_tick(
   require opening.size == 4 + @line.pulleys.size
 
   claim result.size == 4 + @line.pulleys.size
-  claim identical(@line.pulleys, old @line.pulleys) and @line.is_attached == old @line.is_attached
+  claim identical(@line.pulleys, old @line.pulleys)
+  claim @line.is_attached == ((old @line.is_attached) and not lets_go)
 
   // No load that acted is above the one that's returned.
   claim every Simulation.accelerate(_, _, loads) returned _ { covers(result, loads) }
   claim covers(result, opening)
 
-  // Every state that the rope passes through is measured, including the one that it's left in.
+  // Every state that the rope passes through is measured, including the first and the last.
   claim every Line.follow(line) returned _ { counts_line(result, line) }
-  claim if substeps >= 1 { counts_line(result, @line) }
+  claim if substeps >= 1 {
+    counts_line(result, old @line) and counts_line(result, @line)
+  }
 
   // Each load that's returned is one that its anchor really had.
   claim every index, load in result {
@@ -243,6 +244,16 @@ pub fn Simulation.run_tick(
   claim extends(events, old events) and @lists_landings_since(old self, tick, events)
 
   var loads = copy opening, highest = copy opening
+  if lets_go {
+    // If a jump has just changed the rope's pull, no substep will see that.
+    if @line.climber_tension() != opening[1] {
+      @on_ladder = performers.present_force(@climber, @rig.climber, @grip, @line.pull_on_climber())
+    }
+
+    raise(edit highest, @loads())
+    @line.release()
+  }
+
   for substep in 0..substeps {
     invariant substep == 0 or counts_line(highest, @line)
     invariant every Line.follow(line) returned _ { counts_line(highest, line) }
