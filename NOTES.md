@@ -24,6 +24,7 @@
 12. Every landing over its performer's limit is listed as hard exactly once, and no other is.
 13. An act with no landing limits gives the same answers as before there were any, and is written the same way.
 14. A release is judged by the tension that the rope really has, after that tick's other moves.
+15. An act that leaves someone in mid-air never looks clean.
 
 ## Other rules
 - It's the flyer who lets go. The climber's `drop` has no landing conditions, and happens as it starts.
@@ -83,6 +84,8 @@
   counts the loads that the act starts with. A load that a cue brings on counts from the cue's tick.
 - A jump changes a damped rope's tension at once, and its tick's frame shows that. The loads from after the
   jump count on every anchor, even if the flyer lets go on the same tick.
-- Loads are only known for the ticks that were run, so an act that ends in mid-catch misses its peak.
+- Being left in mid-air goes by the one instant at which the act ends. So a flyer who is bouncing on the rope
+  is named if it ends between two catches. A climber who is holding or climbing never is, even one who is
+  too weak to stop sliding.
 - Landing on the stage has no bounce, and is reported as an event with its speed, not as a load.
 - A rig that needs substeps shorter than 1 µs is refused. No act is refused for its length.

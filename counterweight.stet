@@ -11,7 +11,7 @@ import ./src/cues { Cue, Outcome, Sheet }
 import ./src/impacts { HardLanding }
 import ./src/landing { touchdown }
 import ./src/line { Line }
-import ./src/performers { Motion }
+import ./src/performers { Motion, Performer }
 import ./src/refusal { Refusal, check, check_not_negative, check_positive, is_positive }
 import ./src/rig { Flyer, Rig, Rope }
 import ./src/simulation { Event, Frame, Hazard, Simulation, lists }
@@ -38,6 +38,10 @@ pub data Report {
   events: List<Event>,
   // Each landing that was over its performer's landing limit, in the order of their events.
   hard_landings: List<HardLanding>,
+  // Each performer who, as the last tick ends, is more than 1 mm above the stage with no tension at
+  // their harness. The climber also has to be off the ladder. The flyer is listed first. An act of
+  // no ticks is judged as it starts, and one that's cut short names nobody.
+  left_in_mid_air: List<Performer>,
   // The tick on which each cue started, in the act's order, or none for one that never did.
   starts: List<Int?>,
   // What became of each cue, in the act's order.
@@ -212,6 +216,14 @@ export fn rehearse(act: Act) -> Report fails Refusal {
     }
   }
 
+  // An act that's cut short names nobody as left in mid-air, and any other names all who are.
+  claim if succeeds and result.cut_short is not none { result.left_in_mid_air.is_empty() }
+  claim if succeeds and result.cut_short is none {
+    last Simulation.in_mid_air returned found and found == result.left_in_mid_air
+  }
+
+  claim before Simulation.run_tick(_) { Simulation.in_mid_air never called }
+
   act.rig.check()
   check(act.ticks >= 0, "ticks", "0 or more")
   for index, cue in act.cues { cue.check("cues[{index}]", act.cues[..index]) }
@@ -287,11 +299,13 @@ export fn rehearse(act: Act) -> Report fails Refusal {
   outcomes = sheet.entries.map(entry => entry.outcome)
   ratings = anchors.ratings(act.rig)
   hard_landings = impacts.hard_landings(act.rig, events)
+  cut_short = stage.hazard()
   Report {
-    cut_short: stage.hazard(),
+    cut_short,
     frames,
     events,
     hard_landings,
+    left_in_mid_air: if cut_short is none { stage.in_mid_air() } else { [] },
     starts: sheet.entries.map(entry => entry.start),
     outcomes,
     missed_cues: missed(outcomes),

@@ -27,6 +27,7 @@ using Cue = counterweight_Cue;
 using Frame = counterweight_Frame;
 using Event = counterweight_Event;
 using HardLanding = counterweight_HardLanding;
+using Performer = counterweight_Performer;
 using Start = counterweight_IntOrNone;  // `value` is the tick, if `is_some`.
 using Outcome = counterweight_Outcome;
 using Miss = counterweight_Miss;
@@ -191,6 +192,11 @@ class Report {
     return {data_.hard_landings.data, data_.hard_landings.size};
   }
 
+  // Whoever the act ends with in free fall. The landing or catch that would follow is unknown.
+  std::span<const Performer> left_in_mid_air() const& {
+    return {data_.left_in_mid_air.data, data_.left_in_mid_air.size};
+  }
+
   std::span<const std::int64_t> missed_cues() const& {
     return {data_.missed_cues.data, data_.missed_cues.size};
   }
@@ -210,13 +216,14 @@ class Report {
   OwningSpan<Reading> peaks() const&& { return {peaks(), heap_}; }
   OwningSpan<Reading> overloads() const&& { return {overloads(), heap_}; }
   OwningSpan<HardLanding> hard_landings() const&& { return {hard_landings(), heap_}; }
+  OwningSpan<Performer> left_in_mid_air() const&& { return {left_in_mid_air(), heap_}; }
   OwningSpan<std::int64_t> missed_cues() const&& { return {missed_cues(), heap_}; }
   OwningSpan<double> loads(std::size_t tick) const&& { return {loads(tick), heap_}; }
 
   // Whether anything went wrong. Even if nothing did, the loads are for a rigger to review.
   bool has_findings() const {
     return cut_short() || !overloads().empty() || !missed_cues().empty() ||
-           !hard_landings().empty();
+           !hard_landings().empty() || !left_in_mid_air().empty();
   }
 
  private:

@@ -58,8 +58,8 @@ std::string name(cw::Anchor anchor) {
   throw std::logic_error("unknown anchor");
 }
 
-const char* who(cw::HardLanding landing) {
-  switch (landing.performer) {
+const char* who(cw::Performer performer) {
+  switch (performer) {
     case counterweight_Performer_flyer: return "flyer";
     case counterweight_Performer_climber: return "climber";
   }
@@ -136,6 +136,10 @@ void print_report(const cw::Report& report) {
                 what_stopped_it(*hazard));
   }
 
+  for (const auto performer : report.left_in_mid_air()) {
+    std::printf("LEFT IN MID-AIR: the %s. What follows is unknown.\n", who(performer));
+  }
+
   std::printf("Cues\n");
   for (std::size_t index = 0; index < report.outcomes().size(); index++) {
     std::printf("  %zu  %-20s %s\n", index, when(report.starts()[index]).c_str(),
@@ -151,7 +155,8 @@ void print_report(const cw::Report& report) {
   std::printf("%s\n", report.hard_landings().empty() ? "No hard landings" : "HARD LANDINGS");
   for (const auto& landing : report.hard_landings()) {
     std::printf("  tick %4lld  %-17s %5.2f m/s, over a limit of %.2f m/s\n",
-                static_cast<long long>(landing.tick), who(landing), landing.speed, landing.limit);
+                static_cast<long long>(landing.tick), who(landing.performer), landing.speed,
+                landing.limit);
   }
 
   print_readings("Estimated peak loads", report.peaks());

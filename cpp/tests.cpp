@@ -22,7 +22,8 @@ namespace {
 
 constexpr double weight = 60 * 9.80665;
 
-// The flyer falls through a metre of slack onto 10,000 N/m of rope, and the climber holds.
+// The flyer falls through a metre of slack onto 10,000 N/m of rope, and the climber holds. The act
+// ends just before the flyer bounces back into mid-air.
 cw::Act catch_act() {
   cw::Act act;
   act.flyer = {.mass = 60, .position = {0, 0, 3}, .velocity = {}, .traction = 0.8,
@@ -32,14 +33,14 @@ cw::Act catch_act() {
   act.climber = {.mass = 80, .position = {6, 0, 8}, .strength = 5000, .acceleration = 2,
                  .harness_limit = 6000, .ladder_limit = 9000};
   act.tick_seconds = 0.1;
-  act.ticks = 10;
+  act.ticks = 7;
   return act;
 }
 
 void a_catch_has_the_textbook_peak() {
   const auto report = cw::rehearse(catch_act());
   const double expected = weight * (1 + std::sqrt(1 + 2 * 10'000 / weight));
-  CHECK(!report.has_findings() && report.frames().size() == 10);
+  CHECK(!report.has_findings() && report.frames().size() == 7);
   CHECK(report.peaks()[0].anchor.kind == counterweight_Anchor_flyer_harness);
   CHECK(std::abs(report.peaks()[0].load - expected) < 4);
   CHECK(report.loads(5)[0] == report.peaks()[0].load);
@@ -91,6 +92,24 @@ void a_landing_over_its_limit_is_a_finding() {
   CHECK(second.limit == 5 && second.speed == report.events()[1].speed);
 }
 
+void a_performer_who_is_left_in_mid_air_is_a_finding() {
+  auto act = crash_act();
+  act.ticks = 7;
+  const auto both = cw::rehearse(act);
+  CHECK(both.has_findings() && both.left_in_mid_air().size() == 2);
+  CHECK(both.left_in_mid_air()[0] == counterweight_Performer_flyer);
+  CHECK(both.left_in_mid_air()[1] == counterweight_Performer_climber);
+  CHECK(both.overloads().empty() && both.missed_cues().empty() && !both.cut_short());
+
+  act.ticks = 8;
+  const auto one = cw::rehearse(act);
+  CHECK(one.has_findings() && one.left_in_mid_air().size() == 1);
+  CHECK(one.left_in_mid_air()[0] == counterweight_Performer_climber);
+
+  act.ticks = 13;
+  CHECK(!cw::rehearse(act).has_findings());
+}
+
 void a_loop_can_read_a_report_that_has_no_name() {
   auto act = catch_act();
   act.ticks = 3000;
@@ -132,6 +151,9 @@ void every_list_outlives_a_report_that_has_no_name() {
   auto crash = crash_act();
   crash.flyer.landing_limit = 4;
   check_list_outlives_report(LIST(hard_landings()), &cw::HardLanding::speed, crash);
+
+  crash.tick_seconds = 0.0001;
+  check_list_outlives_report(LIST(left_in_mid_air()), std::identity{}, crash);
 }
 
 void every_kind_of_cue_gets_through() {
@@ -209,7 +231,7 @@ void mistakes_throw() {
   CHECK(thrown<cw::Refusal>([] { cw::rehearse({}); }) == "pulleys must be a list of at least one");
   CHECK(thrown<cw::Refusal>([] { cw::fitted_rope_length(catch_act(), -1); }) ==
         "tension must be a finite number, 0 or more");
-  CHECK(thrown<std::out_of_range>([] { cw::rehearse(catch_act()).loads(10); }) != "");
+  CHECK(thrown<std::out_of_range>([] { cw::rehearse(catch_act()).loads(7); }) != "");
 
   act = catch_act();
   act.cues = {cw::hold(0, INT64_MAX), cw::fallback(cw::hold(0, INT64_MAX), 0)};
@@ -218,7 +240,7 @@ void mistakes_throw() {
   act = catch_act();
   act.ticks = INT64_MAX;
   CHECK(thrown<std::bad_alloc>([&] { cw::rehearse(act, 100'000); }) != "");
-  CHECK(cw::rehearse(catch_act()).frames().size() == 10);
+  CHECK(cw::rehearse(catch_act()).frames().size() == 7);
 }
 
 void a_bad_landing_limit_is_refused() {
@@ -271,6 +293,7 @@ int main() {
   a_catch_has_the_textbook_peak();
   an_overload_between_frames_names_its_tick_and_anchor();
   a_landing_over_its_limit_is_a_finding();
+  a_performer_who_is_left_in_mid_air_is_a_finding();
   a_loop_can_read_a_report_that_has_no_name();
   every_list_outlives_a_report_that_has_no_name();
   every_kind_of_cue_gets_through();

@@ -4,7 +4,7 @@ import ./performers { Motion }
 
 // A performer has to rise more than this to have left the stage. The rope can lift someone who has
 // just landed by a hair, and coming down from that is part of the same touchdown.
-const liftoff_height = 0.001
+pub const liftoff_height = 0.001
 
 pub type Footing {
   // Whether the performer's next contact with the stage is a landing.

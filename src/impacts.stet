@@ -1,9 +1,8 @@
 // Sets each landing's speed against its performer's limit.
 
+import ./performers { Performer }
 import ./rig { Rig }
 import ./simulation { Event }
-
-pub type Performer = flyer | climber
 
 // A landing whose speed was over its performer's limit.
 pub data HardLanding { tick: Int, performer: Performer, speed: F64, limit: F64 }

@@ -3,6 +3,8 @@
 import vectors { vec3 }
 import ./rig { Climber, Flyer, Vector, gravity }
 
+pub type Performer = flyer | climber
+
 // Where a performer's harness is, and how it's moving.
 pub data Motion { position: Vector, velocity: Vector }
 

@@ -1,8 +1,8 @@
 // Steps the performers and the rope together through time.
 
-import ./footing { Footing }
+import ./footing { Footing, liftoff_height }
 import ./line { Line }
-import ./performers { Grip, Motion }
+import ./performers { Grip, Motion, Performer }
 import ./rig { Pulley, Rig, Vector, clearance, is_clear_of, top_speed }
 
 // The state of the act as a tick begins. That tick's moves have been made, apart from letting go,
@@ -363,6 +363,21 @@ fn Simulation.drift(edit self, tick: Int, seconds: F64, edit events: List<Event>
     kind: EventKind = if was_taut { :went_slack } else { :came_taut }
     events.push(Event { tick, kind, speed: @line.stretch_rate(@flyer, @climber).abs() })
   }
+}
+
+// Returns the performers who are off the stage with nothing holding them, the flyer first.
+pub fn Simulation.in_mid_air(self) -> List<Performer> {
+  claim result.has(:flyer) == (@flyer.position.z > 0.001 and @line.flyer_tension() == 0.0)
+  claim result.has(:climber)
+    == (@climber.position.z > 0.001 and @line.climber_tension() == 0.0 and @grip is :off)
+
+  var found = List<Performer>()
+  if @flyer.position.z > liftoff_height and @line.flyer_tension() == 0.0 { found.push(:flyer) }
+  if @climber.position.z > liftoff_height and @line.climber_tension() == 0.0 and @grip is :off {
+    found.push(:climber)
+  }
+
+  found
 }
 
 pub fn Simulation.hazard(self) -> Hazard? {

@@ -3,9 +3,9 @@
 import vectors { vec3 }
 import /counterweight { Act, Report, fitted_rope_length, rehearse }
 import /src/cues { Cue, Link }
-import /src/impacts { HardLanding, Performer }
+import /src/impacts { HardLanding }
 import /src/landing { Condition, Landing, touchdown }
-import /src/performers { Climb }
+import /src/performers { Climb, Performer }
 import /src/rig { Rig, Vector }
 import /src/samples { any_landing, readme_rig }
 import /src/simulation { EventKind }

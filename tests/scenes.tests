@@ -230,4 +230,5 @@ pub fn has_findings(report: Report) -> Bool {
     or not report.overloads.is_empty()
     or not report.missed_cues.is_empty()
     or not report.hard_landings.is_empty()
+    or not report.left_in_mid_air.is_empty()
 }
