@@ -3,8 +3,12 @@
 import /counterweight { Act, rehearse }
 import /src/cues { Cue }
 import /src/performers { Climb }
+import /src/rig { Rig, gravity }
 import /src/samples { readme_rig }
-import ./scenes { act_on, has_findings, is_about, with_ticks_split }
+import /src/simulation { Frame }
+import ./scenes {
+  Drawn, act_on, climber_move, has_findings, is_about, substeps_in_a_tick, with_ticks_split,
+}
 
 fn climb(tick: Int, height: F64, speed: F64) -> Cue {
   Cue { tick, deadline: 249, move: :climb(Climb { height, speed }) }
@@ -31,4 +35,46 @@ test "a climb up overloads the ladder as it sets off" {
   report = rehearse(unaided(1200.0, [climb(0, 10.0, 0.25)]))
   peak = report.peaks[2]
   expect is_about(peak.load, 1585.0) and peak.tick == 0 and report.overloads.has(peak)
+}
+
+// Returns the load that Newton's second law leaves for the ladder between two frames.
+fn load_called_for(rig: Rig, from: Frame, to: Frame, seconds: F64) -> F64 {
+  to_pulley = rig.pulleys[rig.pulleys.size - 1].position - from.climber.position
+  pull = to_pulley.normalize_or_zero() * ((from.climber_tension + to.climber_tension) / 2.0)
+  var acceleration = (to.climber.velocity - from.climber.velocity) / seconds
+  acceleration.z += gravity
+  (acceleration * rig.climber.mass - pull).length()
+}
+
+// With one substep to a tick, the frames show the whole path. A load can change partway through a
+// substep, so it's compared with those that are called for on either side too.
+fn expect_loads_to_match_path(whole: Act) {
+  act = with_ticks_split(whole, substeps_in_a_tick(whole))
+  report = rehearse(act)
+  frames = report.frames
+  needed = List.filled_by(max(frames.size - 1, 0), tick => {
+    load_called_for(act.rig, frames[tick], frames[tick + 1], act.tick_seconds)
+  })
+
+  for tick in 1..needed.size - 1 {
+    if climber_move(act, tick) is not :climb(_) { continue }
+
+    // The stage takes a share that no frame shows.
+    if frames[tick - 1..tick + 3].any(frame => frame.climber.position.z == 0.0) { continue }
+
+    // A climb's first tick also counts the load that the cue before it left.
+    if climber_move(act, tick - 1) != climber_move(act, tick) { continue }
+
+    // The rope's pull is only known to within what it changes by in the substep.
+    swing =
+      report.loads[tick][1] - min(frames[tick].climber_tension, frames[tick + 1].climber_tension)
+    most = max(needed[tick - 1], max(needed[tick], needed[tick + 1]))
+    load = report.loads[tick][2]
+    expect 0.99 * needed[tick] - 5.0 - swing <= load <= 1.01 * most + 5.0 + swing
+  }
+}
+
+test "in any climb, the ladder's load is what the path and the rope call for" (drawn: Drawn) {
+  set_time_limit(300s)
+  expect_loads_to_match_path(drawn.act())
 }

@@ -8,7 +8,7 @@ import /src/rig { Rig, gravity }
 import /src/samples { readme_rig }
 import /src/simulation { Event, EventKind, Frame }
 import ./scenes {
-  Drawn, Speed, as_performed, climber_move, is_climbing_to_stage, path, with_ticks_split,
+  Drawn, Speed, as_performed, climber_move, is_climbing_to_stage, path, substeps_in_a_tick, with_ticks_split,
 }
 
 fn landings(report: Report) -> List<Event> {
@@ -205,11 +205,6 @@ fn expect_a_landing_for_each_touchdown(path: [Stride], seconds: F64) {
 
     is_aloft = is_aloft or stride.top(seconds) > 0.001
   }
-}
-
-fn substeps_in_a_tick(act: Act) -> Int {
-  (act.tick_seconds * simulation.substep_rate(act.rig)).ceil().to_int()
-    else panic("the rate is small")
 }
 
 fn expect_landings_to_match_paths(act: Act) {

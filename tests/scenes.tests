@@ -8,6 +8,7 @@ import /src/landing { Landing }
 import /src/performers { Climb }
 import /src/rig { Pulley, Rig, Vector, gravity }
 import /src/samples { any_landing, plain_rig }
+import /src/simulation
 
 pub type Metres = Int where -6 <= it <= 6
 pub type Kilograms = Int where 30 <= it <= 130
@@ -206,6 +207,11 @@ pub fn as_performed(act: Act) -> Act {
   }
 
   Act { ..act, cues }
+}
+
+pub fn substeps_in_a_tick(act: Act) -> Int {
+  (act.tick_seconds * simulation.substep_rate(act.rig)).ceil().to_int()
+    else panic("the rate is small")
 }
 
 // The same act, with each tick cut into this many.
