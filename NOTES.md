@@ -25,6 +25,7 @@
 13. An act with no landing limits gives the same answers as before there were any, and is written the same way.
 14. A release is judged by the tension that the rope really has, after that tick's other moves.
 15. An act that leaves someone in mid-air never looks clean.
+16. During a climb, the ladder's load is what the climber's path and the rope call for, whatever the tick's length.
 
 ## Other rules
 - It's the flyer who lets go. The climber's `drop` has no landing conditions, and happens as it starts.

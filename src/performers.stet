@@ -81,12 +81,14 @@ pub fn accelerate_flyer(edit motion: Motion, flyer: Flyer, pull: Vector, seconds
 
 // Changes the climber's velocity by the forces that act over these seconds, and returns the force
 // on the ladder. The ladder takes any sideways pull, even from a climber who is dropping along it.
+// The seconds end `ahead` of the moment that the climber's position is for.
 pub fn accelerate_climber(
   edit motion: Motion,
   climber: Climber,
   grip: Grip,
   pull: Vector,
   seconds: F64,
+  ahead: F64 = 0.0,
 ) -> Vector {
   is_on_stage = motion.position.z <= 0.0
   is_being_stopped = motion.is_sinking_in()
@@ -95,7 +97,7 @@ pub fn accelerate_climber(
 
   before = motion.velocity.z
   var effort = 0.0
-  if grip.wanted_velocity(motion, climber, seconds) is some(wanted) {
+  if grip.wanted_velocity(motion, climber, seconds, ahead) is some(wanted) {
     stage_bears_it = is_on_stage and wanted <= 0.0 and unaided <= 0.0
     needed = if stage_bears_it { 0.0 } else { (wanted - unaided) * climber.mass / seconds }
     effort = needed.clamp(-climber.strength, climber.strength)
@@ -131,7 +133,7 @@ pub fn starting_force(climber: Climber, pull: Vector) -> Vector {
 }
 
 // Returns the upward velocity that the climber is trying to have after these seconds.
-fn Grip.wanted_velocity(self, motion: Motion, climber: Climber, seconds: F64) -> F64? {
+fn Grip.wanted_velocity(self, motion: Motion, climber: Climber, seconds: F64, ahead: F64) -> F64? {
   match self {
     :holding => 0.0
     :settling(speed) => {
@@ -140,14 +142,23 @@ fn Grip.wanted_velocity(self, motion: Motion, climber: Climber, seconds: F64) ->
     }
     :off => none
     :climbing(climb) => {
-      to_go = climb.height - motion.position.z
+      own = climb.velocity_after(ahead, motion, climber)
       change = climber.acceleration * seconds
-      speed = min(stoppable_speed(to_go.abs(), climber.acceleration), climb.speed)
-      gathered = motion.velocity.z.abs() + speed * (seconds / quickest_start)
-      ideal = min(speed, gathered).copysign(to_go)
+      gathered = motion.velocity.z.abs() + own.abs() * (seconds / quickest_start)
+      ideal = own.clamp(-gathered, gathered)
       ideal.clamp(motion.velocity.z - change, motion.velocity.z + change)
     }
   }
+}
+
+// Returns the upward velocity that the climb calls for, at the height that the climber reaches by
+// changing to it evenly over these seconds.
+fn Climb.velocity_after(self, seconds: F64, motion: Motion, climber: Climber) -> F64 {
+  // The way there is covered at the mean of the two velocities. The new one's half grows with its
+  // speed, just as the room for easing does.
+  to_go = @height - motion.position.z - motion.velocity.z * seconds / 2.0
+  speed = stoppable_speed(to_go.abs(), climber.acceleration, settling_time + seconds / 2.0)
+  min(speed, @speed).copysign(to_go)
 }
 
 // Puts a climber who has all but finished a climb down to the stage on it.
@@ -240,8 +251,8 @@ fn Climb.fastest_descent(self, motion: Motion, climber: Climber) -> F64 {
 
 // The speed from which a climb can just ease to rest in this distance, which is the inverse of
 // `slowing_distance`. It subtracts nothing, so that a huge acceleration can't round it away.
-fn stoppable_speed(distance: F64, acceleration: F64) -> F64 {
-  easing = 0.5 * settling_time / distance
+fn stoppable_speed(distance: F64, acceleration: F64, easing_time: F64 = settling_time) -> F64 {
+  easing = 0.5 * easing_time / distance
   1.0 / (easing + (easing * easing + 0.5 / (acceleration * distance)).sqrt())
 }
 

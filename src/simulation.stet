@@ -272,7 +272,7 @@ pub fn Simulation.run_tick(
       invariant extends(events, old events) and @lists_landings_since(old self, tick, events)
 
       (flyer_before, climber_before) = (@flyer, @climber)
-      @accelerate(seconds / 2.0, edit loads)
+      @accelerate(seconds / 2.0, edit loads, ahead: seconds / 2.0)
       raise(edit highest, loads)
       @drift(tick, seconds, edit events)
       has_hit_stage = @flyer.is_sinking_in() or @climber.is_sinking_in()
@@ -325,8 +325,9 @@ fn raise(edit highest: [F64], loads: [F64]) {
 }
 
 // Applies the forces for these seconds, and writes what they put on each anchor to `loads`, in the
-// order of `anchors.ratings`. No force acts anywhere else, so none goes unmeasured.
-fn Simulation.accelerate(edit self, seconds: F64, edit loads: [F64]) {
+// order of `anchors.ratings`. No force acts anywhere else, so none goes unmeasured. The seconds end
+// `ahead` of the moment that the positions are for.
+fn Simulation.accelerate(edit self, seconds: F64, edit loads: [F64], ahead: F64 = 0.0) {
   require loads.size == 4 + @line.pulleys.size
 
   claim identical(@line, old @line)
@@ -337,7 +338,8 @@ fn Simulation.accelerate(edit self, seconds: F64, edit loads: [F64]) {
 
   performers.accelerate_flyer(edit @flyer, @rig.flyer, @line.pull_on_flyer(), seconds)
   pull = @line.pull_on_climber()
-  @on_ladder = performers.accelerate_climber(edit @climber, @rig.climber, @grip, pull, seconds)
+  @on_ladder =
+    performers.accelerate_climber(edit @climber, @rig.climber, @grip, pull, seconds, ahead)
   @measure(edit loads)
 }
 

@@ -8,7 +8,8 @@ import /src/rig { Rig, gravity }
 import /src/samples { readme_rig }
 import /src/simulation { Event, EventKind, Frame }
 import ./scenes {
-  Drawn, Speed, as_performed, climber_move, is_climbing_to_stage, path, substeps_in_a_tick, with_ticks_split,
+  Drawn, Speed, as_performed, climber_move, is_climbing_to_stage, path, substeps_in_a_tick,
+  with_ticks_split,
 }
 
 fn landings(report: Report) -> List<Event> {
