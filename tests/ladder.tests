@@ -1,5 +1,6 @@
 // The ladder's load during a climb.
 
+import vectors { vec3 }
 import /counterweight { Act, rehearse }
 import /src/cues { Cue }
 import /src/performers { Climb }
@@ -35,6 +36,26 @@ test "a climb up overloads the ladder as it sets off" {
   report = rehearse(unaided(1200.0, [climb(0, 10.0, 0.25)]))
   peak = report.peaks[2]
   expect is_about(peak.load, 1585.0) and peak.tick == 0 and report.overloads.has(peak)
+}
+
+fn expect_same_peak_with_short_ticks(act: Act) {
+  (long, short) = (rehearse(act).peaks[2], rehearse(with_ticks_split(act, 200)).peaks[2])
+  expect is_about(long.load, short.load) and (long.load > long.limit) == (short.load > short.limit)
+}
+
+test "a climb that begins at nearly its speed has the same peak with short ticks" {
+  expect_same_peak_with_short_ticks(unaided(1500.0, [climb(0, 8.0, 0.25), climb(100, 8.0, 0.249)]))
+}
+
+test "a climb that begins all but at rest has the same peak with short ticks" {
+  var rig = readme_rig()
+  rig.flyer.position = vec3(0.0, -3.0, 0.5)
+  rig.climber.position.z = 0.5
+  rig.climber.mass = 55.0
+  rig.climber.acceleration = 10.0
+  rig.climber.ladder_limit = 500.0
+  cues = [Cue { tick: 2, deadline: 2, move: :drop }, climb(3, 0.5, 0.1)]
+  expect_same_peak_with_short_ticks(Act { ..act_on(rig, cues, tension: 55.0 * gravity), ticks: 10 })
 }
 
 // Returns the load that Newton's second law leaves for the ladder between two frames.
