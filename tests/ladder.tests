@@ -1,5 +1,6 @@
 // The ladder's load during a climb.
 
+import random { Rng }
 import vectors { vec3 }
 import /counterweight { Act, rehearse }
 import /src/cues { Cue }
@@ -98,4 +99,49 @@ fn expect_loads_to_match_path(whole: Act) {
 test "in any climb, the ladder's load is what the path and the rope call for" (drawn: Drawn) {
   set_time_limit(300s)
   expect_loads_to_match_path(drawn.act())
+}
+
+fn pick(edit rng: Rng, choices: [F64]) -> F64 { choices[rng.below(choices.size)] }
+
+// A few of the climber's cues in quick succession, with nearly the same heights and speeds. So a
+// climb often begins within a hair of the velocity that it calls for.
+fn fidgeting(seed: u64) -> Act {
+  var rng = random.new(seed), rig = readme_rig()
+  rig.flyer.position = vec3(0.0, pick(edit rng, [0.0, -3.0]), pick(edit rng, [0.0, 0.02, 0.5]))
+  rig.climber.position.z = pick(edit rng, [0.0, 0.01, 0.5, 9.0])
+  rig.climber.mass = pick(edit rng, [55.0, 55.0, 80.0, 120.0])
+  rig.climber.strength = pick(edit rng, [900.0, 2000.0, 6000.0])
+  rig.climber.acceleration = pick(edit rng, [2.0, 10.0, 30.0, 1000.0])
+  rig.rope.stiffness = pick(edit rng, [3000.0, 150_000.0])
+
+  (speed, distance) = (pick(edit rng, [0.02, 0.1, 0.25]), pick(edit rng, [0.0, -0.05, -0.3, 0.3]))
+  var cues = List<Cue>(), tick = 0
+  for _ in 0..rng.between(2, 3) {
+    height = rig.climber.position.z + distance + pick(edit rng, [0.0, 0.0001, -0.001, 0.01])
+    pace = speed + pick(edit rng, [0.0, 0.0001, -0.001, 0.001, -0.004, 0.01])
+    is_drop = rng.chance(0.2)
+    cues.push(
+      if is_drop {
+        Cue { tick, deadline: tick, move: :drop }
+      } else {
+        climb(tick, max(height, 0.0), pace)
+      }
+    )
+    tick += rng.between(1, 5)
+  }
+
+  (tension, slack) = if rng.chance(0.5) { (55.0 * gravity, 0.0) } else { (0.0, 5.0) }
+  Act { ..act_on(rig, cues, tension, slack), ticks: tick + 5 }
+}
+
+test "however a climb begins, the ladder's peak is the same with short ticks" (seed: u64) {
+  act = fidgeting(seed)
+  short = rehearse(with_ticks_split(act, 200))
+  expect is_about(rehearse(act).peaks[2].load, short.peaks[2].load)
+}
+
+test "however a climb begins, the ladder's load is what the path and the rope call for" (
+  seed: u64,
+) {
+  expect_loads_to_match_path(fidgeting(seed))
 }
