@@ -78,14 +78,26 @@ fn expect_loads_to_match_path(whole: Act) {
     load_called_for(act.rig, frames[tick], frames[tick + 1], act.tick_seconds)
   })
 
+  var changes = act.cues.map(cue => cue.tick)
+  for outcome in report.outcomes {
+    if outcome is :done(tick) { changes.push(tick) }
+  }
+
+  for event in report.events {
+    if event.kind is :flyer_landed { changes.push(event.tick) }
+  }
+
   for tick in 1..needed.size - 1 {
     if climber_move(act, tick) is not :climb(_) { continue }
 
-    // The stage takes a share that no frame shows.
-    if frames[tick - 1..tick + 3].any(frame => frame.climber.position.z == 0.0) { continue }
+    // The stage takes a share that no frame shows, and can be touched and left within a substep.
+    near = frames[tick - 1..tick + 3].map(frame => frame.climber)
+    if near.any(at => at.position.z <= -min(at.velocity.z, 0.0) * 2.0 * act.tick_seconds) {
+      continue
+    }
 
-    // A climb's first tick also counts the load that the cue before it left.
-    if climber_move(act, tick - 1) != climber_move(act, tick) { continue }
+    // Nor do frames show both sides of the sudden change that a cue or the flyer's landing makes.
+    if changes.any(at => (at - tick).abs() <= 1) { continue }
 
     // The rope's pull is only known to within what it changes by in the substep.
     swing =
