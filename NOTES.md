@@ -76,7 +76,8 @@
 - That climb is done about half a second before it lands. A `hold` in that time, such as a follow-on with
   no delay, leaves the climber on the ladder a few millimetres up, with no landing.
 - A climb changes speed no faster than the climber's `acceleration`, even if it begins in mid-drop.
-  It takes at least 5 ms to gather its speed.
+  It takes at least 5 ms to get from the climber's speed to its own, so a slight change is a slight load.
+  A climb that meets the stage sets off again in the same way.
 - A harness has hit its pulley when it's within 0.25 m of it, and mustn't start that close.
 - Only the pulley at a performer's own end of the rope stops an act. A performer passes through any other.
 - A rope is fitted at rest, so damping changes its first tension if the flyer starts out moving.

@@ -311,7 +311,9 @@ pub fn Sheet.make_moves(edit self, tick: Int, edit stage: Simulation) {
     }
 
     match @entries[index].cue.move {
-      :climb(climb) => if is_starting { @direct_climber(index, :climbing(climb), tick, edit stage) }
+      :climb(climb) => if is_starting {
+        @direct_climber(index, Grip.climb(climb), tick, edit stage)
+      }
       :hold => @direct_climber(index, Grip.hold(stage.climber), tick, edit stage)
       :drop => @direct_climber(index, :off, tick, edit stage)
       :jump(velocity) => {
@@ -407,7 +409,12 @@ fn Sheet.direct_climber(edit self, index: Size, grip: Grip, tick: Int, edit stag
 
   @climber_cue = index
   stage.set_grip(grip)
-  @entries[index].outcome = if grip is :climbing(_) { :missed(:not_arrived) } else { :done(tick) }
+  @entries[index].outcome = if grip is :climbing(_, _) {
+    :missed(:not_arrived)
+  } else {
+    :done(tick)
+  }
+
   @check_arrival(tick, stage)
 }
 

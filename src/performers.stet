@@ -21,15 +21,16 @@ pub type Grip =
   | holding
   // A hold that began at this low speed, which is lost evenly over `settling_time`.
   | settling(F64)
-  | climbing(Climb)
+  // A climb, and how many seconds are left of its `onset_time`.
+  | climbing(Climb, F64)
   | off
 
 // A climb eases into its last few centimetres over about this many seconds.
 const settling_time = 0.05
 
-// A climb takes at least this many seconds to gather its speed. Otherwise one of a hair's breadth
-// would do that in one substep, with a force that depended on the substep's length.
-const quickest_start = 0.005
+// A climb takes at least this many seconds to get from the climber's velocity to its own. Otherwise
+// a slight change would be over within a substep, with a force that depended on that one's length.
+const onset_time = 0.005
 
 // A climb is over when the climber is this close to its height, and this slow.
 const arrival_distance = 0.01
@@ -46,6 +47,9 @@ pub fn Grip.hold(motion: Motion) -> Grip {
   // Round numbers in a cue can give just that speed, and rounding mustn't decide the load.
   if 0.0 < speed <= arrival_speed + 1e-6 { :settling(speed) } else { :holding }
 }
+
+// Returns the grip of a climber who is setting off on this climb.
+pub fn Grip.climb(climb: Climb) -> Grip { :climbing(climb, onset_time) }
 
 pub fn Motion.is_standing(self) -> Bool { @position.z <= 0.0 and @velocity.z <= 0.0 }
 
@@ -141,30 +145,35 @@ fn Grip.wanted_velocity(self, motion: Motion, climber: Climber, seconds: F64, ah
       if left > 0.0 { left.copysign(motion.velocity.z) } else { 0.0 }
     }
     :off => none
-    :climbing(climb) => {
-      own = climb.velocity_after(ahead, motion, climber)
+    :climbing(climb, onset) => {
+      // The change to the climb's own velocity is spread over these seconds and any of the onset's
+      // that come later.
+      later = max(onset - ahead, 0.0)
+      own = climb.velocity_after(ahead, later, motion, climber)
+      ideal = own + (motion.velocity.z - own) * (later / (seconds + later))
       change = climber.acceleration * seconds
-      gathered = motion.velocity.z.abs() + own.abs() * (seconds / quickest_start)
-      ideal = own.clamp(-gathered, gathered)
       ideal.clamp(motion.velocity.z - change, motion.velocity.z + change)
     }
   }
 }
 
-// Returns the upward velocity that the climb calls for, at the height that the climber reaches by
-// changing to it evenly over these seconds.
-fn Climb.velocity_after(self, seconds: F64, motion: Motion, climber: Climber) -> F64 {
-  // The way there is covered at the mean of the two velocities. The new one's half grows with its
-  // speed, just as the room for easing does.
-  to_go = @height - motion.position.z - motion.velocity.z * seconds / 2.0
-  speed = stoppable_speed(to_go.abs(), climber.acceleration, settling_time + seconds / 2.0)
-  min(speed, @speed).copysign(to_go)
+// Returns the upward velocity that the climb calls for at the height that the climber is about to
+// reach, by moving at that velocity for `steady` seconds and changing to it for `changing` seconds.
+fn Climb.velocity_after(self, steady: F64, changing: F64, motion: Motion, climber: Climber) -> F64 {
+  // The part of the way that's due to the new velocity grows with it, as the room for easing does.
+  to_go = @height - motion.position.z - motion.velocity.z * changing / 2.0
+  easing_time = settling_time + steady + changing / 2.0
+  min(stoppable_speed(to_go.abs(), climber.acceleration, easing_time), @speed).copysign(to_go)
 }
 
-// Puts a climber who has all but finished a climb down to the stage on it.
-pub fn Grip.step_down(self, edit motion: Motion) {
+// Carries a climb on, once the climber has moved for these seconds. One who has all but finished a
+// climb down to the stage is put on it, and one who meets the stage has to set off afresh.
+pub fn Grip.follow(edit self, edit motion: Motion, seconds: F64) {
+  :climbing(climb, onset) = self else return
   is_nearly_down = motion.position.z <= last_step and motion.velocity.z < 0.0
-  if is_nearly_down and self is :climbing(climb) and climb.height == 0.0 { motion.position.z = 0.0 }
+  if is_nearly_down and climb.height == 0.0 { motion.position.z = 0.0 }
+  self =
+    :climbing(climb, if motion.is_sinking_in() { onset_time } else { max(onset - seconds, 0.0) })
 }
 
 pub fn Climb.is_finished(self, motion: Motion) -> Bool {
@@ -180,7 +189,7 @@ pub fn is_secure(motion: Motion, climber: Climber, grip: Grip) -> Bool {
     motion.is_standing() or (grip is not :off and could_grab(motion, climber))
   }
 
-  claim if result and not motion.is_standing() and grip is :climbing(_) {
+  claim if result and not motion.is_standing() and grip is :climbing(_, _) {
     motion.stops_at(climber.acceleration)
   }
 
@@ -199,7 +208,7 @@ pub fn is_secure(motion: Motion, climber: Climber, grip: Grip) -> Bool {
       can_stop(descent, full_braking(climber), motion.position.z)
         and can_stop(max(descent, -speed), speed / settling_time, motion.position.z)
     }
-    :climbing(climb) => {
+    :climbing(climb, _) => {
       can_stop(descent, full_braking(climber), motion.position.z)
         and can_stop(descent, climber.acceleration, motion.position.z)
         and climb.can_end_unaided(motion, climber)

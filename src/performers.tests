@@ -7,13 +7,14 @@ fn at_rest(height: F64) -> Motion {
 }
 
 // Runs an 80 kg climber for some milliseconds, and returns the largest load on the ladder.
-fn run_climber(edit motion: Motion, grip: Grip, lift: F64, strength: F64, ms: Int) -> F64 {
+fn run_climber(edit motion: Motion, take grip: Grip, lift: F64, strength: F64, ms: Int) -> F64 {
   climber = Climber { ..plain_rig().climber, strength }
   var peak = 0.0
   for _ in 0..ms {
     load = accelerate_climber(edit motion, climber, grip, vec3(0.0, 0.0, lift), step)
     peak = max(peak, load.length())
     motion.drift(step)
+    grip.follow(edit motion, step)
   }
 
   peak
@@ -86,13 +87,13 @@ test "a climb keeps to its speed and acceleration, and stops at its height" {
   var motion = at_rest(from)
 
   // Three metres at 1 m/s, and half a second for starting and stopping at 2 m/s².
-  peak = run_climber(edit motion, :climbing(climb), 0.0, 1500.0, 2000)
+  peak = run_climber(edit motion, Grip.climb(climb), 0.0, 1500.0, 2000)
   expect motion.velocity.z.abs() == 1.0 and peak <= 80.0 * (gravity + 2.0) + 1e-6
-  _ = run_climber(edit motion, :climbing(climb), 0.0, 1500.0, 1400)
+  _ = run_climber(edit motion, Grip.climb(climb), 0.0, 1500.0, 1400)
   expect not climb.is_finished(motion)
-  _ = run_climber(edit motion, :climbing(climb), 0.0, 1500.0, 200)
+  _ = run_climber(edit motion, Grip.climb(climb), 0.0, 1500.0, 200)
   expect climb.is_finished(motion)
-  _ = run_climber(edit motion, :climbing(climb), 0.0, 1500.0, 2000)
+  _ = run_climber(edit motion, Grip.climb(climb), 0.0, 1500.0, 2000)
   expect motion.position.z.is_near(to, 1e-9)
 }
 
@@ -126,26 +127,22 @@ test "a weak climber's descent is secure just when it would stop short of the st
 
   // See how far a descent of 3 m overshoots, when there's plenty of room.
   var motion = Motion { ..at_rest(103.0), velocity }, overshoot = 0.0
+  var grip = Grip.climb(Climb { height: 100.0, speed })
   for _ in 0..15_000 {
-    _ = accelerate_climber(
-      edit motion,
-      climber,
-      :climbing(Climb { height: 100.0, speed }),
-      Vector.zero(),
-      step,
-    )
+    _ = accelerate_climber(edit motion, climber, grip, Vector.zero(), step)
     motion.drift(step)
+    grip.follow(edit motion, step)
     overshoot = max(overshoot, 100.0 - motion.position.z)
   }
 
   for height in [0.98 * overshoot, 1.02 * overshoot] {
     start = Motion { ..at_rest(height + 3.0), velocity }
-    expect is_secure(start, climber, :climbing(Climb { height, speed })) == (height > overshoot)
+    expect is_secure(start, climber, Grip.climb(Climb { height, speed })) == (height > overshoot)
   }
 }
 
 test "a speed that a climb could never reach doesn't count against the climber" {
   climber = Climber { ..plain_rig().climber, acceleration: each(2.0, 1000.0) }
   climb = Climb { height: each(3.0, 7.0), speed: each(100.0, 1e300) }
-  expect is_secure(at_rest(5.0), climber, :climbing(climb))
+  expect is_secure(at_rest(5.0), climber, Grip.climb(climb))
 }

@@ -354,7 +354,7 @@ fn Simulation.drift(edit self, tick: Int, seconds: F64, edit events: List<Event>
   }
 
   @climber.drift(seconds)
-  @grip.step_down(edit @climber)
+  @grip.follow(edit @climber, seconds)
   if @climber_footing.land(@climber.position.z) {
     events.push(Event { tick, kind: :climber_landed, speed: @climber.velocity.length() })
   }
