@@ -4,11 +4,13 @@ import vectors { vec3 }
 import /counterweight { Act, rehearse }
 import /src/cues { Cue, Move }
 import /src/landing { Landing }
-import /src/rig { gravity }
+import /src/performers { Performer }
+import /src/rig { Rig, gravity }
 import /src/samples { any_landing, readme_rig }
-import ./scenes { act_on, is_about }
+import ./scenes { Drawn, act_on, is_about }
 
 const jump = Move.jump(vec3(0.0, 0.0, 2.0))
+const drop = Cue { tick: 0, deadline: 0, move: :drop }
 
 // The flyer stands on the stage, and is to make this move from tick 50.
 fn flyer_act(mass: F64, tension: F64, move: Move) -> Act {
@@ -42,9 +44,46 @@ fn balanced_act(mass: F64) -> Act {
   rig.climber.mass = mass
   rig.climber.position.z = 0.0
   release = Cue { tick: 50, deadline: 249, move: :let_go(any_landing) }
-  act_on(rig, [Cue { tick: 0, deadline: 0, move: :drop }, release], tension: mass * gravity)
+  act_on(rig, [drop, release], tension: mass * gravity)
 }
 
 test "a climber of any mass who is balanced on the stage is secure" {
   expect rehearse(balanced_act(F64(each(40..=90)))).outcomes == [:done(0), :done(50)]
+}
+
+// Puts the performer at rest on the stage, straight below their pulley. The other weighs the same,
+// and hangs below theirs. Returns whether the first is standing in every frame, when the rope is
+// fitted to this share of their weight.
+fn stays_standing(take rig: Rig, performer: Performer, share: F64, cues: [Cue]) -> Bool {
+  (first, last) = (rig.pulleys[0].position, rig.pulleys[rig.pulleys.size - 1].position)
+  (flyer_height, climber_height) = if performer is :flyer { (0.0, 0.3) } else { (0.3, 0.0) }
+  rig.flyer.position = vec3(first.x, first.y, flyer_height)
+  rig.flyer.velocity = vec3(0.0, 0.0, 0.0)
+  rig.climber.position = vec3(last.x, last.y, climber_height)
+  rig.climber.mass = rig.flyer.mass
+
+  act = Act { ..act_on(rig, cues, tension: share * rig.flyer.mass * gravity), ticks: 100 }
+  rehearse(act).frames.all(frame => {
+    if performer is :flyer { frame.flyer.is_standing() } else { frame.climber.is_standing() }
+  })
+}
+
+test "on any rig, a performer stands just while the rope bears no more than their weight" (
+  drawn: Drawn,
+  performer: Performer,
+  is_hanging: Bool,
+) {
+  // A climber who doesn't step off is holding, with no strength if it's the climber who stands.
+  var rig = drawn.act().rig
+  rig.climber.strength = if performer is :flyer { 1e6 } else { 0.0 }
+  cues: List<Cue> = if is_hanging { [drop] } else { [] }
+  expect stays_standing(rig, performer, 1.0, cues)
+  expect not stays_standing(rig, performer, 1.000_01, cues)
+}
+
+test "rounding doesn't work rope through a pulley until it lifts someone" {
+  var rig = readme_rig()
+  rig.pulleys[0].position.z = 0.9
+  rig.rope.stiffness = 5e7
+  expect stays_standing(rig, :climber, 1.0, [drop])
 }
