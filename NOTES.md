@@ -69,6 +69,8 @@
   no rope. It isn't enough that a grab would, if no `hold` has been cued. A later cue doesn't count, even
   a `drop` that follows on from the release.
 - "Secure" has no margin, so a climber who would only just stop can still touch the stage.
+- Someone at rest on the stage is standing while the rope bears no more than their weight. An excess of up to
+  a ten-millionth of it is put down to rounding, and lifts nobody.
 - The flyer can't take the rope again after letting go.
 - A climb has arrived when it's within 1 cm of its height, at 0.1 m/s or less. A late one carries on.
 - A climb down to height 0 ends on the stage once it's within 1 µm, and the stage then bears the climber.

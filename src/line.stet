@@ -37,6 +37,10 @@ pub type Line {
     every run in @runs { run.tension == 0.0 }
   }
 
+// Less than this share of the rope doesn't count as having run through a pulley. It's only
+// rounding, which could otherwise add up, substep by substep, at a pulley that's holding.
+const least_slip = 1e-14
+
 // Reeves the rope. Any stretch that it starts with is spread evenly.
 pub fn Line.new(rig: Rig) -> Line {
   require rig.pulleys.size >= 1
@@ -75,7 +79,10 @@ pub fn Line.follow(edit self, flyer: Motion, climber: Motion) {
   for index in 0..@runs.size {
     span = @spans[index]
     rope_so_far += @runs[index].length - span.tension * span.compliance
-    @runs[index].rope_so_far = rope_so_far
+    if (rope_so_far - @runs[index].rope_so_far).abs() > least_slip * @rope.length {
+      @runs[index].rope_so_far = rope_so_far
+    }
+
     @runs[index].share = @runs[index].length * (@rope.stiffness / (@rope.stiffness + span.tension))
 
     // If the ends close faster than the rope can recoil, it doesn't push them apart.

@@ -39,6 +39,10 @@ const arrival_speed = 0.1
 // A climb down to the stage ends on it from this height, since easing alone would never get there.
 const last_step = 1e-6
 
+// A rope that's fitted to someone's weight bears a hair more or less, as rounding has it. So the
+// rope has to beat gravity by more than this, in m/s², to lift anyone off the stage.
+const faintest_lift = 1e-6
+
 // Returns the grip of a climber who is told to hold. One who is all but still comes gently to rest,
 // or the last creep of a finished climb would put full strength on the ladder.
 pub fn Grip.hold(motion: Motion) -> Grip {
@@ -67,9 +71,16 @@ pub fn Motion.drift(edit self, seconds: F64) {
   if @position.z < 0.0 { @position.z = 0.0 }
 }
 
+// Returns the upward acceleration that gravity and the rope's upward pull give a performer.
+fn Motion.rise(self, pull: F64, mass: F64) -> F64 {
+  rise = pull / mass - gravity
+  if @is_standing() and 0.0 < rise <= faintest_lift { 0.0 } else { rise }
+}
+
 // Changes the flyer's velocity by the forces that act over these seconds.
 pub fn accelerate_flyer(edit motion: Motion, flyer: Flyer, pull: Vector, seconds: F64) {
-  motion.velocity = motion.velocity + (pull / flyer.mass - vec3(0.0, 0.0, gravity)) * seconds
+  acceleration = vec3(pull.x / flyer.mass, pull.y / flyer.mass, motion.rise(pull.z, flyer.mass))
+  motion.velocity = motion.velocity + acceleration * seconds
   if not motion.is_standing() { return }
 
   // The stage takes up the downward speed, and the feet can brake in proportion to that.
@@ -97,7 +108,7 @@ pub fn accelerate_climber(
   is_on_stage = motion.position.z <= 0.0
   is_being_stopped = motion.is_sinking_in()
   if motion.is_standing() { motion.velocity.z = 0.0 }
-  unaided = motion.velocity.z + (pull.z / climber.mass - gravity) * seconds
+  unaided = motion.velocity.z + motion.rise(pull.z, climber.mass) * seconds
 
   before = motion.velocity.z
   var effort = 0.0
