@@ -1,10 +1,7 @@
 # Notes
 
 ## Open questions
-- **Should the flyer's landing limit replace a let-go's own `max_speed`, even where that's lower?** It
-  doesn't, and both have to hold. Otherwise giving the flyer a limit of 4 would let a release that states
-  2 m/s go at 4, against rule 2 and SPEC.md. To judge a release by the limit alone, give it an infinite
-  `max_speed`.
+None.
 
 ## Rules that must always hold
 1. The rope never pushes anyone, and slack rope carries exactly zero tension.
@@ -22,10 +19,9 @@
 11. Paths and loads are exactly those of the same act with each started cue written at its starting tick,
     and the others left out.
 12. Every landing over its performer's limit is listed as hard exactly once, and no other is.
-13. An act with no landing limits gives the same answers as before there were any, and is written the same way.
-14. A release is judged by the tension that the rope really has, after that tick's other moves.
-15. An act that leaves someone in mid-air never looks clean.
-16. During a climb, the ladder's load is what the climber's path and the rope call for, whatever the tick's length.
+13. A release is judged by the tension that the rope really has, after that tick's other moves.
+14. An act that leaves someone in mid-air never looks clean.
+15. During a climb, the ladder's load is what the climber's path and the rope call for, whatever the tick's length.
 
 ## Other rules
 - It's the flyer who lets go. The climber's `drop` has no landing conditions, and happens as it starts.
@@ -58,6 +54,7 @@
   still is at the deadline. The climber's limit holds up no cue.
 - That prediction has no margin, and the reported speed can differ from it by under 0.01 m/s. So a release
   that only just meets the limit can still end in a hard landing.
+- A let-go has to meet both its own `max_speed` and the flyer's landing limit.
 - A landing limit that's given has to be a finite number above 0. The refusal names `flyer.landing_limit`
   or `climber.landing_limit`.
 - The anchors are each pulley, the ladder, both harnesses, and the rope itself.
