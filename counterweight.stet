@@ -293,6 +293,26 @@ export fn rehearse(act: Act) -> Report fails Refusal {
     lets_go = sheet.decide_release(tick, frame, act.rig.flyer.landing_limit)
     sheet.dismiss_unneeded(tick)
     loads.push(stage.run_tick(tick, opening, lets_go, substeps, substep_seconds, edit events))
+
+    // These have to hold if the act is cut short here, too.
+    prove every at in 1..frames.size {
+      frames[at].is_counted_in(loads[at - 1]) or any entry in sheet.entries { entry.has_jumped(at) }
+    }
+
+    prove every at, earlier in frames {
+      earlier.is_attached == not any entry in sheet.entries {
+        entry.cue.move is :let_go(_) and entry.outcome is :done(when) and when < at
+      }
+    }
+
+    prove every at in 1..frames.size {
+      if frames[at].is_attached {
+        not any entry in sheet.entries {
+          allows_release(act.rig.flyer, entry.cue, entry.start, at - 1, frames[at - 1])
+        }
+      }
+    }
+
     if stage.hazard() is not none { break }
   }
 

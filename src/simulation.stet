@@ -256,6 +256,8 @@ pub fn Simulation.run_tick(
 
   for substep in 0..substeps {
     invariant substep == 0 or counts_line(highest, @line)
+    invariant counts_line(highest, old @line) or (substep == 0 and identical(@line, old @line))
+    invariant every Simulation.accelerate(_, _, acted) returned _ { covers(highest, acted) }
     invariant every Line.follow(line) returned _ { counts_line(highest, line) }
     invariant Simulation.hazard.calls.size == substep
     invariant if (old self).has_true_footings() { @has_true_footings() }
@@ -267,6 +269,8 @@ pub fn Simulation.run_tick(
     seconds = substep_seconds / F64(pieces)
     for piece in 0..pieces {
       invariant piece == 0 or counts_line(highest, @line)
+      invariant counts_line(highest, old @line) or (piece == 0 and identical(@line, old @line))
+      invariant every Simulation.accelerate(_, _, acted) returned _ { covers(highest, acted) }
       invariant every Line.follow(line) returned _ { counts_line(highest, line) }
       invariant if (old self).has_true_footings() { @has_true_footings() }
       invariant extends(events, old events) and @lists_landings_since(old self, tick, events)
