@@ -96,8 +96,9 @@ pub fn accelerate_flyer(edit motion: Motion, flyer: Flyer, pull: Vector, seconds
 
 // Changes the climber's velocity by the forces that act over these seconds, and returns the force
 // on the ladder. The ladder takes any sideways pull, even from a climber who is dropping along it.
-// The seconds end `ahead` of the moment that the climber's position is for.
-pub fn accelerate_climber(
+// The seconds end `ahead` of the moment that the climber's position is for. This runs twice in each
+// substep, where a call would cost about 4%.
+pub inline fn accelerate_climber(
   edit motion: Motion,
   climber: Climber,
   grip: Grip,
