@@ -1,7 +1,10 @@
 # Notes
 
 ## Open questions
-None.
+- **Does a ladder load count that lasts under half a substep?** Rule 15 holds to that resolution, which is
+  0.5 ms at most. If a climb starts to ease 0.1 ms before a `drop` ends it, ticks of 0.02 s give 923 N, and ticks
+  of 0.0001 s give the easing's full 1,051 N. For now it counts in proportion. Counting it in full would let
+  rounding decide the load whenever a cue falls just where the easing starts, as it does with round numbers.
 
 ## Rules that must always hold
 1. The rope never pushes anyone, and slack rope carries exactly zero tension.
