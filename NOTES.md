@@ -1,11 +1,5 @@
 # Notes
 
-## Open questions
-- **Does a ladder load count that lasts under half a substep?** Rule 15 holds to that resolution, which is
-  0.5 ms at most. If a climb starts to ease 0.1 ms before a `drop` ends it, ticks of 0.02 s give 923 N, and ticks
-  of 0.0001 s give the easing's full 1,051 N. For now it counts in proportion. Counting it in full would let
-  rounding decide the load whenever a cue falls just where the easing starts, as it does with round numbers.
-
 ## Rules that must always hold
 1. The rope never pushes anyone, and slack rope carries exactly zero tension.
 2. The flyer never lets go until the cue has started and its landing conditions hold, and lets go as soon
@@ -25,6 +19,7 @@
 13. A release is judged by the tension that the rope really has, after that tick's other moves.
 14. An act that leaves someone in mid-air never looks clean.
 15. During a climb, the ladder's load is what the climber's path and the rope call for, whatever the tick's length.
+    A load that lasts under half a substep counts in proportion.
 
 ## Other rules
 - It's the flyer who lets go. The climber's `drop` has no landing conditions, and happens as it starts.
