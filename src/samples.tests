@@ -1,4 +1,4 @@
-// Rigs and a landing that the tests share.
+// The rigs and landings that the tests share.
 
 import vectors { vec3 }
 import ./landing { Landing }
@@ -66,3 +66,6 @@ pub const any_landing = Landing {
   max_speed: F64.infinity(),
   max_tension: F64.infinity(),
 }
+
+// This asks for nothing at all.
+pub const reckless_landing = Landing { ..any_landing, allows_falling_climber: true }

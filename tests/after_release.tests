@@ -6,8 +6,9 @@ import /src/cues { Cue }
 import /src/landing { Landing }
 import /src/performers { Climb, Motion }
 import /src/rig { Vector, gravity }
-import /src/samples { any_landing, readme_rig }
-import ./scenes { Mat, Drawn, is_climbing_to_stage }
+import /src/samples { any_landing, readme_rig, reckless_landing }
+import ./acts { is_climbing_to_stage }
+import ./scenes { Drawn, Mat }
 
 data Aftermath {
   // Where and how fast the flyer came down.
@@ -27,7 +28,7 @@ const spot_tolerance = 0.01
 fn aftermath(act: Act, tick: Int) -> Aftermath? {
   var cues = act.cues.filter(cue => cue.tick <= tick and cue.move is not :let_go(_))
   for edit cue in cues { cue.deadline = min(cue.deadline, tick) }
-  cues.push(Cue { tick, deadline: tick, move: :let_go(Mat.reckless.landing()) })
+  cues.push(Cue { tick, deadline: tick, move: :let_go(reckless_landing) })
   report = rehearse(Act { ..act, cues, ticks: tick + 1000 })
   if report.cut_short is not none { return none }
 
@@ -94,7 +95,7 @@ test "after any release, the flyer lands as was stated and the climber doesn't f
 fn expect_exact_verdict(act: Act, tick: Int) {
   after = aftermath(act, tick) else return
   snug = Landing {
-    ..Mat.reckless.landing(),
+    ..reckless_landing,
     x: after.spot.x,
     y: after.spot.y,
     radius: spot_tolerance,
@@ -130,10 +131,10 @@ test "on any tick, the flyer's limit allows a release just if the real landing i
 
   // Any earlier release is left out, so the limit can't change what leads up to this one.
   act.rig.flyer.landing_limit = after.speed + speed_tolerance
-  expect release(act, tick, tick, Mat.reckless.landing()) == tick
+  expect release(act, tick, tick, reckless_landing) == tick
   if after.speed > speed_tolerance {
     act.rig.flyer.landing_limit = after.speed - speed_tolerance
-    expect release(act, tick, tick, Mat.reckless.landing()) is none
+    expect release(act, tick, tick, reckless_landing) is none
   }
 }
 

@@ -2,7 +2,7 @@
 
 import random { Rng }
 import vectors { vec3 }
-import /counterweight { Act, Report, rehearse }
+import /counterweight { Act, rehearse }
 import /src/cues { Cue, Link, LinkKind, Move, Outcome }
 import /src/performers { Climb }
 import /src/samples { any_landing, readme_rig }

@@ -5,7 +5,8 @@ import /src/cues { Cue }
 import /src/performers { Climb }
 import /src/samples { readme_rig }
 import /src/simulation
-import ./scenes { Hanging, Drawn, Scene, as_performed, with_ticks_split }
+import ./acts { as_performed, with_ticks_split }
+import ./scenes { Drawn, Hanging, Scene }
 
 // Whether two runs' peaks agree to within 1%, or 5 N for a small load.
 fn have_same_peaks(one: Act, other: Act) -> Bool {

@@ -4,7 +4,9 @@ import /counterweight { Act, rehearse }
 import /src/cues { Cue }
 import /src/performers { Performer }
 import /src/samples { any_landing, readme_rig }
-import ./scenes { Drawn, act_on, climber_move, has_findings }
+import ./acts { act_on, climber_move }
+import ./reports { has_findings }
+import ./scenes { Drawn }
 
 fn drop(tick: Int) -> Cue { Cue { tick, deadline: tick, move: :drop } }
 

@@ -5,9 +5,11 @@ import /counterweight { Act, fitted_rope_length, rehearse }
 import /src/cues { Cue }
 import /src/landing { Landing }
 import /src/rig { Rig, Vector, gravity }
-import /src/samples { any_landing, readme_rig }
+import /src/samples { any_landing, readme_rig, reckless_landing }
 import /src/simulation { Frame }
-import ./scenes { Drawn, Mat, Metres, Speed, act_on, is_about, path }
+import ./acts { act_on, path }
+import ./reports { is_about }
+import ./scenes { Drawn, Metres, Speed }
 
 fn jump(tick: Int, velocity: Vector) -> Cue { Cue { tick, deadline: tick, move: :jump(velocity) } }
 
@@ -101,7 +103,7 @@ test "a jump loads each anchor as starting at its velocity does, and as standing
   drawn: Drawn,
   takeoff: Takeoff,
 ) {
-  release = each(List<Cue>(), [Cue { tick: 0, deadline: 0, move: :let_go(Mat.reckless.landing()) }])
+  release = each(List<Cue>(), [Cue { tick: 0, deadline: 0, move: :let_go(reckless_landing) }])
   standing = Act { rig: takeoff.rig(drawn.act().rig), tick_seconds: 1e-6, ticks: 1 }
   var moving = Act { ..standing, cues: release }
   moving.rig.flyer.velocity = takeoff.velocity()

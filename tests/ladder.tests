@@ -8,9 +8,9 @@ import /src/performers { Climb }
 import /src/rig { Rig, gravity }
 import /src/samples { readme_rig }
 import /src/simulation { Frame }
-import ./scenes {
-  Drawn, act_on, climber_move, has_findings, is_about, substeps_in_a_tick, with_ticks_split,
-}
+import ./acts { act_on, climber_move, substeps_in_a_tick, with_ticks_split }
+import ./reports { has_findings, is_about }
+import ./scenes { Drawn }
 
 fn climb(tick: Int, height: F64, speed: F64) -> Cue {
   Cue { tick, deadline: 249, move: :climb(Climb { height, speed }) }

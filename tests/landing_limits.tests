@@ -9,7 +9,8 @@ import /src/performers { Climb, Performer }
 import /src/rig { Rig, Vector }
 import /src/samples { any_landing, readme_rig }
 import /src/simulation { EventKind }
-import ./scenes { Drawn, has_findings }
+import ./reports { has_findings }
+import ./scenes { Drawn }
 
 // Five seconds on this rig, with a rope that's `slack` metres longer than just tight.
 fn fitted_act(take rig: Rig, slack: F64, cues: [Cue]) -> Act {

@@ -7,10 +7,10 @@ import /src/performers { Climb, Motion }
 import /src/rig { Rig, gravity }
 import /src/samples { readme_rig }
 import /src/simulation { Event, EventKind, Frame }
-import ./scenes {
-  Drawn, Speed, as_performed, climber_move, is_climbing_to_stage, path, substeps_in_a_tick,
-  with_ticks_split,
+import ./acts {
+  as_performed, climber_move, is_climbing_to_stage, path, substeps_in_a_tick, with_ticks_split,
 }
+import ./scenes { Drawn, Speed }
 
 fn landings(report: Report) -> List<Event> {
   report.events.filter(event => event.kind is :flyer_landed | :climber_landed)

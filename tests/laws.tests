@@ -5,7 +5,8 @@ import /counterweight { Act, fitted_rope_length, rehearse }
 import /src/rig { Rig, Vector, gravity }
 import /src/samples { plain_rig }
 import /src/simulation { Frame }
-import ./scenes { Hanging, Drawn, Scene, climber_move, path }
+import ./acts { climber_move, path }
+import ./scenes { Drawn, Hanging, Scene }
 
 fn stretch(rig: Rig, frame: Frame) -> F64 {
   path(rig, frame.flyer.position, frame.climber.position) - rig.rope.length

@@ -2,12 +2,12 @@
 
 import vectors { vec3 }
 import /counterweight { Act, fitted_rope_length, rehearse }
-import /src/cues { Cue, Move, Outcome }
+import /src/cues { Cue, Move }
 import /src/landing { Condition, Landing }
 import /src/performers { Climb }
 import /src/refusal { Refusal }
 import /src/rig { gravity }
-import /src/samples { any_landing, plain_rig, readme_rig }
+import /src/samples { any_landing, plain_rig, readme_rig, reckless_landing }
 
 // The flyer hangs still at 2 m.
 fn hanging_act(ticks: Int, cues: [Cue]) -> Act {
@@ -102,8 +102,7 @@ test "the flyer doesn't drop the climber, even one who steps off on that very ti
   weak.rig.climber.strength = 700.0
   expect rehearse(weak).outcomes == [:missed(:unmet(:climber_secure))]
 
-  reckless = Landing { ..any_landing, allows_falling_climber: true }
-  fall = rehearse(hanging_act(200, [let_go(10, 10, reckless), at(10, :drop)]))
+  fall = rehearse(hanging_act(200, [let_go(10, 10, reckless_landing), at(10, :drop)]))
   expect fall.events.map(event => event.kind) == [:flyer_landed, :climber_landed]
 }
 

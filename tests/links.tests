@@ -7,7 +7,7 @@ import /src/landing { Landing }
 import /src/performers { Climb }
 import /src/rig { Rig }
 import /src/samples { any_landing, readme_rig }
-import ./scenes { has_findings }
+import ./reports { has_findings }
 
 const forever = Int.max_value()
 const uncalled = Outcome.missed(:not_called_in_time)

@@ -5,7 +5,8 @@ import /src/cues { Cue, Outcome }
 import /src/performers { Climb }
 import /src/rig { gravity }
 import /src/simulation { Frame }
-import ./scenes { Drawn, climber_move }
+import ./acts { climber_move }
+import ./scenes { Drawn }
 
 // `later` is the cues that are listed after this one.
 fn climb_outcome(cue: Cue, climb: Climb, later: [Cue], frames: [Frame]) -> Outcome {

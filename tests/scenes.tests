@@ -2,13 +2,13 @@
 
 import random { Rng }
 import vectors { vec3 }
-import /counterweight { Act, Report, fitted_rope_length, rehearse }
+import /counterweight { Act }
 import /src/cues { Cue, Move }
 import /src/landing { Landing }
 import /src/performers { Climb }
-import /src/rig { Pulley, Rig, Vector, gravity }
-import /src/samples { any_landing, plain_rig }
-import /src/simulation
+import /src/rig { Pulley, gravity }
+import /src/samples { any_landing, plain_rig, reckless_landing }
+import ./acts { path }
 
 pub type Metres = Int where -6 <= it <= 6
 pub type Kilograms = Int where 30 <= it <= 130
@@ -58,13 +58,6 @@ pub fn Scene.act(self) -> Act {
 
   drop = Cue { tick: @drop_tick, deadline: @drop_tick, move: :drop }
   Act { rig, tick_seconds: 0.02, ticks: 75, cues: [drop] }
-}
-
-pub fn path(rig: Rig, flyer: Vector, climber: Vector) -> F64 {
-  points = [flyer] + rig.pulleys.map(pulley => pulley.position) + [climber]
-  var total = 0.0
-  for index in 1..points.size { total += (points[index] - points[index - 1]).length() }
-  total
 }
 
 // How many times their own weight a climber can hold.
@@ -122,7 +115,7 @@ pub fn Mat.landing(self) -> Landing {
     :soft => Landing { ..any_landing, max_speed: 8.5 }
     :small => Landing { ..any_landing, x: 1.0, y: -0.5, radius: 2.5 }
     :unloaded => Landing { ..any_landing, max_tension: 100.0 }
-    :reckless => Landing { ..any_landing, allows_falling_climber: true }
+    :reckless => reckless_landing
   }
 }
 
@@ -180,61 +173,4 @@ fn draw_figure(edit rng: Rng) -> Figure {
     4 => :jump(rng.between(-6, 6), rng.between(-6, 6), rng.between(1, 4))
     else => :let_go(Mat.all[rng.below(Mat.all.size)])
   }
-}
-
-// What the climber was last told to do, as of this tick. The cues have to be in order of tick.
-pub fn climber_move(act: Act, tick: Int) -> Move {
-  latest = act.cues.last_where(cue => cue.tick <= tick and cue.move is :climb(_) | :hold | :drop)
-  latest?.move else :hold
-}
-
-pub fn is_climbing_to_stage(act: Act, tick: Int) -> Bool {
-  climber_move(act, tick) is :climb(climb) and climb.height == 0.0
-}
-
-// A jump or a release waits for a tick, so it would come sooner with shorter ones. This pins each
-// to the tick on which it was done.
-pub fn as_performed(act: Act) -> Act {
-  var cues = List<Cue>()
-  for index, outcome in rehearse(act).outcomes {
-    cue = act.cues[index]
-    if cue.move is :climb(_) | :hold | :drop {
-      cues.push(cue)
-    } else if outcome is :done(tick) {
-      move: Move = if cue.move is :let_go(_) { :let_go(Mat.reckless.landing()) } else { cue.move }
-      cues.push(Cue { tick, deadline: tick + 1, move })
-    }
-  }
-
-  Act { ..act, cues }
-}
-
-pub fn substeps_in_a_tick(act: Act) -> Int {
-  (act.tick_seconds * simulation.substep_rate(act.rig)).ceil().to_int()
-    else panic("the rate is small")
-}
-
-// The same act, with each tick cut into this many.
-pub fn with_ticks_split(act: Act, pieces: Int) -> Act {
-  cues =
-    act.cues.map(cue => Cue { ..cue, tick: cue.tick * pieces, deadline: cue.deadline * pieces })
-  Act { ..act, tick_seconds: act.tick_seconds / F64(pieces), ticks: act.ticks * pieces, cues }
-}
-
-// Five seconds on this rig. The rope is fitted to the tension, and then lengthened by the slack.
-pub fn act_on(take rig: Rig, cues: [Cue], tension: F64 = 0.0, slack: F64 = 0.0) -> Act {
-  rig.rope.length = fitted_rope_length(rig, tension) + slack
-  Act { rig, tick_seconds: 0.02, ticks: 250, cues }
-}
-
-// Whether a load is within the README's 1% and 5 N of what it should be.
-pub fn is_about(load: F64, expected: F64) -> Bool { load.is_near(expected, 0.01 * expected + 5.0) }
-
-// What the C++ header's `has_findings` says of this report.
-pub fn has_findings(report: Report) -> Bool {
-  report.cut_short is not none
-    or not report.overloads.is_empty()
-    or not report.missed_cues.is_empty()
-    or not report.hard_landings.is_empty()
-    or not report.left_in_mid_air.is_empty()
 }

@@ -7,7 +7,9 @@ import /src/landing { Landing }
 import /src/performers { Performer }
 import /src/rig { Rig, gravity }
 import /src/samples { any_landing, readme_rig }
-import ./scenes { Drawn, act_on, is_about }
+import ./acts { act_on }
+import ./reports { is_about }
+import ./scenes { Drawn }
 
 const jump = Move.jump(vec3(0.0, 0.0, 2.0))
 const drop = Cue { tick: 0, deadline: 0, move: :drop }

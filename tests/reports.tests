@@ -1,0 +1,15 @@
+// Reads and checks the reports that tests get.
+
+import /counterweight { Report }
+
+// Whether a load is within the README's 1% and 5 N of what it should be.
+pub fn is_about(load: F64, expected: F64) -> Bool { load.is_near(expected, 0.01 * expected + 5.0) }
+
+// What the C++ header's `has_findings` says of this report.
+pub fn has_findings(report: Report) -> Bool {
+  report.cut_short is not none
+    or not report.overloads.is_empty()
+    or not report.missed_cues.is_empty()
+    or not report.hard_landings.is_empty()
+    or not report.left_in_mid_air.is_empty()
+}
