@@ -4,6 +4,7 @@ import math { tau }
 import vectors { vec3 }
 import ./src/rig { gravity }
 import ./src/samples { plain_rig }
+import ./tests/acts { drop }
 
 // An act on the plain rig, with a hundred ticks to the second.
 fn plain_act(ticks: Int) -> Act { Act { rig: plain_rig(), tick_seconds: 0.01, ticks } }
@@ -86,7 +87,7 @@ test "a hit counts in the middle of a long tick, and in the act's last" {
 test "either performer's fall cuts the act short as it passes 100 m/s" {
   var act = plain_act(1100)
   act.rig.rope.length = 2000.0
-  act.cues = [Cue { tick: 0, deadline: 0, move: :drop }]
+  act.cues = [drop(0)]
   if each(true, false) {
     act.rig.flyer.position.z = 1000.0
   } else {

@@ -1,10 +1,41 @@
-// Builds, reshapes and looks into the acts that tests rehearse.
+// Builds, reshapes and looks into the acts that tests rehearse. Cues are written as in C++.
 
 import /counterweight { Act, fitted_rope_length, rehearse }
-import /src/cues { Cue, Move }
+import /src/cues { Cue, Link, Move }
+import /src/landing { Landing }
+import /src/performers { Climb }
 import /src/rig { Rig, Vector }
 import /src/samples { reckless_landing }
 import /src/simulation
+
+pub fn climb(tick: Int, arrive_by: Int, height: F64, speed: F64) -> Cue {
+  Cue { tick, deadline: arrive_by, move: :climb(Climb { height, speed }) }
+}
+
+// A hold or a drop is done as it starts, so only a linked one needs a deadline after its tick.
+pub fn hold(tick: Int, deadline: Int? = none) -> Cue {
+  Cue { tick, deadline: deadline else tick, move: :hold }
+}
+
+pub fn drop(tick: Int, deadline: Int? = none) -> Cue {
+  Cue { tick, deadline: deadline else tick, move: :drop }
+}
+
+pub fn jump(tick: Int, deadline: Int, velocity: Vector) -> Cue {
+  Cue { tick, deadline, move: :jump(velocity) }
+}
+
+pub fn let_go(tick: Int, deadline: Int, landing: Landing) -> Cue {
+  Cue { tick, deadline, move: :let_go(landing) }
+}
+
+pub fn follow_on(cue: Cue, lead: Int, delay: Int = 0) -> Cue {
+  Cue { ..cue, link: Link { kind: :follow_on, lead, delay } }
+}
+
+pub fn fallback(cue: Cue, lead: Int, delay: Int = 0) -> Cue {
+  Cue { ..cue, link: Link { kind: :fallback, lead, delay } }
+}
 
 // Five seconds on this rig. The rope is fitted to the tension, and then lengthened by the slack.
 pub fn act_on(take rig: Rig, cues: [Cue], tension: F64 = 0.0, slack: F64 = 0.0) -> Act {

@@ -4,10 +4,10 @@ import vectors { vec3 }
 import /counterweight { Act, rehearse }
 import /src/cues { Cue }
 import /src/landing { Landing }
-import /src/performers { Climb, Motion }
+import /src/performers { Motion }
 import /src/rig { Vector, gravity }
 import /src/samples { any_landing, readme_rig, reckless_landing }
-import ./acts { is_climbing_to_stage }
+import ./acts { climb, drop, hold, is_climbing_to_stage, jump, let_go }
 import ./scenes { Drawn, Mat }
 
 data Aftermath {
@@ -28,7 +28,7 @@ const spot_tolerance = 0.01
 fn aftermath(act: Act, tick: Int) -> Aftermath? {
   var cues = act.cues.filter(cue => cue.tick <= tick and cue.move is not :let_go(_))
   for edit cue in cues { cue.deadline = min(cue.deadline, tick) }
-  cues.push(Cue { tick, deadline: tick, move: :let_go(reckless_landing) })
+  cues.push(let_go(tick, tick, reckless_landing))
   report = rehearse(Act { ..act, cues, ticks: tick + 1000 })
   if report.cut_short is not none { return none }
 
@@ -71,7 +71,7 @@ fn speed_after_hop(motion: Motion) -> F64 {
 // Returns the tick on which the flyer lets go, if this is the act's only cue to.
 fn release(act: Act, tick: Int, deadline: Int, landing: Landing) -> Int? {
   var cues = act.cues.filter(cue => cue.move is not :let_go(_))
-  cues.push(Cue { tick, deadline, move: :let_go(landing) })
+  cues.push(let_go(tick, deadline, landing))
   report = rehearse(Act { ..act, cues, ticks: deadline + 1 })
   if report.outcomes[cues.size - 1] is :done(when) { when } else { none }
 }
@@ -138,29 +138,22 @@ test "on any tick, the flyer's limit allows a release just if the real landing i
   }
 }
 
-fn climb(tick: Int, height: F64, speed: F64) -> Cue {
-  Cue { tick, deadline: 399, move: :climb(Climb { height, speed }) }
-}
-
-const drop = Cue { tick: 0, deadline: 0, move: :drop }
-
 fn readme_act(cues: [Cue]) -> Act {
   Act { rig: readme_rig(), tick_seconds: 0.02, ticks: 400, cues }
 }
 
 test "a climber who begins a gentle climb too late in a drop isn't secure" {
-  act = readme_act([drop, climb(130, 2.0, 1.0)])
+  act = readme_act([drop(0), climb(130, 399, 2.0, 1.0)])
   landed = rehearse(act).events.first_where(event => event.kind is :climber_landed)
     else panic("the climber stopped in time")
   expect release(act, 130, 399, any_landing) == landed.tick + 1
 
   // A grab with full strength would have been in time.
-  grab = Cue { tick: 130, deadline: 130, move: :hold }
-  expect release(readme_act([drop, grab]), 130, 399, any_landing) == 130
+  expect release(readme_act([drop(0), hold(130)]), 130, 399, any_landing) == 130
 }
 
 test "a climber who is setting off on a climb that only the rope can stop isn't secure" {
-  var act = readme_act([climb(0, 1.0, 2.0)])
+  var act = readme_act([climb(0, 399, 1.0, 2.0)])
   act.rig.climber.strength = 820.0
   expect aftermath(act, 0) is some(after) and after.climber_impact > 1.0
 
@@ -169,14 +162,14 @@ test "a climber who is setting off on a climb that only the rope can stop isn't 
 }
 
 test "a climber is judged rightly all through a climb, however strong or quick" {
-  var act = readme_act([climb(0, each(0.0, 1.0), 3.0), climb(each(120, 300), 4.0, 3.0)])
+  var act = readme_act([climb(0, 399, each(0.0, 1.0), 3.0), climb(each(120, 300), 399, 4.0, 3.0)])
   act.rig.climber.strength = each(860.0, 2000.0)
   act.rig.climber.acceleration = each(2.0, 30.0)
   for tick in 0..350 by 10 { expect_exact_verdict(act, tick) }
 }
 
 test "a weak climber who is hoisted past a climb's height, and would fall back, isn't secure" {
-  var act = readme_act([climb(0, 4.0, 6.0)])
+  var act = readme_act([climb(0, 399, 4.0, 6.0)])
   act.rig.flyer.mass = 200.0
   act.rig.flyer.position.z = 9.0
   act.rig.climber.position.z = 0.0
@@ -187,6 +180,6 @@ test "a weak climber who is hoisted past a climb's height, and would fall back, 
 }
 
 test "a release in a hop that's too low for a landing is judged like any other" {
-  hop = Cue { tick: 0, deadline: 0, move: :jump(vec3(1.0, 0.0, 0.13)) }
+  hop = jump(0, 0, vec3(1.0, 0.0, 0.13))
   expect_exact_verdict(readme_act([hop]), each(0, 1))
 }

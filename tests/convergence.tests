@@ -2,10 +2,9 @@
 
 import /counterweight { Act, rehearse }
 import /src/cues { Cue }
-import /src/performers { Climb }
 import /src/samples { readme_rig }
 import /src/simulation
-import ./acts { as_performed, with_ticks_split }
+import ./acts { as_performed, climb, hold, with_ticks_split }
 import ./scenes { Drawn, Hanging, Scene }
 
 // Whether two runs' peaks agree to within 1%, or 5 N for a small load.
@@ -93,12 +92,6 @@ fn strong_act(cues: [Cue]) -> Act {
   Act { rig, tick_seconds: 0.02, ticks: 200, cues }
 }
 
-fn climb(tick: Int, height: F64) -> Cue {
-  Cue { tick, deadline: tick + 130, move: :climb(Climb { height, speed: 1.0 }) }
-}
-
-fn hold(tick: Int) -> Cue { Cue { tick, deadline: tick, move: :hold } }
-
 // Returns the ladder's highest load from this tick on, having checked that shorter substeps agree.
 fn settled_ladder_peak(act: Act, tick: Int) -> F64 {
   slow = in_slow_motion(act)
@@ -114,17 +107,17 @@ fn ladder_peak(act: Act, tick: Int) -> F64 {
 // The climb arrives on tick 126, and goes on creeping toward its height.
 test "a hold just after a climb puts little on the ladder, at any length of substep" {
   tick = each(127, 140, 160)
-  expect settled_ladder_peak(strong_act([climb(0, 7.0), hold(tick)]), tick) < 500.0
+  expect settled_ladder_peak(strong_act([climb(0, 130, 7.0, 1.0), hold(tick)]), tick) < 500.0
 }
 
 test "a climb to where the last one ended puts little more than the climber's weight on the ladder" {
-  act = strong_act([climb(0, 11.0), hold(each(144, 147)), climb(180, 11.0)])
+  act = strong_act([climb(0, 130, 11.0, 1.0), hold(each(144, 147)), climb(180, 310, 11.0, 1.0)])
   expect settled_ladder_peak(act, 180) < 800.0
 }
 
 test "a hold from over 0.1 m/s puts full strength on the ladder, however soon it's over" {
   strength = each(6000.0, 1e6)
-  var act = Act { ..strong_act([climb(0, 7.0), hold(6)]), ticks: 20 }
+  var act = Act { ..strong_act([climb(0, 130, 7.0, 1.0), hold(6)]), ticks: 20 }
   act.rig.climber.strength = strength
   act.rig.climber.acceleration = 1.0
   expect settled_ladder_peak(act, 6) == strength

@@ -4,11 +4,9 @@ import /counterweight { Act, rehearse }
 import /src/cues { Cue }
 import /src/performers { Performer }
 import /src/samples { any_landing, readme_rig }
-import ./acts { act_on, climber_move }
+import ./acts { act_on, climber_move, drop, hold, let_go }
 import ./reports { has_findings }
 import ./scenes { Drawn }
-
-fn drop(tick: Int) -> Cue { Cue { tick, deadline: tick, move: :drop } }
 
 // The flyer starts at this height.
 fn ending(ticks: Int, height: F64, slack: F64, cues: [Cue]) -> Act {
@@ -42,12 +40,11 @@ test "an act that ends after a drop or a release, with someone still falling, ha
   expect_left(ending(20, 0.0, 20.0, [drop(0)]), [:climber])
   expect_left(ending(20, 8.0, 20.0, [drop(0)]), [:flyer, :climber])
 
-  release = Cue { tick: 10, deadline: 10, move: :let_go(any_landing) }
-  expect_left(ending(20, 2.0, 0.0, [release]), [:flyer])
+  expect_left(ending(20, 2.0, 0.0, [let_go(10, 10, any_landing)]), [:flyer])
 }
 
 test "nobody is left in mid-air who hangs on the rope" {
-  act = ending(250, 0.0, 0.0, [drop(10), Cue { tick: 100, deadline: 100, move: :hold }])
+  act = ending(250, 0.0, 0.0, [drop(10), hold(100)])
   expect rehearse(act).frames[249].flyer.position.z.is_near(3.2, 0.05)
   expect_left(act, [])
   expect_left(ending(50, 0.0, 0.0, [drop(10)]), [])

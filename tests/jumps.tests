@@ -7,21 +7,16 @@ import /src/landing { Landing }
 import /src/rig { Rig, Vector, gravity }
 import /src/samples { any_landing, readme_rig, reckless_landing }
 import /src/simulation { Frame }
-import ./acts { act_on, path }
+import ./acts { act_on, jump, let_go, path }
 import ./reports { is_about }
 import ./scenes { Drawn, Metres, Speed }
-
-fn jump(tick: Int, velocity: Vector) -> Cue { Cue { tick, deadline: tick, move: :jump(velocity) } }
-
-fn let_go(tick: Int, max_tension: F64) -> Cue {
-  Cue { tick, deadline: tick, move: :let_go(Landing { ..any_landing, max_tension }) }
-}
 
 // The flyer jumps away from the pulley, which takes the rope from 250 N to 432 N.
 fn tightening(tick: Int, max_tension: F64) -> Act {
   var rig = readme_rig()
   rig.flyer.position.x = -10.0
-  act_on(rig, [jump(tick, vec3(-5.0, 0.0, 1.0)), let_go(tick, max_tension)], tension: 250.0)
+  release = let_go(tick, tick, Landing { ..any_landing, max_tension })
+  act_on(rig, [jump(tick, tick, vec3(-5.0, 0.0, 1.0)), release], tension: 250.0)
 }
 
 test "a release is missed if a jump on its tick takes the tension over its limit" {
@@ -33,8 +28,9 @@ test "a release is missed if a jump on its tick takes the tension over its limit
 }
 
 test "a release goes if a jump on its tick takes the tension away, and that load still counts" {
-  report =
-    rehearse(act_on(readme_rig(), [jump(0, vec3(0.0, 0.0, 4.0)), let_go(0, 100.0)], tension: 400.0))
+  release = let_go(0, 0, Landing { ..any_landing, max_tension: 100.0 })
+  cues = [jump(0, 0, vec3(0.0, 0.0, 4.0)), release]
+  report = rehearse(act_on(readme_rig(), cues, tension: 400.0))
   expect report.frames[0].flyer_tension == 0.0 and report.outcomes == [:done(0), :done(0)]
   expect is_about(report.peaks[0].load, 400.0) and report.peaks[0].tick == 0
   expect report.events.map(event => (event.tick, event.kind)) == [(40, :flyer_landed)]
@@ -84,7 +80,7 @@ test "whatever the cues, each frame has the tension that its positions and veloc
   var act = drawn.act()
   for edit pulley in act.rig.pulleys { pulley.efficiency = 1.0 }
   act.rig = takeoff.rig(act.rig)
-  act.cues.push(Cue { tick, deadline: act.ticks, move: :jump(takeoff.velocity()) })
+  act.cues.push(jump(tick, act.ticks, takeoff.velocity()))
   report = rehearse(act)
 
   // Damping goes by the velocities from the middle of the last substep.
@@ -103,13 +99,13 @@ test "a jump loads each anchor as starting at its velocity does, and as standing
   drawn: Drawn,
   takeoff: Takeoff,
 ) {
-  release = each(List<Cue>(), [Cue { tick: 0, deadline: 0, move: :let_go(reckless_landing) }])
+  release = each(List<Cue>(), [let_go(0, 0, reckless_landing)])
   standing = Act { rig: takeoff.rig(drawn.act().rig), tick_seconds: 1e-6, ticks: 1 }
   var moving = Act { ..standing, cues: release }
   moving.rig.flyer.velocity = takeoff.velocity()
 
   (before, after) = (rehearse(standing).loads[0], rehearse(moving).loads[0])
-  jumping = Act { ..standing, cues: [jump(0, takeoff.velocity())] + release }
+  jumping = Act { ..standing, cues: [jump(0, 0, takeoff.velocity())] + release }
   for index, load in rehearse(jumping).loads[0] {
     expect is_about(load, max(before[index], after[index]))
   }

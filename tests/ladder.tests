@@ -4,17 +4,12 @@ import random { Rng }
 import vectors { vec3 }
 import /counterweight { Act, rehearse }
 import /src/cues { Cue }
-import /src/performers { Climb }
 import /src/rig { Rig, gravity }
 import /src/samples { readme_rig }
 import /src/simulation { Frame }
-import ./acts { act_on, climber_move, substeps_in_a_tick, with_ticks_split }
+import ./acts { act_on, climb, climber_move, drop, substeps_in_a_tick, with_ticks_split }
 import ./reports { has_findings, is_about }
 import ./scenes { Drawn }
-
-fn climb(tick: Int, height: F64, speed: F64) -> Cue {
-  Cue { tick, deadline: 249, move: :climb(Climb { height, speed }) }
-}
 
 // A quick climber sets off from 9 m, with no help from the rope.
 fn unaided(ladder_limit: F64, cues: [Cue]) -> Act {
@@ -26,7 +21,7 @@ fn unaided(ladder_limit: F64, cues: [Cue]) -> Act {
 
 test "a climb down that eases to rest puts no more on the ladder than its path calls for" {
   (height, speed, arrival, load) = each((8.0, 0.25, 201, 1051.0), (8.95, 1.0, 9, 1185.0))
-  act = unaided(1200.0, [climb(0, height, speed)])
+  act = unaided(1200.0, [climb(0, 249, height, speed)])
   report = rehearse(act)
   expect report.outcomes == [:done(arrival)]
   expect is_about(report.peaks[2].load, load) and not has_findings(report)
@@ -34,7 +29,7 @@ test "a climb down that eases to rest puts no more on the ladder than its path c
 }
 
 test "a climb up overloads the ladder as it sets off" {
-  report = rehearse(unaided(1200.0, [climb(0, 10.0, 0.25)]))
+  report = rehearse(unaided(1200.0, [climb(0, 249, 10.0, 0.25)]))
   peak = report.peaks[2]
   expect is_about(peak.load, 1585.0) and peak.tick == 0 and report.overloads.has(peak)
 }
@@ -45,7 +40,8 @@ fn expect_same_peak_with_short_ticks(act: Act) {
 }
 
 test "a climb that begins at nearly its speed has the same peak with short ticks" {
-  expect_same_peak_with_short_ticks(unaided(1500.0, [climb(0, 8.0, 0.25), climb(100, 8.0, 0.249)]))
+  cues = [climb(0, 249, 8.0, 0.25), climb(100, 249, 8.0, 0.249)]
+  expect_same_peak_with_short_ticks(unaided(1500.0, cues))
 }
 
 test "a climb that begins all but at rest has the same peak with short ticks" {
@@ -55,7 +51,7 @@ test "a climb that begins all but at rest has the same peak with short ticks" {
   rig.climber.mass = 55.0
   rig.climber.acceleration = 10.0
   rig.climber.ladder_limit = 500.0
-  cues = [Cue { tick: 2, deadline: 2, move: :drop }, climb(3, 0.5, 0.1)]
+  cues = [drop(2), climb(3, 249, 0.5, 0.1)]
   expect_same_peak_with_short_ticks(Act { ..act_on(rig, cues, tension: 55.0 * gravity), ticks: 10 })
 }
 
@@ -132,13 +128,7 @@ fn fidgeting(seed: u64) -> Act {
     height = rig.climber.position.z + distance + pick(edit rng, [0.0, 0.0001, -0.001, 0.01])
     pace = speed + pick(edit rng, [0.0, 0.0001, -0.001, 0.001, -0.004, 0.01])
     is_drop = rng.chance(0.2)
-    cues.push(
-      if is_drop {
-        Cue { tick, deadline: tick, move: :drop }
-      } else {
-        climb(tick, max(height, 0.0), pace)
-      }
-    )
+    cues.push(if is_drop { drop(tick) } else { climb(tick, 249, max(height, 0.0), pace) })
     tick += rng.between(1, 5)
   }
 

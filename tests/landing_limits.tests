@@ -2,13 +2,14 @@
 
 import vectors { vec3 }
 import /counterweight { Act, Report, fitted_rope_length, rehearse }
-import /src/cues { Cue, Link }
+import /src/cues { Cue }
 import /src/impacts { HardLanding }
 import /src/landing { Condition, Landing, touchdown }
-import /src/performers { Climb, Performer }
-import /src/rig { Rig, Vector }
+import /src/performers { Performer }
+import /src/rig { Rig }
 import /src/samples { any_landing, readme_rig }
 import /src/simulation { EventKind }
+import ./acts { climb, drop, follow_on, jump, let_go }
 import ./reports { has_findings }
 import ./scenes { Drawn }
 
@@ -79,16 +80,14 @@ test "a landing is hard if it's over the limit by the least that it can be" {
     == [HardLanding { tick: 63, performer: :flyer, speed, limit }]
 }
 
-fn jump(tick: Int, velocity: Vector) -> Cue { Cue { tick, deadline: tick, move: :jump(velocity) } }
-
 test "hard landings are listed in order, each by its own performer's limit" {
   var rig = readme_rig()
   rig.climber.position.z = 0.5
   act = fitted_act(rig, 2.0, [
-    jump(10, vec3(0.0, 0.0, 3.0)),
-    jump(100, vec3(0.0, 0.0, 2.0)),
-    jump(150, vec3(2.0, 0.0, 2.0)),
-    Cue { tick: 50, deadline: 50, move: :drop },
+    jump(10, 10, vec3(0.0, 0.0, 3.0)),
+    jump(100, 100, vec3(0.0, 0.0, 2.0)),
+    jump(150, 150, vec3(2.0, 0.0, 2.0)),
+    drop(50),
   ])
 
   report = rehearse(with_limits(act, flyer: 2.5, climber: 3.0))
@@ -108,7 +107,7 @@ test "hard landings are listed in order, each by its own performer's limit" {
 
 test "hard landings in one tick are all listed, even if that tick cuts the act short" {
   var act = with_limits(Act { ..crash(), tick_seconds: 60.0 }, flyer: 4.0, climber: 4.0)
-  act.cues = [Cue { tick: 0, deadline: 0, move: :drop }]
+  act.cues = [drop(0)]
   act.rig.rope.length = 2000.0
   act.rig.climber.position.z = 1.0
   expect rehearse(Act { ..act, ticks: 1 }).hard_landings.map(hard => (hard.tick, hard.performer))
@@ -125,10 +124,7 @@ fn lowering(deadline: Int = 200, landing: Landing = any_landing) -> Act {
   var rig = readme_rig()
   rig.flyer.position.z = 2.0
   rig.climber.position.z = 3.0
-  fitted_act(rig, 0.0, [
-    Cue { tick: 0, deadline: 240, move: :climb(Climb { height: 6.0, speed: 1.0 }) },
-    Cue { tick: 10, deadline, move: :let_go(landing) },
-  ])
+  fitted_act(rig, 0.0, [climb(0, 240, 6.0, 1.0), let_go(10, deadline, landing)])
 }
 
 test "a release waits until its landing is within the flyer's limit, and ignores the climber's" {
@@ -152,13 +148,7 @@ test "a release that's still over the flyer's limit at its deadline is missed fo
 
 test "a drop that follows a release waits with it, and the climber's limit doesn't prevent it" {
   var act = with_limits(lowering(), flyer: 3.0, climber: 4.0)
-  act.cues.push(Cue {
-    tick: 0,
-    deadline: 240,
-    move: :drop,
-    link: Link { kind: :follow_on, lead: 1 },
-  })
-
+  act.cues.push(follow_on(drop(0, 240), 1))
   report = rehearse(act)
   expect report.outcomes == [:missed(:interrupted), :done(88), :done(89)]
   expect_hard_landings(report, [

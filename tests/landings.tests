@@ -4,11 +4,12 @@ import vectors { vec3 }
 import /counterweight { Act, Report, fitted_rope_length, rehearse }
 import /src/cues { Cue }
 import /src/performers { Climb, Motion }
-import /src/rig { Rig, gravity }
+import /src/rig { Rig, Vector, gravity }
 import /src/samples { readme_rig }
 import /src/simulation { Event, EventKind, Frame }
 import ./acts {
-  as_performed, climber_move, is_climbing_to_stage, path, substeps_in_a_tick, with_ticks_split,
+  as_performed, climb, climber_move, drop, is_climbing_to_stage, jump, path, substeps_in_a_tick,
+  with_ticks_split,
 }
 import ./scenes { Drawn, Speed }
 
@@ -30,25 +31,21 @@ fn fitted_act(rig: Rig, slack: F64, cues: [Cue]) -> Act {
   act
 }
 
-fn jump(tick: Int, speed: F64) -> Cue {
-  Cue { tick, deadline: tick, move: :jump(vec3(0.0, 0.0, speed)) }
-}
+fn upward(speed: F64) -> Vector { vec3(0.0, 0.0, speed) }
 
 // The climber lowers the flyer from 2 m. The flyer starts `y` metres to the side of the pulley.
 fn lowering(y: F64) -> Act {
   var rig = readme_rig()
   rig.flyer.position = vec3(0.0, y, 2.0)
   rig.climber.position.z = 3.0
-  fitted_act(rig, 0.0, [
-    Cue { tick: 0, deadline: 240, move: :climb(Climb { height: 6.0, speed: 1.0 }) },
-  ])
+  fitted_act(rig, 0.0, [climb(0, 240, 6.0, 1.0)])
 }
 
 fn drop_from_three_metres(stiffness: F64) -> Act {
   var rig = readme_rig()
   rig.climber.position.z = 3.0
   rig.rope.stiffness = stiffness
-  fitted_act(rig, 0.0, [Cue { tick: 0, deadline: 0, move: :drop }])
+  fitted_act(rig, 0.0, [drop(0)])
 }
 
 test "a flyer who is lowered to the stage lands once" {
@@ -69,7 +66,7 @@ test "a flyer who is lowered lands once, however short the ticks" {
 
 test "a flyer who is lowered and then jumps lands twice" {
   var act = lowering(0.0)
-  act.cues.push(jump(200, 2.0))
+  act.cues.push(jump(200, 200, upward(2.0)))
   expect_landings(act, [(:flyer_landed, 107, 0.97), (:flyer_landed, 220, 2.00)])
 }
 
@@ -78,7 +75,7 @@ test "a flyer who has been lowered can jump on the very next tick" {
   act.rig.flyer.position.z = 2.0044
   act.rig.rope.length = fitted_rope_length(act.rig, 0.0)
   next = landings(rehearse(act))[0].tick + 1
-  act.cues.push(jump(next, 2.0))
+  act.cues.push(jump(next, next, upward(2.0)))
   expect rehearse(act).outcomes[1] == :done(next)
 }
 
@@ -102,7 +99,7 @@ test "after a drop on a bungee, each performer lands once" {
 }
 
 test "a jump of 2 mm ends in a landing, and one of 0.5 mm doesn't" {
-  act = fitted_act(readme_rig(), 1.0, [jump(10, 0.2), jump(50, 0.1)])
+  act = fitted_act(readme_rig(), 1.0, [jump(10, 10, upward(0.2)), jump(50, 50, upward(0.1))])
   expect rehearse(act).outcomes == [:done(10), :done(50)]
   expect_landings(act, [(:flyer_landed, 12, 0.20)])
 }
@@ -115,16 +112,15 @@ test "a flyer who starts 0.5 mm above the stage lands" {
 
 test "a jump ends in a landing just if its top is over 1 mm, however long the ticks" {
   (top, tick_seconds) = (each(0.000_999_99, 0.001_000_01), each(0.0001, 0.0007, 0.02, 1.0))
-  var act = fitted_act(readme_rig(), 1.0, [jump(0, (2.0 * gravity * top).sqrt())])
+  var act = fitted_act(readme_rig(), 1.0, [jump(0, 0, upward((2.0 * gravity * top).sqrt()))])
   act.rig.rope.stiffness = each(3000.0, 150_000.0)
   report = rehearse(Act { ..act, tick_seconds, ticks: if tick_seconds < 0.01 { 400 } else { 2 } })
   expect landings(report).size == if top > 0.001 { 1 } else { 0 }
 }
 
 test "a climber who climbs down to height 0 lands, and the stage takes the ladder's load" {
-  down = Cue { tick: 0, deadline: 240, move: :climb(Climb { height: 0.0, speed: 4.0 }) }
-  off = Cue { tick: 300, deadline: 300, move: :drop }
-  act = Act { ..fitted_act(readme_rig(), 10.0, [down, off]), ticks: 310 }
+  cues = [climb(0, 240, 0.0, 4.0), drop(300)]
+  act = Act { ..fitted_act(readme_rig(), 10.0, cues), ticks: 310 }
   report = rehearse(act)
   expect report.outcomes == [:done(217), :done(300)]
   expect report.frames[299].climber.is_standing() and report.loads[299][2] == 0.0
@@ -136,8 +132,7 @@ test "whatever came before, a climber who arrives at height 0 is standing within
   speed: Speed,
 ) {
   var act = drawn.act()
-  down = Climb { height: 0.0, speed: F64(speed) }
-  act.cues.push(Cue { tick: act.ticks, deadline: act.ticks + 250, move: :climb(down) })
+  act.cues.push(climb(act.ticks, act.ticks + 250, 0.0, F64(speed)))
   act.ticks += 301
   report = rehearse(act)
   :done(arrival) = report.outcomes[act.cues.size - 1] else return

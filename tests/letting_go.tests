@@ -2,12 +2,12 @@
 
 import vectors { vec3 }
 import /counterweight { Act, fitted_rope_length, rehearse }
-import /src/cues { Cue, Move }
+import /src/cues { Cue }
 import /src/landing { Condition, Landing }
-import /src/performers { Climb }
 import /src/refusal { Refusal }
 import /src/rig { gravity }
 import /src/samples { any_landing, plain_rig, readme_rig, reckless_landing }
+import ./acts { act_on, climb, drop, hold, let_go }
 
 // The flyer hangs still at 2 m.
 fn hanging_act(ticks: Int, cues: [Cue]) -> Act {
@@ -16,12 +16,6 @@ fn hanging_act(ticks: Int, cues: [Cue]) -> Act {
   rig.rope.damping = 0.5
   Act { rig, tick_seconds: 0.01, ticks, cues }
 }
-
-fn let_go(tick: Int, deadline: Int, landing: Landing) -> Cue {
-  Cue { tick, deadline, move: :let_go(landing) }
-}
-
-fn at(tick: Int, move: Move) -> Cue { Cue { tick, deadline: tick, move } }
 
 test "the flyer lets go on time if the landing is fine, and the rope goes dead" {
   report = rehearse(hanging_act(100, [let_go(10, 50, any_landing)]))
@@ -56,7 +50,7 @@ test "there's no slack between the performers once the flyer has let go" {
 }
 
 test "the flyer waits to be lowered far enough" {
-  lower = Cue { tick: 0, deadline: 300, move: :climb(Climb { height: 9.8, speed: 1.0 }) }
+  lower = climb(0, 300, 9.8, 1.0)
   report =
     rehearse(hanging_act(300, [lower, let_go(0, 299, Landing { ..any_landing, max_height: 0.5 })]))
   :done(tick) = report.outcomes[1] else panic("the cue was missed")
@@ -95,14 +89,14 @@ test "any one unmet condition keeps the flyer on the rope, and is named" {
 }
 
 test "the flyer doesn't drop the climber, even one who steps off on that very tick" {
-  report = rehearse(hanging_act(100, [let_go(10, 99, any_landing), at(10, :drop), at(40, :hold)]))
+  report = rehearse(hanging_act(100, [let_go(10, 99, any_landing), drop(10), hold(40)]))
   expect report.outcomes[0] == :done(40)
 
   var weak = hanging_act(20, [let_go(10, 19, any_landing)])
   weak.rig.climber.strength = 700.0
   expect rehearse(weak).outcomes == [:missed(:unmet(:climber_secure))]
 
-  fall = rehearse(hanging_act(200, [let_go(10, 10, reckless_landing), at(10, :drop)]))
+  fall = rehearse(hanging_act(200, [let_go(10, 10, reckless_landing), drop(10)]))
   expect fall.events.map(event => event.kind) == [:flyer_landed, :climber_landed]
 }
 
@@ -110,14 +104,13 @@ test "the flyer may let go once a weak climber has climbed down to the stage" {
   var rig = readme_rig()
   rig.climber.position.z = 2.0
   rig.climber.strength = 700.0
-  rig.rope.length = fitted_rope_length(rig, 0.0)
-  down = Cue { tick: 0, deadline: 150, move: :climb(Climb { height: 0.0, speed: 1.0 }) }
-  act = Act { rig, tick_seconds: 0.02, ticks: 300, cues: [down, let_go(200, 299, any_landing)] }
+  cues = [climb(0, 150, 0.0, 1.0), let_go(200, 299, any_landing)]
+  act = Act { ..act_on(rig, cues), ticks: 300 }
   expect rehearse(act).outcomes == [:done(126), :done(200)]
 }
 
 test "conditions that only hold after the deadline are too late" {
-  report = rehearse(hanging_act(100, [at(0, :drop), let_go(0, 39, any_landing), at(40, :hold)]))
+  report = rehearse(hanging_act(100, [drop(0), let_go(0, 39, any_landing), hold(40)]))
   expect report.missed_cues == [1] and report.frames[99].is_attached
 }
 

@@ -2,11 +2,11 @@
 
 import vectors { vec3 }
 import /counterweight { Act, Report, fitted_rope_length, rehearse }
-import /src/cues { Cue, Link, LinkKind, Move, Outcome }
+import /src/cues { Cue, Link, LinkKind, Outcome }
 import /src/landing { Landing }
-import /src/performers { Climb }
 import /src/rig { Rig }
 import /src/samples { any_landing, readme_rig }
+import ./acts { climb, drop, fallback, follow_on, hold, jump, let_go }
 import ./reports { has_findings }
 
 const forever = Int.max_value()
@@ -18,18 +18,6 @@ fn fitted_act(take rig: Rig, cues: [Cue]) -> Act {
 }
 
 fn rehearse_cues(cues: [Cue]) -> Report { rehearse(fitted_act(readme_rig(), cues)) }
-
-fn cue(tick: Int, deadline: Int, move: Move) -> Cue { Cue { tick, deadline, move } }
-
-fn climb(height: F64, speed: F64 = 1.0) -> Move { :climb(Climb { height, speed }) }
-
-fn Cue.linked(self, kind: LinkKind, lead: Int, delay: Int) -> Cue {
-  Cue { ..self, link: Link { kind, lead, delay } }
-}
-
-fn Cue.following(self, lead: Int, delay: Int = 0) -> Cue { @linked(:follow_on, lead, delay) }
-
-fn Cue.backing_up(self, lead: Int, delay: Int = 0) -> Cue { @linked(:fallback, lead, delay) }
 
 fn Report.last_climber_height(self) -> F64 { @frames[@frames.size - 1].climber.position.z }
 
@@ -45,12 +33,12 @@ fn duet(flyer_mass: F64, mat_x: F64) -> Act {
   rig.flyer.mass = flyer_mass
   mat = Landing { ..any_landing, x: mat_x, radius: 1.5, max_height: 0.6, max_speed: 4.5 }
   cues = [
-    cue(25, 175, climb(7.0)),
-    cue(200, 200, :drop),
-    cue(275, 275, :hold),
-    cue(425, 750, climb(8.4)),
-    cue(600, 950, :let_go(mat)),
-    cue(0, 1499, climb(0.0)).following(4, delay: 25),
+    climb(25, 175, 7.0, 1.0),
+    drop(200),
+    hold(275),
+    climb(425, 750, 8.4, 1.0),
+    let_go(600, 950, mat),
+    follow_on(climb(0, 1499, 0.0, 1.0), 4, delay: 25),
   ]
 
   Act { ..fitted_act(rig, cues), ticks: 1500 }
@@ -69,10 +57,10 @@ test "a follow-on acts on the same tick as its lead, and interrupts nothing befo
   rig.flyer.position.z = 2.0
   rig.climber.position.z = 3.0
   cues = [
-    cue(0, 240, climb(6.0)),
-    cue(0, 240, :jump(vec3(0.0, 0.0, 2.0))),
-    cue(0, 240, :drop).following(1),
-    cue(0, 240, :hold).following(2, delay: 30),
+    climb(0, 240, 6.0, 1.0),
+    jump(0, 240, vec3(0.0, 0.0, 2.0)),
+    follow_on(drop(0, 240), 1),
+    follow_on(hold(0, 240), 2, delay: 30),
   ]
 
   report = rehearse(fitted_act(rig, cues))
@@ -85,7 +73,7 @@ test "a follow-on acts on the same tick as its lead, and interrupts nothing befo
 test "a follow-on to a release is called on the next tick, with a delay of 0 or 1" {
   var rig = readme_rig()
   rig.climber.position.z = 0.5
-  cues = [cue(5, 5, :let_go(any_landing)), cue(0, 100, :drop).following(0, delay: each(0, 1))]
+  cues = [let_go(5, 5, any_landing), follow_on(drop(0, 100), 0, delay: each(0, 1))]
   report = rehearse(fitted_act(rig, cues))
   expect report.starts == [5, 6] and report.outcomes == [:done(5), :done(6)]
 
@@ -95,17 +83,17 @@ test "a follow-on to a release is called on the next tick, with a delay of 0 or 
 
 test "a follow-on to a climb is called on its arrival, and a release can follow at once" {
   report = rehearse_cues([
-    cue(20, 200, climb(7.0)),
-    cue(0, 200, :hold).following(0),
-    cue(0, 200, :let_go(any_landing)).following(1),
+    climb(20, 200, 7.0, 1.0),
+    follow_on(hold(0, 200), 0),
+    follow_on(let_go(0, 200, any_landing), 1),
   ])
 
   expect report.starts == [20, 146, 146] and report.outcomes == [:done(146), :done(146), :done(146)]
 }
 
 fn climb_with_hold(tick: Int, deadline: Int, delay: Int) -> Report {
-  hold = cue(tick, deadline, :hold).following(0, delay)
-  rehearse_cues([cue(20, 20, :hold), cue(20, 200, climb(7.0)), hold])
+  last = follow_on(hold(tick, deadline), 0, delay)
+  rehearse_cues([hold(20), climb(20, 200, 7.0, 1.0), last])
 }
 
 test "a follow-on starts on its call or its own tick, whichever is later" {
@@ -123,15 +111,15 @@ test "a follow-on that's called after its deadline never starts" {
 }
 
 test "a climb that arrives late calls no follow-on" {
-  report = rehearse_cues([cue(20, 145, climb(7.0)), cue(0, 249, :drop).following(0)])
+  report = rehearse_cues([climb(20, 145, 7.0, 1.0), follow_on(drop(0, 249), 0)])
   expect report.outcomes == [:missed(:not_arrived), uncalled]
 }
 
 test "a follow-on that the act ends without is only not reached if its own tick wasn't" {
   report = rehearse_cues([
-    cue(240, 240, :hold),
-    cue(249, 300, :drop).following(0, delay: 10),
-    cue(250, 300, :drop).following(0),
+    hold(240),
+    follow_on(drop(249, 300), 0, delay: 10),
+    follow_on(drop(250, 300), 0),
   ])
 
   expect report.starts == [240, none, none]
@@ -142,9 +130,9 @@ test "a follow-on that the act ends without is only not reached if its own tick 
 fn duet_with_rescue(mat_x: F64) -> Act {
   var act = duet(55.0, mat_x)
   act.cues += [
-    cue(0, 1200, climb(9.5, speed: 0.5)).backing_up(4),
-    cue(0, 1499, :hold).following(6, delay: 10),
-    cue(0, 1499, :drop).backing_up(6),
+    fallback(climb(0, 1200, 9.5, 0.5), 4),
+    follow_on(hold(0, 1499), 6, delay: 10),
+    fallback(drop(0, 1499), 6),
   ]
 
   act
@@ -171,31 +159,31 @@ test "a fallback gets the flyer down after a missed release, which stays a findi
 }
 
 test "a fallback is called on the tick after its lead's deadline, plus its delay" {
-  report = rehearse_cues([cue(0, 50, climb(7.0)), cue(0, 56, :hold).backing_up(0, delay: 5)])
+  report = rehearse_cues([climb(0, 50, 7.0, 1.0), fallback(hold(0, 56), 0, delay: 5)])
   expect report.starts == [0, 56] and report.outcomes == [:missed(:not_arrived), :done(56)]
   expect report.last_climber_height().is_near(8.11, 0.01)
 }
 
 test "a fallback waits for the deadline of a lead that was interrupted, or never called" {
   report = rehearse_cues([
-    cue(0, 150, climb(7.0)),
-    cue(10, 10, :hold),
-    cue(0, 200, :hold).backing_up(0),
-    cue(0, 20, :drop).following(0),
-    cue(0, 200, :hold).backing_up(3),
+    climb(0, 150, 7.0, 1.0),
+    hold(10),
+    fallback(hold(0, 200), 0),
+    follow_on(drop(0, 20), 0),
+    fallback(hold(0, 200), 3),
   ])
 
   expect report.starts == [0, 10, 151, none, 21] and report.missed_cues == [0, 3]
 }
 
 test "a cue stays missed if its deadline passed before its lead turned out not to be needed" {
-  lead = cue(30, 40, each(Move.hold, :let_go(any_landing)))
+  lead = each(hold(30, 40), let_go(30, 40, any_landing))
   (deadline, outcomes) = each((29, [uncalled, :done(41)]), (30, [Outcome.not_needed, :not_needed]))
   report = rehearse_cues([
     lead,
-    cue(0, 100, :drop).backing_up(0),
-    cue(0, deadline, :drop).following(1),
-    cue(41, 100, :hold).backing_up(2),
+    fallback(drop(0, 100), 0),
+    follow_on(drop(0, deadline), 1),
+    fallback(hold(41, 100), 2),
   ])
 
   expect report.outcomes[..2] == [:done(30), :not_needed] and report.outcomes[2..] == outcomes
@@ -203,32 +191,36 @@ test "a cue stays missed if its deadline passed before its lead turned out not t
 
 test "a release on the last tick leaves its fallbacks not needed, though they're past the end" {
   report = rehearse_cues([
-    cue(249, 300, :let_go(any_landing)),
-    cue(400, 500, :hold).backing_up(0),
-    cue(400, 500, :drop).following(1),
+    let_go(249, 300, any_landing),
+    fallback(hold(400, 500), 0),
+    follow_on(drop(400, 500), 1),
   ])
 
   expect report.outcomes == [:done(249), :not_needed, :not_needed] and not has_findings(report)
 }
 
 test "a fallback is missed if the act ends before its call" {
-  report = rehearse_cues([cue(240, 249, climb(7.0)), cue(0, 300, :hold).backing_up(0)])
+  report = rehearse_cues([climb(240, 249, 7.0, 1.0), fallback(hold(0, 300), 0)])
   expect report.starts[1] is none and report.outcomes == [:missed(:not_arrived), uncalled]
 }
 
+fn linked(cue: Cue, kind: LinkKind, lead: Int, delay: Int) -> Cue {
+  Cue { ..cue, link: Link { kind, lead, delay } }
+}
+
 test "a lead has to be an earlier cue, and a delay can't be negative" {
-  (first, second) = (cue(0, 50, climb(7.0)), cue(0, 56, :hold))
+  (first, second) = (climb(0, 50, 7.0, 1.0), hold(0, 56))
   kind = each(LinkKind.all)
   for lead in [Int.min_value(), -1, 1, 2, forever] {
-    expect refused_field([first, second.linked(kind, lead, 5)]) == "cues[1].link.lead"
+    expect refused_field([first, linked(second, kind, lead, 5)]) == "cues[1].link.lead"
   }
 
-  expect refused_field([first, second.linked(kind, 0, -1)]) == "cues[1].link.delay"
-  expect refused_field([first.following(1), second.linked(kind, 0, 5)]) == "cues[0].link.lead"
+  expect refused_field([first, linked(second, kind, 0, -1)]) == "cues[1].link.delay"
+  expect refused_field([follow_on(first, 1), linked(second, kind, 0, 5)]) == "cues[0].link.lead"
 }
 
 test "a fallback that would be called too late is refused, even if it wouldn't be needed" {
-  move = each(climb(7.0), :hold)
+  lead = each(climb(0, 0, 7.0, 1.0), hold(0))
   for (lead_deadline, delay, deadline) in [
     (50, 5, 55),
     (forever, 5, 56),
@@ -236,10 +228,10 @@ test "a fallback that would be called too late is refused, even if it wouldn't b
     (0, forever, forever),
     (forever, forever, forever),
   ] {
-    cues = [cue(0, lead_deadline, move), cue(0, deadline, :hold).backing_up(0, delay)]
+    cues = [Cue { ..lead, deadline: lead_deadline }, fallback(hold(0, deadline), 0, delay)]
     expect refused_field(cues) == "cues[1].deadline"
   }
 
-  latest = cue(0, forever, :hold).backing_up(0, delay: forever - 1)
-  expect refused_field([cue(0, 0, move), latest]) is none
+  latest = fallback(hold(0, forever), 0, delay: forever - 1)
+  expect refused_field([lead, latest]) is none
 }

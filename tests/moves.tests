@@ -2,11 +2,11 @@
 
 import vectors { vec3 }
 import /counterweight { Act, rehearse }
-import /src/cues { Cue, Move }
+import /src/cues { Cue }
 import /src/friction
-import /src/performers { Climb }
 import /src/rig { gravity }
 import /src/samples { plain_rig }
+import ./acts { climb, drop, hold, jump }
 
 // The flyer stands on the stage, and the rope is just not stretched.
 fn standing_act(ticks: Int, cues: [Cue]) -> Act {
@@ -17,15 +17,9 @@ fn standing_act(ticks: Int, cues: [Cue]) -> Act {
   Act { rig, tick_seconds: 0.01, ticks, cues }
 }
 
-fn at(tick: Int, move: Move) -> Cue { Cue { tick, deadline: tick, move } }
-
-fn climb(tick: Int, deadline: Int, height: F64) -> Cue {
-  Cue { tick, deadline, move: :climb(Climb { height, speed: 1.0 }) }
-}
-
 // A 3 m climb takes 0.5 s to start, 2.45 s at full speed and 0.565 s to ease to 0.1 m/s.
 test "climbing down lifts the flyer, and climbing back sets the flyer down" {
-  report = rehearse(standing_act(1100, [climb(0, 400, 5.0), climb(700, 1099, 8.0)]))
+  report = rehearse(standing_act(1100, [climb(0, 400, 5.0, 1.0), climb(700, 1099, 8.0, 1.0)]))
   expect report.outcomes == [:done(352), :done(1052)] and report.missed_cues.is_empty()
   expect report.frames[699].flyer.position.z.is_near(3.0 - 60.0 * gravity * 22.0 / 200_000.0, 0.005)
   expect report.frames[1099].flyer.is_standing()
@@ -33,7 +27,7 @@ test "climbing down lifts the flyer, and climbing back sets the flyer down" {
 
 test "a dropping climber and the flyer move as Atwood's machine, slowed by the pulleys" {
   efficiency = each(1.0, 0.9)
-  var act = standing_act(251, [at(0, :drop)])
+  var act = standing_act(251, [drop(0)])
   act.rig.rope.stiffness = 2_000_000.0
   for edit pulley in act.rig.pulleys { pulley.efficiency = efficiency }
   frames = rehearse(act).frames
@@ -45,7 +39,7 @@ test "a dropping climber and the flyer move as Atwood's machine, slowed by the p
 }
 
 test "friction holds two performers of nearly the same weight still" {
-  var act = standing_act(300, [at(0, :drop)])
+  var act = standing_act(300, [drop(0)])
   act.rig.flyer.position.z = 2.0
   act.rig.rope.length = 19.94
   act.rig.climber.mass = 62.0
@@ -56,7 +50,7 @@ test "friction holds two performers of nearly the same weight still" {
 }
 
 test "a climber who grabs the ladder mid-drop throws the flyer into slack, and then a catch" {
-  report = rehearse(standing_act(330, [at(0, :drop), at(250, :hold)]))
+  report = rehearse(standing_act(330, [drop(0), hold(250)]))
   late = report.events.filter(event => event.tick >= 250)
   expect late.map(event => event.kind) == [:went_slack, :came_taut]
   expect report.frames[329].climber.velocity.z == 0.0
@@ -65,25 +59,25 @@ test "a climber who grabs the ladder mid-drop throws the flyer into slack, and t
 
 test "the ladder's load counts in the tick on which the climber steps off" {
   tick = each(0, 3)
-  loads = rehearse(standing_act(5, [at(tick, :drop)])).loads
+  loads = rehearse(standing_act(5, [drop(tick)])).loads
   expect loads[tick][2].is_near(80.0 * gravity, 1e-6) and loads[tick + 1][2] == 0.0
 }
 
 test "the ladder starts with the climber's share of the rope's pull, and not the flyer's" {
-  var act = standing_act(1, [at(0, :drop)])
+  var act = standing_act(1, [drop(0)])
   act.rig.flyer.position = vec3(0.0, 5.0, 0.0)
   act.rig.rope.length = 23.0 / (1.0 + 300.0 / act.rig.rope.stiffness)
   expect rehearse(act).loads[0][2].is_near(80.0 * gravity - 300.0, 1e-6)
 }
 
 test "a climber who drops all the way is reported hitting the stage" {
-  report = rehearse(standing_act(360, [at(0, :drop)]))
+  report = rehearse(standing_act(360, [drop(0)]))
   landings = report.events.filter(event => event.kind is :climber_landed)
   expect landings.size == 1 and landings[0].speed.is_near((16.0 * gravity / 7.0).sqrt(), 0.05)
 }
 
 test "a climber with no real limit on acceleration still climbs" {
-  var act = standing_act(400, [climb(0, 399, 5.0)])
+  var act = standing_act(400, [climb(0, 399, 5.0, 1.0)])
   act.rig.climber.acceleration = each(1e30, F64.max_value())
   report = rehearse(act)
   expect report.missed_cues.is_empty() and report.frames[399].flyer.position.z > 2.8
@@ -94,19 +88,19 @@ type Bound = acceleration | strength | speed | height | traction
 
 // The climber goes down a metre, and then sets off upward.
 fn act_with(bounds: [Bound], value: F64) -> Act {
-  var act = standing_act(200, []), down = Climb { height: 7.0, speed: 2.0 }, height = 9.0
+  var act = standing_act(200, []), speed = 2.0, height = 9.0
   act.rig.flyer.velocity.y = 1.0
   for bound in bounds {
     match bound {
       :acceleration => act.rig.climber.acceleration = value
       :strength => act.rig.climber.strength = value
-      :speed => down.speed = value
+      :speed => speed = value
       :height => height = value
       :traction => act.rig.flyer.traction = value
     }
   }
 
-  Act { ..act, cues: [Cue { tick: 0, deadline: 160, move: :climb(down) }, climb(160, 199, height)] }
+  Act { ..act, cues: [climb(0, 160, 7.0, speed), climb(160, 199, height, 1.0)] }
 }
 
 type Exponent = Int where 10 <= it <= 308
@@ -127,13 +121,13 @@ test "numbers that are too large to matter give the same act, however large they
 }
 
 test "a climb that's late is missed, and carries on" {
-  report = rehearse(standing_act(500, [climb(0, 351, 5.0)]))
+  report = rehearse(standing_act(500, [climb(0, 351, 5.0, 1.0)]))
   expect report.outcomes == [:missed(:not_arrived)] and report.missed_cues == [0]
   expect report.frames[499].climber.position.z.is_near(5.0, 1e-6)
 }
 
 test "a climber who can't lift the flyer misses the climb" {
-  var act = standing_act(500, [climb(0, 499, 5.0)])
+  var act = standing_act(500, [climb(0, 499, 5.0, 1.0)])
   act.rig.flyer.mass = 120.0
   act.rig.climber.strength = 200.0
   expect rehearse(act).outcomes == [:missed(:not_arrived)]
@@ -145,45 +139,44 @@ test "a climb is interrupted by the next cue, unless it ends on that tick or is 
     (400, 352, :done(352)),
     (100, 101, :missed(:not_arrived)),
   ] {
-    report = rehearse(standing_act(500, [at(next, :hold), climb(0, deadline, 5.0)]))
+    report = rehearse(standing_act(500, [hold(next), climb(0, deadline, 5.0, 1.0)]))
     expect report.outcomes == [:done(next), outcome]
   }
 }
 
 test "a climb to where the climber is already is done at once" {
-  expect rehearse(standing_act(9, [climb(3, 3, 8.0), at(3, :drop)])).outcomes
+  expect rehearse(standing_act(9, [climb(3, 3, 8.0, 1.0), drop(3)])).outcomes
     == [:done(3), :done(3)]
 }
 
 test "a jump waits for the flyer to land, until its deadline" {
-  up = Move.jump(vec3(0.0, 0.0, 2.0))
-  report =
-    rehearse(standing_act(100, [at(0, up), at(0, up), Cue { tick: 5, deadline: 50, move: up }]))
+  up = vec3(0.0, 0.0, 2.0)
+  report = rehearse(standing_act(100, [jump(0, 0, up), jump(0, 0, up), jump(5, 50, up)]))
   expect report.outcomes == [:done(0), :missed(:not_standing), :done(41)]
   expect report.frames[20].flyer.position.z.is_near(0.4 - gravity * 0.02, 1e-9)
 }
 
 test "a cue after the end is missed" {
-  expect rehearse(standing_act(10, [at(9, :drop), at(10, :hold)])).outcomes
+  expect rehearse(standing_act(10, [drop(9), hold(10)])).outcomes
     == [:done(9), :missed(:not_reached)]
 }
 
 test "a cue starts on its own tick if the act gets that far, whenever it's done" {
-  report = rehearse(standing_act(400, [climb(5, 399, 5.0), at(399, :drop), at(400, :hold)]))
+  report = rehearse(standing_act(400, [climb(5, 399, 5.0, 1.0), drop(399), hold(400)]))
   expect report.starts == [5, 399, none] and report.outcomes[0] == :done(357)
 }
 
 test "a cue that makes no sense is refused" {
   (cue, field) = each(
-    (at(-1, :hold), "cues[1].tick"),
-    (climb(5, 4, 1.0), "cues[1].deadline"),
-    (climb(0, 0, -1.0), "cues[1].move.climb.height"),
-    (at(0, :climb(Climb { height: 1.0, speed: 0.0 })), "cues[1].move.climb.speed"),
-    (at(0, :jump(vec3(1.0, 0.0, 0.0))), "cues[1].move.jump"),
-    (at(0, :jump(vec3(F64.nan(), 0.0, 1.0))), "cues[1].move.jump"),
+    (hold(-1), "cues[1].tick"),
+    (climb(5, 4, 1.0, 1.0), "cues[1].deadline"),
+    (climb(0, 0, -1.0, 1.0), "cues[1].move.climb.height"),
+    (climb(0, 0, 1.0, 0.0), "cues[1].move.climb.speed"),
+    (jump(0, 0, vec3(1.0, 0.0, 0.0)), "cues[1].move.jump"),
+    (jump(0, 0, vec3(F64.nan(), 0.0, 1.0)), "cues[1].move.jump"),
   )
 
-  _ = rehearse(standing_act(1, [at(0, :hold), cue])) catch refusal {
+  _ = rehearse(standing_act(1, [hold(0), cue])) catch refusal {
     expect refusal.field == field
     return
   }

@@ -8,7 +8,7 @@ import /src/landing { Landing }
 import /src/performers { Climb }
 import /src/rig { Pulley, gravity }
 import /src/samples { any_landing, plain_rig, reckless_landing }
-import ./acts { path }
+import ./acts { climb, drop, jump, let_go, path }
 
 pub type Metres = Int where -6 <= it <= 6
 pub type Kilograms = Int where 30 <= it <= 130
@@ -56,8 +56,7 @@ pub fn Scene.act(self) -> Act {
   rig.rope.length =
     path(rig, rig.flyer.position, rig.climber.position) + F64(@slack_decimetres) / 10.0
 
-  drop = Cue { tick: @drop_tick, deadline: @drop_tick, move: :drop }
-  Act { rig, tick_seconds: 0.02, ticks: 75, cues: [drop] }
+  Act { rig, tick_seconds: 0.02, ticks: 75, cues: [drop(@drop_tick)] }
 }
 
 // How many times their own weight a climber can hold.

@@ -2,39 +2,38 @@
 
 import vectors { vec3 }
 import /counterweight { Act, rehearse }
-import /src/cues { Cue, Move }
+import /src/cues { Cue }
 import /src/landing { Landing }
 import /src/performers { Performer }
 import /src/rig { Rig, gravity }
 import /src/samples { any_landing, readme_rig }
-import ./acts { act_on }
+import ./acts { act_on, drop, jump, let_go }
 import ./reports { is_about }
 import ./scenes { Drawn }
 
-const jump = Move.jump(vec3(0.0, 0.0, 2.0))
-const drop = Cue { tick: 0, deadline: 0, move: :drop }
+const takeoff = jump(50, 249, vec3(0.0, 0.0, 2.0))
 
-// The flyer stands on the stage, and is to make this move from tick 50.
-fn flyer_act(mass: F64, tension: F64, move: Move) -> Act {
+// The flyer stands on the stage, and this is the only cue.
+fn flyer_act(mass: F64, tension: F64, cue: Cue) -> Act {
   var rig = readme_rig()
   rig.flyer.mass = mass
-  act_on(rig, [Cue { tick: 50, deadline: 249, move }], tension)
+  act_on(rig, [cue], tension)
 }
 
 test "a flyer of any mass can jump or let go at height 0, on a rope that bears just their weight" {
   mass = F64(each(40..=90))
-  move = each(jump, Move.let_go(Landing { ..any_landing, max_height: 0.0 }))
-  expect rehearse(flyer_act(mass, mass * gravity, move)).outcomes == [:done(50)]
+  cue = each(takeoff, let_go(50, 249, Landing { ..any_landing, max_height: 0.0 }))
+  expect rehearse(flyer_act(mass, mass * gravity, cue)).outcomes == [:done(50)]
 }
 
 test "the catch after such a jump is in the loads" {
-  report = rehearse(flyer_act(55.0, 55.0 * gravity, jump))
+  report = rehearse(flyer_act(55.0, 55.0 * gravity, takeoff))
   expect is_about(report.peaks[0].load, 842.0)
   expect report.events.first_where(event => event.kind is :flyer_landed)?.tick == 71
 }
 
 test "a flyer whom the rope lifts isn't standing" {
-  report = rehearse(flyer_act(55.0, 700.0, jump))
+  report = rehearse(flyer_act(55.0, 700.0, takeoff))
   expect report.outcomes == [:missed(:not_standing)] and report.frames[249].flyer.position.z > 0.01
 }
 
@@ -45,8 +44,7 @@ fn balanced_act(mass: F64) -> Act {
   rig.flyer.position.z = 0.3
   rig.climber.mass = mass
   rig.climber.position.z = 0.0
-  release = Cue { tick: 50, deadline: 249, move: :let_go(any_landing) }
-  act_on(rig, [drop, release], tension: mass * gravity)
+  act_on(rig, [drop(0), let_go(50, 249, any_landing)], tension: mass * gravity)
 }
 
 test "a climber of any mass who is balanced on the stage is secure" {
@@ -78,7 +76,7 @@ test "on any rig, a performer stands just while the rope bears no more than thei
   // A climber who doesn't step off is holding, with no strength if it's the climber who stands.
   var rig = drawn.act().rig
   rig.climber.strength = if performer is :flyer { 1e6 } else { 0.0 }
-  cues: List<Cue> = if is_hanging { [drop] } else { [] }
+  cues: List<Cue> = if is_hanging { [drop(0)] } else { [] }
   expect stays_standing(rig, performer, 1.0, cues)
   expect not stays_standing(rig, performer, 1.000_01, cues)
 }
@@ -87,5 +85,5 @@ test "rounding doesn't work rope through a pulley until it lifts someone" {
   var rig = readme_rig()
   rig.pulleys[0].position.z = 0.9
   rig.rope.stiffness = 5e7
-  expect stays_standing(rig, :climber, 1.0, [drop])
+  expect stays_standing(rig, :climber, 1.0, [drop(0)])
 }
