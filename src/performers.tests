@@ -1,10 +1,6 @@
-import ./samples { plain_rig }
+import ./samples { at_height, plain_rig }
 
 const step = 0.001
-
-fn at_rest(height: F64) -> Motion {
-  Motion { position: vec3(0.0, 0.0, height), velocity: Vector.zero() }
-}
 
 // Runs an 80 kg climber for some milliseconds, and returns the largest load on the ladder.
 fn run_climber(edit motion: Motion, take grip: Grip, lift: F64, strength: F64, ms: Int) -> F64 {
@@ -21,7 +17,7 @@ fn run_climber(edit motion: Motion, take grip: Grip, lift: F64, strength: F64, m
 }
 
 test "a descent ends on the stage" {
-  var motion = Motion { position: vec3(0.0, 0.0, 0.15), velocity: vec3(0.0, 0.0, -1.0) }
+  var motion = at_height(0.15, -1.0)
   for is_down in [false, true, true] {
     motion.drift(0.1)
     expect (motion.position.z == 0.0) == is_down
@@ -37,7 +33,7 @@ test "a standing flyer stays put until the pull beats traction or weight" {
     (vec3(0.0, 0.0, 580.0), false, false),
     (vec3(0.0, 0.0, 600.0), false, true),
   ] {
-    var motion = at_rest(0.0)
+    var motion = at_height(0.0)
     accelerate_flyer(edit motion, flyer, pull, step)
     expect (motion.velocity.x > 0.0) == slides and motion.is_standing() != lifts
   }
@@ -50,14 +46,14 @@ test "the ladder carries what the rope doesn't, unless the stage does" {
     (0.0, 1000.0, 1000.0 - 80.0 * gravity),
     (0.0, 300.0, 0.0),
   ] {
-    var motion = at_rest(height)
+    var motion = at_height(height)
     expect run_climber(edit motion, :holding, lift, 1500.0, 100).is_near(load, 1e-6)
-    expect motion == at_rest(height)
+    expect motion == at_height(height)
   }
 }
 
 test "the force that an act starts with is that of a climber who holds still" {
-  var motion = at_rest(each(0.0, 5.0))
+  var motion = at_height(each(0.0, 5.0))
   climber = Climber {
     ..plain_rig().climber,
     position: motion.position,
@@ -70,13 +66,13 @@ test "the force that an act starts with is that of a climber who holds still" {
 }
 
 test "a pull that beats the climber's strength drags the climber up" {
-  var motion = at_rest(5.0)
+  var motion = at_height(5.0)
   expect run_climber(edit motion, :holding, 80.0 * gravity + 580.0, 500.0, 1000) == 500.0
   expect motion.velocity.z.is_near(1.0, 1e-9)
 }
 
 test "a climber who is off the ladder falls, and it still takes the sideways pull" {
-  var motion = at_rest(5.0)
+  var motion = at_height(5.0)
   load = accelerate_climber(edit motion, plain_rig().climber, :off, vec3(30.0, 40.0, 0.0), 0.5)
   expect load.length() == 50.0 and motion.velocity == vec3(0.0, 0.0, -gravity / 2.0)
 }
@@ -84,7 +80,7 @@ test "a climber who is off the ladder falls, and it still takes the sideways pul
 test "a climb keeps to its speed and acceleration, and stops at its height" {
   (from, to) = each((0.0, 3.0), (3.0, 0.0), (5.0, 2.0))
   climb = Climb { height: to, speed: 1.0 }
-  var motion = at_rest(from)
+  var motion = at_height(from)
 
   // Three metres at 1 m/s, and half a second for starting and stopping at 2 m/s².
   peak = run_climber(edit motion, Grip.climb(climb), 0.0, 1500.0, 2000)
@@ -100,15 +96,14 @@ test "a climb keeps to its speed and acceleration, and stops at its height" {
 test "a climber who has grabbed the ladder too late to stop isn't secure" {
   // This climber can brake at 2 m/s², so needs 4 m to stop from 4 m/s.
   climber = Climber { ..plain_rig().climber, strength: 80.0 * (gravity + 2.0) }
-  falling = vec3(0.0, 0.0, -4.0)
-  expect is_secure(Motion { ..at_rest(4.1), velocity: falling }, climber, :holding)
-  expect not is_secure(Motion { ..at_rest(3.9), velocity: falling }, climber, :holding)
-  expect is_secure(at_rest(0.0), climber, :off) and not is_secure(at_rest(0.1), climber, :off)
+  expect is_secure(at_height(4.1, -4.0), climber, :holding)
+  expect not is_secure(at_height(3.9, -4.0), climber, :holding)
+  expect is_secure(at_height(0.0), climber, :off) and not is_secure(at_height(0.1), climber, :off)
 }
 
 test "a hold from 0.1 m/s stops evenly in 0.05 s, and so needs 2.5 mm" {
   (height, has_room) = each((0.0026, true), (0.0024, false))
-  var motion = Motion { ..at_rest(height), velocity: vec3(0.0, 0.0, -0.1) }
+  var motion = at_height(height, -0.1)
   grip = Grip.hold(motion)
   expect is_secure(motion, plain_rig().climber, grip) == has_room
   expect run_climber(edit motion, grip, 0.0, 5000.0, 51).is_near(80.0 * (gravity + 2.0), 1e-6)
@@ -116,17 +111,17 @@ test "a hold from 0.1 m/s stops evenly in 0.05 s, and so needs 2.5 mm" {
 }
 
 test "a climber who is torn from a gentle hold stops again with full strength" {
-  var motion = Motion { ..at_rest(5.0), velocity: vec3(0.0, 0.0, 1.0) }
+  var motion = at_height(5.0, 1.0)
   expect run_climber(edit motion, :settling(0.01), 0.0, 2000.0, 100) == 2000.0
   expect motion.velocity.z == 0.0
 }
 
 test "a weak climber's descent is secure just when it would stop short of the stage" {
   climber = Climber { ..plain_rig().climber, strength: 860.0, acceleration: each(2.0, 30.0) }
-  (speed, velocity) = (each(2.0, 9.0), vec3(0.0, 0.0, each(-1.0, 0.0, 2.0)))
+  (speed, rising) = (each(2.0, 9.0), each(-1.0, 0.0, 2.0))
 
   // See how far a descent of 3 m overshoots, when there's plenty of room.
-  var motion = Motion { ..at_rest(103.0), velocity }, overshoot = 0.0
+  var motion = at_height(103.0, rising), overshoot = 0.0
   var grip = Grip.climb(Climb { height: 100.0, speed })
   for _ in 0..15_000 {
     _ = accelerate_climber(edit motion, climber, grip, Vector.zero(), step)
@@ -136,7 +131,7 @@ test "a weak climber's descent is secure just when it would stop short of the st
   }
 
   for height in [0.98 * overshoot, 1.02 * overshoot] {
-    start = Motion { ..at_rest(height + 3.0), velocity }
+    start = at_height(height + 3.0, rising)
     expect is_secure(start, climber, Grip.climb(Climb { height, speed })) == (height > overshoot)
   }
 }
@@ -144,5 +139,5 @@ test "a weak climber's descent is secure just when it would stop short of the st
 test "a speed that a climb could never reach doesn't count against the climber" {
   climber = Climber { ..plain_rig().climber, acceleration: each(2.0, 1000.0) }
   climb = Climb { height: each(3.0, 7.0), speed: each(100.0, 1e300) }
-  expect is_secure(at_rest(5.0), climber, Grip.climb(climb))
+  expect is_secure(at_height(5.0), climber, Grip.climb(climb))
 }

@@ -1,7 +1,8 @@
-// The rigs and landings that the tests share.
+// The rigs, landings and motions that the tests share.
 
 import vectors { vec3 }
 import ./landing { Landing }
+import ./performers { Motion }
 import ./rig { Climber, Flyer, Pulley, Rig, Rope }
 
 // A 60 kg flyer at 2 m and an 80 kg climber at 8 m, each straight below a frictionless pulley at
@@ -69,3 +70,8 @@ pub const any_landing = Landing {
 
 // This asks for nothing at all.
 pub const reckless_landing = Landing { ..any_landing, allows_falling_climber: true }
+
+// A performer at this height, who is going straight up at this velocity.
+pub fn at_height(height: F64, rising: F64 = 0.0) -> Motion {
+  Motion { position: vec3(0.0, 0.0, height), velocity: vec3(0.0, 0.0, rising) }
+}

@@ -1,11 +1,12 @@
 // Builds, reshapes and looks into the acts that tests rehearse. Cues are written as in C++.
 
+import vectors { vec3 }
 import /counterweight { Act, fitted_rope_length, rehearse }
 import /src/cues { Cue, Link, Move }
 import /src/landing { Landing }
 import /src/performers { Climb }
 import /src/rig { Rig, Vector }
-import /src/samples { reckless_landing }
+import /src/samples { readme_rig, reckless_landing }
 import /src/simulation
 
 pub fn climb(tick: Int, arrive_by: Int, height: F64, speed: F64) -> Cue {
@@ -41,6 +42,14 @@ pub fn fallback(cue: Cue, lead: Int, delay: Int = 0) -> Cue {
 pub fn act_on(take rig: Rig, cues: [Cue], tension: F64 = 0.0, slack: F64 = 0.0) -> Act {
   rig.rope.length = fitted_rope_length(rig, tension) + slack
   Act { rig, tick_seconds: 0.02, ticks: 250, cues }
+}
+
+// The climber lowers the flyer from 2 m. The flyer starts `y` metres to the side of the pulley.
+pub fn lowering(y: F64 = 0.0) -> Act {
+  var rig = readme_rig()
+  rig.flyer.position = vec3(0.0, y, 2.0)
+  rig.climber.position.z = 3.0
+  act_on(rig, [climb(0, 240, 6.0, 1.0)])
 }
 
 // The distance from harness to harness, by way of the pulleys.

@@ -7,8 +7,8 @@ import /src/landing { Landing }
 import /src/performers { Motion }
 import /src/rig { Vector, gravity }
 import /src/samples { any_landing, readme_rig, reckless_landing }
-import ./acts { climb, drop, hold, is_climbing_to_stage, jump, let_go }
-import ./scenes { Drawn, Mat }
+import ./acts { act_on, climb, drop, hold, is_climbing_to_stage, jump, let_go }
+import ./scenes { Drawn, Mat, Percent }
 
 data Aftermath {
   // Where and how fast the flyer came down.
@@ -76,8 +76,6 @@ fn release(act: Act, tick: Int, deadline: Int, landing: Landing) -> Int? {
   if report.outcomes[cues.size - 1] is :done(when) { when } else { none }
 }
 
-type Percent = Int where 0 <= it <= 100
-
 test "after any release, the flyer lands as was stated and the climber doesn't fall" (
   drawn: Drawn,
   mat: Mat,
@@ -138,9 +136,7 @@ test "on any tick, the flyer's limit allows a release just if the real landing i
   }
 }
 
-fn readme_act(cues: [Cue]) -> Act {
-  Act { rig: readme_rig(), tick_seconds: 0.02, ticks: 400, cues }
-}
+fn readme_act(cues: [Cue]) -> Act { Act { ..act_on(readme_rig(), cues), ticks: 400 } }
 
 test "a climber who begins a gentle climb too late in a drop isn't secure" {
   act = readme_act([drop(0), climb(130, 399, 2.0, 1.0)])

@@ -4,7 +4,7 @@ import /counterweight { Act, rehearse }
 import /src/cues { Cue }
 import /src/samples { readme_rig }
 import /src/simulation
-import ./acts { as_performed, climb, hold, with_ticks_split }
+import ./acts { act_on, as_performed, climb, hold, with_ticks_split }
 import ./scenes { Drawn, Hanging, Scene }
 
 // Whether two runs' peaks agree to within 1%, or 5 N for a small load.
@@ -89,7 +89,7 @@ test "whatever the cues, peaks are within 1% of those from substeps a tenth as l
 fn strong_act(cues: [Cue]) -> Act {
   var rig = readme_rig()
   rig.climber.strength = 6000.0
-  Act { rig, tick_seconds: 0.02, ticks: 200, cues }
+  Act { ..act_on(rig, cues), ticks: 200 }
 }
 
 // Returns the ladder's highest load from this tick on, having checked that shorter substeps agree.

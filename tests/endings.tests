@@ -6,7 +6,7 @@ import /src/performers { Performer }
 import /src/samples { any_landing, readme_rig }
 import ./acts { act_on, climber_move, drop, hold, let_go }
 import ./reports { has_findings }
-import ./scenes { Drawn }
+import ./scenes { Drawn, Percent }
 
 // The flyer starts at this height.
 fn ending(ticks: Int, height: F64, slack: F64, cues: [Cue]) -> Act {
@@ -75,8 +75,6 @@ fn falling_at_end(act: Act) -> List<Performer> {
 
   falling
 }
-
-type Percent = Int where 0 <= it <= 100
 
 test "wherever an act ends, it names just those in mid-air, and never looks clean with any" (
   drawn: Drawn,

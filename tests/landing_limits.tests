@@ -1,35 +1,20 @@
 // Landings that are judged by their performers' limits.
 
 import vectors { vec3 }
-import /counterweight { Act, Report, fitted_rope_length, rehearse }
-import /src/cues { Cue }
+import /counterweight { Act, Report, rehearse }
 import /src/impacts { HardLanding }
 import /src/landing { Condition, Landing, touchdown }
 import /src/performers { Performer }
-import /src/rig { Rig }
 import /src/samples { any_landing, readme_rig }
 import /src/simulation { EventKind }
-import ./acts { climb, drop, follow_on, jump, let_go }
-import ./reports { has_findings }
+import ./acts { act_on, drop, follow_on, jump, let_go, lowering }
+import ./reports { expect_landings, has_findings }
 import ./scenes { Drawn }
-
-// Five seconds on this rig, with a rope that's `slack` metres longer than just tight.
-fn fitted_act(take rig: Rig, slack: F64, cues: [Cue]) -> Act {
-  rig.rope.length = fitted_rope_length(rig, 0.0) + slack
-  Act { rig, tick_seconds: 0.02, ticks: 250, cues }
-}
 
 fn with_limits(take act: Act, flyer: F64? = none, climber: F64? = none) -> Act {
   act.rig.flyer.landing_limit = flyer
   act.rig.climber.landing_limit = climber
   act
-}
-
-// Each landing is given by its kind, tick and speed.
-fn expect_landings(report: Report, expected: [(EventKind, Int, F64)]) {
-  listed = report.events.filter(event => event.kind is :flyer_landed | :climber_landed)
-  expect listed.map(event => (event.kind, event.tick)) == expected.map(row => (row.0, row.1))
-  for index, event in listed { expect event.speed.is_near(expected[index].2, 0.01) }
 }
 
 fn expect_hard_landings(report: Report, expected: [HardLanding]) {
@@ -44,7 +29,7 @@ fn expect_hard_landings(report: Report, expected: [HardLanding]) {
 fn crash() -> Act {
   var rig = readme_rig()
   rig.flyer.position.z = 8.0
-  fitted_act(rig, 9.0, [])
+  act_on(rig, [], slack: 9.0)
 }
 
 test "a crash is a hard landing and a finding, but isn't an overload and doesn't stop the act" {
@@ -83,14 +68,14 @@ test "a landing is hard if it's over the limit by the least that it can be" {
 test "hard landings are listed in order, each by its own performer's limit" {
   var rig = readme_rig()
   rig.climber.position.z = 0.5
-  act = fitted_act(rig, 2.0, [
+  cues = [
     jump(10, 10, vec3(0.0, 0.0, 3.0)),
     jump(100, 100, vec3(0.0, 0.0, 2.0)),
     jump(150, 150, vec3(2.0, 0.0, 2.0)),
     drop(50),
-  ])
+  ]
 
-  report = rehearse(with_limits(act, flyer: 2.5, climber: 3.0))
+  report = rehearse(with_limits(act_on(rig, cues, slack: 2.0), flyer: 2.5, climber: 3.0))
   expect_hard_landings(report, [
     HardLanding { tick: 40, performer: :flyer, speed: 3.00, limit: 2.5 },
     HardLanding { tick: 65, performer: :climber, speed: 3.13, limit: 3.0 },
@@ -119,19 +104,18 @@ test "hard landings in one tick are all listed, even if that tick cuts the act s
   expect report.hard_landings.map(hard => hard.performer) == [:climber]
 }
 
-// The climber lowers the flyer from 2 m, and the flyer may let go from tick 10.
-fn lowering(deadline: Int = 200, landing: Landing = any_landing) -> Act {
-  var rig = readme_rig()
-  rig.flyer.position.z = 2.0
-  rig.climber.position.z = 3.0
-  fitted_act(rig, 0.0, [climb(0, 240, 6.0, 1.0), let_go(10, deadline, landing)])
+// The flyer is lowered from 2 m, and may let go from tick 10.
+fn lowered_release(deadline: Int = 200, landing: Landing = any_landing) -> Act {
+  var act = lowering()
+  act.cues.push(let_go(10, deadline, landing))
+  act
 }
 
 test "a release waits until its landing is within the flyer's limit, and ignores the climber's" {
   (act, release, landing, speed) = each(
-    (lowering(), 10, 36, 6.11),
-    (with_limits(lowering(), climber: 3.0), 10, 36, 6.11),
-    (with_limits(lowering(), flyer: 3.0), 88, 98, 2.99),
+    (lowered_release(), 10, 36, 6.11),
+    (with_limits(lowered_release(), climber: 3.0), 10, 36, 6.11),
+    (with_limits(lowered_release(), flyer: 3.0), 88, 98, 2.99),
   )
 
   report = rehearse(act)
@@ -140,14 +124,14 @@ test "a release waits until its landing is within the flyer's limit, and ignores
 }
 
 test "a release that's still over the flyer's limit at its deadline is missed for speed" {
-  report = rehearse(with_limits(lowering(deadline: 60), flyer: 3.0))
+  report = rehearse(with_limits(lowered_release(deadline: 60), flyer: 3.0))
   expect report.outcomes[1] == :missed(:unmet(:speed))
   expect report.frames.all(frame => frame.is_attached) and report.hard_landings.is_empty()
   expect_landings(report, [(:flyer_landed, 107, 0.97)])
 }
 
 test "a drop that follows a release waits with it, and the climber's limit doesn't prevent it" {
-  var act = with_limits(lowering(), flyer: 3.0, climber: 4.0)
+  var act = with_limits(lowered_release(), flyer: 3.0, climber: 4.0)
   act.cues.push(follow_on(drop(0, 240), 1))
   report = rehearse(act)
   expect report.outcomes == [:missed(:interrupted), :done(88), :done(89)]
@@ -158,7 +142,7 @@ test "a drop that follows a release waits with it, and the climber's limit doesn
 
 test "a release has to meet both its own speed and the flyer's limit, whichever is lower" {
   (max_speed, limit) = each((3.0, 7.0), (7.0, 3.0), (3.0, 3.0))
-  act = with_limits(lowering(landing: Landing { ..any_landing, max_speed }), flyer: limit)
+  act = with_limits(lowered_release(landing: Landing { ..any_landing, max_speed }), flyer: limit)
   expect rehearse(act).outcomes[1] == :done(88)
 }
 
@@ -168,16 +152,16 @@ test "a release that's over the flyer's limit is missed for its height first, an
     (Landing { ..any_landing, x: 5.0, radius: 1.0, max_tension: 0.0 }, Condition.speed),
   )
 
-  expect rehearse(with_limits(lowering(60, landing), flyer: 3.0)).outcomes[1]
+  expect rehearse(with_limits(lowered_release(60, landing), flyer: 3.0)).outcomes[1]
     == :missed(:unmet(condition))
 }
 
 test "a release that's predicted at just the limit goes, and is hard if it lands a hair faster" {
-  frames = rehearse(lowering(landing: Landing { ..any_landing, max_speed: 0.0 })).frames
+  frames = rehearse(lowered_release(landing: Landing { ..any_landing, max_speed: 0.0 })).frames
   var hard = 0
   for tick in 80..90 {
     limit = touchdown(frames[tick]).speed
-    report = rehearse(with_limits(lowering(), flyer: limit))
+    report = rehearse(with_limits(lowered_release(), flyer: limit))
     expect report.outcomes[1] == :done(tick)
 
     landed = report.events.last() else panic("the flyer never landed")

@@ -2,62 +2,36 @@
 
 import vectors { vec3 }
 import /counterweight { Act, Report, fitted_rope_length, rehearse }
-import /src/cues { Cue }
 import /src/performers { Climb, Motion }
 import /src/rig { Rig, Vector, gravity }
 import /src/samples { readme_rig }
 import /src/simulation { Event, EventKind, Frame }
 import ./acts {
-  as_performed, climb, climber_move, drop, is_climbing_to_stage, jump, path, substeps_in_a_tick,
-  with_ticks_split,
+  act_on, as_performed, climb, climber_move, drop, is_climbing_to_stage, jump, lowering, path,
+  substeps_in_a_tick, with_ticks_split,
 }
+import ./reports { expect_landings, landings }
 import ./scenes { Drawn, Speed }
 
-fn landings(report: Report) -> List<Event> {
-  report.events.filter(event => event.kind is :flyer_landed | :climber_landed)
-}
-
-// Each landing is given by its kind, tick and speed.
-fn expect_landings(act: Act, expected: [(EventKind, Int, F64)]) {
-  listed = landings(rehearse(act))
-  expect listed.map(event => (event.kind, event.tick)) == expected.map(row => (row.0, row.1))
-  for index, event in listed { expect event.speed.is_near(expected[index].2, 0.01) }
-}
-
-// Five seconds on this rig, with a rope that's `slack` metres longer than just tight.
-fn fitted_act(rig: Rig, slack: F64, cues: [Cue]) -> Act {
-  var act = Act { rig, tick_seconds: 0.02, ticks: 250, cues }
-  act.rig.rope.length = fitted_rope_length(rig, 0.0) + slack
-  act
-}
-
 fn upward(speed: F64) -> Vector { vec3(0.0, 0.0, speed) }
-
-// The climber lowers the flyer from 2 m. The flyer starts `y` metres to the side of the pulley.
-fn lowering(y: F64) -> Act {
-  var rig = readme_rig()
-  rig.flyer.position = vec3(0.0, y, 2.0)
-  rig.climber.position.z = 3.0
-  fitted_act(rig, 0.0, [climb(0, 240, 6.0, 1.0)])
-}
 
 fn drop_from_three_metres(stiffness: F64) -> Act {
   var rig = readme_rig()
   rig.climber.position.z = 3.0
   rig.rope.stiffness = stiffness
-  fitted_act(rig, 0.0, [drop(0)])
+  act_on(rig, [drop(0)])
 }
 
 test "a flyer who is lowered to the stage lands once" {
-  expect_landings(lowering(0.0), [(:flyer_landed, 107, 0.97)])
+  expect_landings(rehearse(lowering()), [(:flyer_landed, 107, 0.97)])
 }
 
 test "a flyer who is lowered in a swing lands once" {
-  expect_landings(lowering(-2.0), [(:flyer_landed, 98, 2.10)])
+  expect_landings(rehearse(lowering(y: -2.0)), [(:flyer_landed, 98, 2.10)])
 }
 
 test "a flyer who is lowered lands once, however short the ticks" {
-  var act = Act { ..lowering(0.0), tick_seconds: 0.0001, ticks: 25_000 }
+  var act = Act { ..lowering(), tick_seconds: 0.0001, ticks: 25_000 }
   act.cues[0].deadline = 48_000
   listed = landings(rehearse(act))
   expect listed.map(event => event.kind) == [:flyer_landed]
@@ -65,13 +39,13 @@ test "a flyer who is lowered lands once, however short the ticks" {
 }
 
 test "a flyer who is lowered and then jumps lands twice" {
-  var act = lowering(0.0)
+  var act = lowering()
   act.cues.push(jump(200, 200, upward(2.0)))
-  expect_landings(act, [(:flyer_landed, 107, 0.97), (:flyer_landed, 220, 2.00)])
+  expect_landings(rehearse(act), [(:flyer_landed, 107, 0.97), (:flyer_landed, 220, 2.00)])
 }
 
 test "a flyer who has been lowered can jump on the very next tick" {
-  var act = Act { ..lowering(0.0), tick_seconds: 0.01 }
+  var act = Act { ..lowering(), tick_seconds: 0.01 }
   act.rig.flyer.position.z = 2.0044
   act.rig.rope.length = fitted_rope_length(act.rig, 0.0)
   next = landings(rehearse(act))[0].tick + 1
@@ -85,34 +59,35 @@ test "a climber who drops to the stage on a bungee is secure on the very next ti
 }
 
 test "a climber who lands and is lifted by the rope lands again" {
-  expect_landings(drop_from_three_metres(150_000.0), [
+  expect_landings(rehearse(drop_from_three_metres(150_000.0)), [
     (:climber_landed, 88, 2.98),
     (:climber_landed, 169, 0.87),
   ])
 }
 
 test "after a drop on a bungee, each performer lands once" {
-  expect_landings(drop_from_three_metres(3000.0), [
+  expect_landings(rehearse(drop_from_three_metres(3000.0)), [
     (:climber_landed, 43, 5.32),
     (:flyer_landed, 54, 0.54),
   ])
 }
 
 test "a jump of 2 mm ends in a landing, and one of 0.5 mm doesn't" {
-  act = fitted_act(readme_rig(), 1.0, [jump(10, 10, upward(0.2)), jump(50, 50, upward(0.1))])
-  expect rehearse(act).outcomes == [:done(10), :done(50)]
-  expect_landings(act, [(:flyer_landed, 12, 0.20)])
+  cues = [jump(10, 10, upward(0.2)), jump(50, 50, upward(0.1))]
+  report = rehearse(act_on(readme_rig(), cues, slack: 1.0))
+  expect report.outcomes == [:done(10), :done(50)]
+  expect_landings(report, [(:flyer_landed, 12, 0.20)])
 }
 
 test "a flyer who starts 0.5 mm above the stage lands" {
   var rig = readme_rig()
   rig.flyer.position.z = 0.0005
-  expect_landings(fitted_act(rig, 1.0, []), [(:flyer_landed, 0, 0.10)])
+  expect_landings(rehearse(act_on(rig, [], slack: 1.0)), [(:flyer_landed, 0, 0.10)])
 }
 
 test "a jump ends in a landing just if its top is over 1 mm, however long the ticks" {
   (top, tick_seconds) = (each(0.000_999_99, 0.001_000_01), each(0.0001, 0.0007, 0.02, 1.0))
-  var act = fitted_act(readme_rig(), 1.0, [jump(0, 0, upward((2.0 * gravity * top).sqrt()))])
+  var act = act_on(readme_rig(), [jump(0, 0, upward((2.0 * gravity * top).sqrt()))], slack: 1.0)
   act.rig.rope.stiffness = each(3000.0, 150_000.0)
   report = rehearse(Act { ..act, tick_seconds, ticks: if tick_seconds < 0.01 { 400 } else { 2 } })
   expect landings(report).size == if top > 0.001 { 1 } else { 0 }
@@ -120,11 +95,11 @@ test "a jump ends in a landing just if its top is over 1 mm, however long the ti
 
 test "a climber who climbs down to height 0 lands, and the stage takes the ladder's load" {
   cues = [climb(0, 240, 0.0, 4.0), drop(300)]
-  act = Act { ..fitted_act(readme_rig(), 10.0, cues), ticks: 310 }
+  act = Act { ..act_on(readme_rig(), cues, slack: 10.0), ticks: 310 }
   report = rehearse(act)
   expect report.outcomes == [:done(217), :done(300)]
   expect report.frames[299].climber.is_standing() and report.loads[299][2] == 0.0
-  expect_landings(act, [(:climber_landed, 240, 0.0)])
+  expect_landings(report, [(:climber_landed, 240, 0.0)])
 }
 
 test "whatever came before, a climber who arrives at height 0 is standing within a second" (

@@ -1,7 +1,7 @@
 // Cues to let go, in whole acts.
 
 import vectors { vec3 }
-import /counterweight { Act, fitted_rope_length, rehearse }
+import /counterweight { Act, rehearse }
 import /src/cues { Cue }
 import /src/landing { Condition, Landing }
 import /src/refusal { Refusal }
@@ -31,8 +31,7 @@ test "the loads that the flyer lets go of count in that tick" {
   var rig = readme_rig()
   rig.flyer.position.z = 1.0
   rig.flyer.harness_limit = 500.0
-  rig.rope.length = fitted_rope_length(rig, 55.0 * gravity)
-  hanging = Act { rig, tick_seconds: 0.02, ticks: 10 }
+  hanging = Act { ..act_on(rig, [], tension: 55.0 * gravity), ticks: 10 }
   report = rehearse(Act { ..hanging, cues: [let_go(tick, tick, any_landing)] })
 
   expect report.peaks[0].load.is_near(55.0 * gravity, 1e-6)

@@ -1,23 +1,17 @@
 // Cues that are called by another cue, in acts on the README's rig.
 
 import vectors { vec3 }
-import /counterweight { Act, Report, fitted_rope_length, rehearse }
+import /counterweight { Act, Report, rehearse }
 import /src/cues { Cue, Link, LinkKind, Outcome }
 import /src/landing { Landing }
-import /src/rig { Rig }
 import /src/samples { any_landing, readme_rig }
-import ./acts { climb, drop, fallback, follow_on, hold, jump, let_go }
-import ./reports { has_findings }
+import ./acts { act_on, climb, drop, fallback, follow_on, hold, jump, let_go, lowering }
+import ./reports { expect_landings, has_findings }
 
 const forever = Int.max_value()
 const uncalled = Outcome.missed(:not_called_in_time)
 
-fn fitted_act(take rig: Rig, cues: [Cue]) -> Act {
-  rig.rope.length = fitted_rope_length(rig, 0.0)
-  Act { rig, tick_seconds: 0.02, ticks: 250, cues }
-}
-
-fn rehearse_cues(cues: [Cue]) -> Report { rehearse(fitted_act(readme_rig(), cues)) }
+fn rehearse_cues(cues: [Cue]) -> Report { rehearse(act_on(readme_rig(), cues)) }
 
 fn Report.last_climber_height(self) -> F64 { @frames[@frames.size - 1].climber.position.z }
 
@@ -41,7 +35,7 @@ fn duet(flyer_mass: F64, mat_x: F64) -> Act {
     follow_on(climb(0, 1499, 0.0, 1.0), 4, delay: 25),
   ]
 
-  Act { ..fitted_act(rig, cues), ticks: 1500 }
+  Act { ..act_on(rig, cues), ticks: 1500 }
 }
 
 test "a follow-on keeps its distance from a release that moves" {
@@ -53,17 +47,14 @@ test "a follow-on keeps its distance from a release that moves" {
 }
 
 test "a follow-on acts on the same tick as its lead, and interrupts nothing before that" {
-  var rig = readme_rig()
-  rig.flyer.position.z = 2.0
-  rig.climber.position.z = 3.0
-  cues = [
-    climb(0, 240, 6.0, 1.0),
+  var act = lowering()
+  act.cues += [
     jump(0, 240, vec3(0.0, 0.0, 2.0)),
     follow_on(drop(0, 240), 1),
     follow_on(hold(0, 240), 2, delay: 30),
   ]
 
-  report = rehearse(fitted_act(rig, cues))
+  report = rehearse(act)
   expect report.events.first_where(event => event.kind is :flyer_landed)?.tick == 107
   expect report.starts == [0, 0, 108, 138]
   expect report.outcomes == [:missed(:interrupted), :done(108), :done(108), :done(138)]
@@ -74,11 +65,9 @@ test "a follow-on to a release is called on the next tick, with a delay of 0 or 
   var rig = readme_rig()
   rig.climber.position.z = 0.5
   cues = [let_go(5, 5, any_landing), follow_on(drop(0, 100), 0, delay: each(0, 1))]
-  report = rehearse(fitted_act(rig, cues))
+  report = rehearse(act_on(rig, cues))
   expect report.starts == [5, 6] and report.outcomes == [:done(5), :done(6)]
-
-  landings = report.events.filter(event => event.kind is :climber_landed)
-  expect landings.size == 1 and landings[0].tick == 21 and landings[0].speed.is_near(3.13, 0.01)
+  expect_landings(report, [(:climber_landed, 21, 3.13)])
 }
 
 test "a follow-on to a climb is called on its arrival, and a release can follow at once" {
@@ -152,10 +141,7 @@ test "a fallback gets the flyer down after a missed release, which stays a findi
   expect report.outcomes[4..]
     == [:missed(:unmet(:spot)), uncalled, :done(1073), :done(1083), :not_needed]
   expect report.missed_cues == [4, 5]
-
-  landings = report.events.filter(event => event.kind is :flyer_landed | :climber_landed)
-  expect landings.map(event => (event.tick, event.kind)) == [(1018, :flyer_landed)]
-  expect landings[0].speed.is_near(0.47, 0.01)
+  expect_landings(report, [(:flyer_landed, 1018, 0.47)])
 }
 
 test "a fallback is called on the tick after its lead's deadline, plus its delay" {

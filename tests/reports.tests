@@ -1,6 +1,7 @@
 // Reads and checks the reports that tests get.
 
 import /counterweight { Report }
+import /src/simulation { Event, EventKind }
 
 // Whether a load is within the README's 1% and 5 N of what it should be.
 pub fn is_about(load: F64, expected: F64) -> Bool { load.is_near(expected, 0.01 * expected + 5.0) }
@@ -12,4 +13,15 @@ pub fn has_findings(report: Report) -> Bool {
     or not report.missed_cues.is_empty()
     or not report.hard_landings.is_empty()
     or not report.left_in_mid_air.is_empty()
+}
+
+pub fn landings(report: Report) -> List<Event> {
+  report.events.filter(event => event.kind is :flyer_landed | :climber_landed)
+}
+
+// Each landing is given by its kind, tick and speed.
+pub fn expect_landings(report: Report, expected: [(EventKind, Int, F64)]) {
+  listed = landings(report)
+  expect listed.map(event => (event.kind, event.tick)) == expected.map(row => (row.0, row.1))
+  for index, event in listed { expect event.speed.is_near(expected[index].2, 0.01) }
 }

@@ -12,6 +12,7 @@ import ./acts { climb, drop, jump, let_go, path }
 
 pub type Metres = Int where -6 <= it <= 6
 pub type Kilograms = Int where 30 <= it <= 130
+pub type Percent = Int where 0 <= it <= 100
 
 pub table Cord | stiffness: F64 {
   bungee       | 3000.0
