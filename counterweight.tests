@@ -2,9 +2,11 @@
 
 import math { tau }
 import vectors { vec3 }
+import ./src/anchors { Anchor }
 import ./src/rig { gravity }
 import ./src/samples { plain_rig }
 import ./tests/acts { drop }
+import ./tests/reports { peak_on }
 
 // An act on the plain rig, with a hundred ticks to the second.
 fn plain_act(ticks: Int) -> Act { Act { rig: plain_rig(), tick_seconds: 0.01, ticks } }
@@ -119,19 +121,22 @@ test "bad timing and an impossibly stiff rope are refused" {
   expect rehearse(act) fails Refusal { field: "rope.stiffness", .. }
 }
 
-fn Report.peak(self, anchor: anchors.Anchor) -> F64 {
-  (@peaks.first_where(peak => peak.anchor == anchor) else panic("every anchor has a peak")).load
-}
-
 test "a hanging flyer loads each anchor as statics says" {
   var act = plain_act(10)
   act.rig.flyer.position.z -= sag
   report = rehearse(act)
   corner = weight * F64(2.0).sqrt()
-  for index, load in [weight, weight, 20.0 * gravity, weight, corner, corner] {
-    expect report.peaks[index].load.is_near(load, 1e-6)
-  }
+  expected: List<(Anchor, F64)> = [
+    (:flyer_harness, weight),
+    (:climber_harness, weight),
+    (:ladder, 20.0 * gravity),
+    (:rope, weight),
+    (:pulley(0), corner),
+    (:pulley(1), corner),
+  ]
 
+  expect report.peaks.map(peak => peak.anchor) == expected.map(row => row.0)
+  for (anchor, load) in expected { expect peak_on(report, anchor).load.is_near(load, 1e-6) }
   expect report.overloads.is_empty()
 }
 
@@ -144,14 +149,14 @@ test "a catch is as hard as the fall-factor formula says, from bungee to steel, 
   act.rig.climber.strength = 1e6
 
   expected = weight * (1.0 + (1.0 + 2.0 * (stiffness / 17.0) / weight).sqrt())
-  expect rehearse(act).peak(:flyer_harness).is_near(expected, expected * 0.001)
+  expect peak_on(rehearse(act), :flyer_harness).load.is_near(expected, expected * 0.001)
 }
 
 test "the bottom of a swing from the horizontal weighs three times the flyer" {
   var act = plain_act(250)
   act.rig.rope.stiffness = 5_000_000.0
   act.rig.flyer.position = vec3(0.0, 10.0, 12.0)
-  expect rehearse(act).peak(:rope).is_near(3.0 * weight, 0.01 * weight)
+  expect peak_on(rehearse(act), :rope).load.is_near(3.0 * weight, 0.01 * weight)
 }
 
 test "an overload that lasts one substep is reported, though no frame shows it" {
@@ -196,12 +201,12 @@ test "friction leaves less of a catch for each anchor along the rope" {
 
   drag = F64(0.5).sqrt() / 9.0
   kept = (1.0 - drag) / (1.0 + drag)
-  first = report.peak(:flyer_harness)
-  expect report.peak(:rope) == first
-  expect report.peak(:pulley(0)).is_near(first * kept.hypot(1.0), 1.0)
-  expect report.peak(:pulley(1)).is_near(first * kept * kept.hypot(1.0), 1.0)
-  expect report.peak(:climber_harness).is_near(first * kept * kept, 1.0)
-  expect report.peak(:ladder).is_near(first * kept * kept - 80.0 * gravity, 1.0)
+  first = peak_on(report, :flyer_harness).load
+  expect peak_on(report, :rope).load == first
+  expect peak_on(report, :pulley(0)).load.is_near(first * kept.hypot(1.0), 1.0)
+  expect peak_on(report, :pulley(1)).load.is_near(first * kept * kept.hypot(1.0), 1.0)
+  expect peak_on(report, :climber_harness).load.is_near(first * kept * kept, 1.0)
+  expect peak_on(report, :ladder).load.is_near(first * kept * kept - 80.0 * gravity, 1.0)
 }
 
 test "a fitted rope starts with the tension that was asked for" {

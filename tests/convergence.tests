@@ -5,6 +5,7 @@ import /src/cues { Cue }
 import /src/samples { readme_rig }
 import /src/simulation
 import ./acts { act_on, as_performed, climb, hold, with_ticks_split }
+import ./reports { is_about, loads_on }
 import ./scenes { Drawn, Hanging, Scene }
 
 // Whether two runs' peaks agree to within 1%, or 5 N for a small load.
@@ -96,12 +97,12 @@ fn strong_act(cues: [Cue]) -> Act {
 fn settled_ladder_peak(act: Act, tick: Int) -> F64 {
   slow = in_slow_motion(act)
   peak = ladder_peak(act, tick)
-  expect peak.is_near(ladder_peak(slow, tick * (slow.ticks / act.ticks)), 0.01 * peak + 5.0)
+  expect is_about(ladder_peak(slow, tick * (slow.ticks / act.ticks)), peak)
   peak
 }
 
 fn ladder_peak(act: Act, tick: Int) -> F64 {
-  rehearse(act).loads[tick..].map(row => row[2]).max() else panic("the act ended too soon")
+  loads_on(rehearse(act), :ladder)[tick..].max() else panic("the act ended too soon")
 }
 
 // The climb arrives on tick 126, and goes on creeping toward its height.

@@ -8,7 +8,7 @@ import /src/rig { Rig, Vector, gravity }
 import /src/samples { any_landing, readme_rig, reckless_landing }
 import /src/simulation { Frame }
 import ./acts { act_on, jump, let_go, path }
-import ./reports { is_about }
+import ./reports { force_on, is_about, peak_on }
 import ./scenes { Drawn, Metres, Speed }
 
 // The flyer jumps away from the pulley, which takes the rope from 250 N to 432 N.
@@ -24,7 +24,7 @@ test "a release is missed if a jump on its tick takes the tension over its limit
   report = rehearse(tightening(tick, 300.0))
   expect is_about(report.frames[tick].flyer_tension, 432.0)
   expect report.outcomes == [:done(tick), :missed(:unmet(:tension))]
-  expect is_about(report.peaks[0].load, 1720.0)
+  expect is_about(peak_on(report, :flyer_harness).load, 1720.0)
 }
 
 test "a release goes if a jump on its tick takes the tension away, and that load still counts" {
@@ -32,7 +32,8 @@ test "a release goes if a jump on its tick takes the tension away, and that load
   cues = [jump(0, 0, vec3(0.0, 0.0, 4.0)), release]
   report = rehearse(act_on(readme_rig(), cues, tension: 400.0))
   expect report.frames[0].flyer_tension == 0.0 and report.outcomes == [:done(0), :done(0)]
-  expect is_about(report.peaks[0].load, 400.0) and report.peaks[0].tick == 0
+  peak = peak_on(report, :flyer_harness)
+  expect is_about(peak.load, 400.0) and peak.tick == 0
   expect report.events.map(event => (event.tick, event.kind)) == [(40, :flyer_landed)]
   expect report.events[0].speed.is_near(4.0, 0.01)
 }
@@ -41,7 +42,8 @@ test "a load that a jump brings on counts from its tick, even if the flyer lets 
   var act = tightening(5, 500.0)
   act.rig.flyer.harness_limit = 400.0
   report = rehearse(act)
-  expect report.outcomes == [:done(5), :done(5)] and is_about(report.peaks[0].load, 432.0)
+  expect report.outcomes == [:done(5), :done(5)]
+  expect is_about(peak_on(report, :flyer_harness).load, 432.0)
   expect report.overloads.map(overload => (overload.tick, overload.anchor)) == [(5, :flyer_harness)]
 }
 
@@ -86,8 +88,9 @@ test "whatever the cues, each frame has the tension that its positions and veloc
   // Damping goes by the velocities from the middle of the last substep.
   half_substep = 0.5 / simulation.substep_rate(act.rig)
   for at, frame in report.frames {
-    loads = report.loads[max(at - 1, 0)]
-    kicks = loads[0] / act.rig.flyer.mass + (loads[1] + loads[2]) / act.rig.climber.mass
+    before = max(at - 1, 0)
+    kicks = force_on(report, :flyer, before) / act.rig.flyer.mass
+      + force_on(report, :climber, before) / act.rig.climber.mass
     error = (3.0 * gravity + kicks) * half_substep
     (least, most) = (true_tension(act.rig, frame, -error), true_tension(act.rig, frame, error))
     expect least - 1e-6 <= frame.flyer_tension <= most + 1e-6

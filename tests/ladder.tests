@@ -3,12 +3,13 @@
 import random { Rng }
 import vectors { vec3 }
 import /counterweight { Act, rehearse }
+import /src/anchors { Reading }
 import /src/cues { Cue }
 import /src/rig { Rig, gravity }
 import /src/samples { readme_rig }
 import /src/simulation { Frame }
 import ./acts { act_on, climb, climber_move, drop, substeps_in_a_tick, with_ticks_split }
-import ./reports { has_findings, is_about }
+import ./reports { has_findings, is_about, load_on, peak_on }
 import ./scenes { Drawn }
 
 // A quick climber sets off from 9 m, with no help from the rope.
@@ -19,23 +20,28 @@ fn unaided(ladder_limit: F64, cues: [Cue]) -> Act {
   act_on(rig, cues, slack: 5.0)
 }
 
+// The ladder's peak, with ticks of 0.0001 s.
+fn peak_with_short_ticks(act: Act) -> Reading {
+  peak_on(rehearse(with_ticks_split(act, 200)), :ladder)
+}
+
 test "a climb down that eases to rest puts no more on the ladder than its path calls for" {
   (height, speed, arrival, load) = each((8.0, 0.25, 201, 1051.0), (8.95, 1.0, 9, 1185.0))
   act = unaided(1200.0, [climb(0, 249, height, speed)])
   report = rehearse(act)
   expect report.outcomes == [:done(arrival)]
-  expect is_about(report.peaks[2].load, load) and not has_findings(report)
-  expect is_about(rehearse(with_ticks_split(act, 200)).peaks[2].load, load)
+  expect is_about(peak_on(report, :ladder).load, load) and not has_findings(report)
+  expect is_about(peak_with_short_ticks(act).load, load)
 }
 
 test "a climb up overloads the ladder as it sets off" {
   report = rehearse(unaided(1200.0, [climb(0, 249, 10.0, 0.25)]))
-  peak = report.peaks[2]
+  peak = peak_on(report, :ladder)
   expect is_about(peak.load, 1585.0) and peak.tick == 0 and report.overloads.has(peak)
 }
 
 fn expect_same_peak_with_short_ticks(act: Act) {
-  (long, short) = (rehearse(act).peaks[2], rehearse(with_ticks_split(act, 200)).peaks[2])
+  (long, short) = (peak_on(rehearse(act), :ladder), peak_with_short_ticks(act))
   expect is_about(long.load, short.load) and (long.load > long.limit) == (short.load > short.limit)
 }
 
@@ -96,10 +102,10 @@ fn expect_loads_to_match_path(whole: Act) {
     if changes.any(at => (at - tick).abs() <= 1) { continue }
 
     // The rope's pull is only known to within what it changes by in the substep.
-    swing =
-      report.loads[tick][1] - min(frames[tick].climber_tension, frames[tick + 1].climber_tension)
+    least_pull = min(frames[tick].climber_tension, frames[tick + 1].climber_tension)
+    swing = load_on(report, :climber_harness, tick) - least_pull
     most = max(needed[tick - 1], max(needed[tick], needed[tick + 1]))
-    load = report.loads[tick][2]
+    load = load_on(report, :ladder, tick)
     expect 0.99 * needed[tick] - 5.0 - swing <= load <= 1.01 * most + 5.0 + swing
   }
 }
@@ -138,8 +144,7 @@ fn fidgeting(seed: u64) -> Act {
 
 test "however a climb begins, the ladder's peak is the same with short ticks" (seed: u64) {
   act = fidgeting(seed)
-  short = rehearse(with_ticks_split(act, 200))
-  expect is_about(rehearse(act).peaks[2].load, short.peaks[2].load)
+  expect is_about(peak_on(rehearse(act), :ladder).load, peak_with_short_ticks(act).load)
 }
 
 test "however a climb begins, the ladder's load is what the path and the rope call for" (

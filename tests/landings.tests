@@ -10,7 +10,7 @@ import ./acts {
   act_on, as_performed, climb, climber_move, drop, is_climbing_to_stage, jump, lowering, path,
   substeps_in_a_tick, with_ticks_split,
 }
-import ./reports { expect_landings, landings }
+import ./reports { expect_landings, force_on, landings, load_on, loads_on }
 import ./scenes { Drawn, Speed }
 
 fn upward(speed: F64) -> Vector { vec3(0.0, 0.0, speed) }
@@ -98,7 +98,7 @@ test "a climber who climbs down to height 0 lands, and the stage takes the ladde
   act = Act { ..act_on(readme_rig(), cues, slack: 10.0), ticks: 310 }
   report = rehearse(act)
   expect report.outcomes == [:done(217), :done(300)]
-  expect report.frames[299].climber.is_standing() and report.loads[299][2] == 0.0
+  expect report.frames[299].climber.is_standing() and load_on(report, :ladder, 299) == 0.0
   expect_landings(report, [(:climber_landed, 240, 0.0)])
 }
 
@@ -114,7 +114,7 @@ test "whatever came before, a climber who arrives at height 0 is standing within
   if report.cut_short is not none { return }
 
   // The rope can still tear the climber away.
-  if report.loads[arrival..].any(row => row[2] >= act.rig.climber.strength) { return }
+  if loads_on(report, :ladder)[arrival..].any(load => load >= act.rig.climber.strength) { return }
   for frame in report.frames[arrival + 50..] {
     expect frame.climber.position.z == 0.0 and frame.is_climber_secure
   }
@@ -136,13 +136,13 @@ data Stride {
 fn strides(act: Act, report: Report, kind: EventKind) -> List<Stride> {
   listed = report.events.filter(event => event.kind == kind)
   List.filled_by(report.frames.size - 1, tick => {
-    (from, to, loads) = (report.frames[tick], report.frames[tick + 1], report.loads[tick])
+    (from, to) = (report.frames[tick], report.frames[tick + 1])
     impacts = listed.filter(event => event.tick == tick).map(event => event.speed)
     if kind is :flyer_landed {
-      kick = (gravity + loads[0] / act.rig.flyer.mass) * act.tick_seconds
+      kick = (gravity + force_on(report, :flyer, tick) / act.rig.flyer.mass) * act.tick_seconds
       Stride { from: from.flyer, to: to.flyer, kick, impacts }
     } else {
-      kick = (gravity + (loads[1] + loads[2]) / act.rig.climber.mass) * act.tick_seconds
+      kick = (gravity + force_on(report, :climber, tick) / act.rig.climber.mass) * act.tick_seconds
       last_step = if is_climbing_to_stage(act, tick) { 1e-6 } else { 0.0 }
       Stride { from: from.climber, to: to.climber, kick, impacts, last_step }
     }

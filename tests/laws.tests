@@ -6,6 +6,7 @@ import /src/rig { Rig, Vector, gravity }
 import /src/samples { plain_rig }
 import /src/simulation { Frame }
 import ./acts { climber_move, path }
+import ./reports { force_on, load_on }
 import ./scenes { Drawn, Hanging, Scene }
 
 fn stretch(rig: Rig, frame: Frame) -> F64 {
@@ -62,7 +63,7 @@ test "whatever the cues, energy only comes from a climb or a jump" (drawn: Drawn
     // A climb's work is done against the ladder, so this checks the ladder's load too.
     if tick > 0 and climber_move(act, tick - 1) is :climb(_) {
       moved = (frame.climber.position - report.frames[tick - 1].climber.position).length()
-      allowed += report.loads[tick - 1][2] * moved
+      allowed += load_on(report, :ladder, tick - 1) * moved
     }
 
     expect energy(act.rig, frame) <= allowed + energy_tolerance
@@ -80,10 +81,10 @@ test "whatever the cues, the loads are enough to account for how each performer 
   act = drawn.act()
   report = rehearse(act)
   for tick in 1..report.frames.size {
-    (before, after, loads) = (report.frames[tick - 1], report.frames[tick], report.loads[tick - 1])
+    (before, after) = (report.frames[tick - 1], report.frames[tick])
     for (mass, from, to, most) in [
-      (act.rig.flyer.mass, before.flyer, after.flyer, loads[0]),
-      (act.rig.climber.mass, before.climber, after.climber, loads[1] + loads[2]),
+      (act.rig.flyer.mass, before.flyer, after.flyer, force_on(report, :flyer, tick - 1)),
+      (act.rig.climber.mass, before.climber, after.climber, force_on(report, :climber, tick - 1)),
     ] {
       // The stage isn't an anchor, so leave out a performer who was within a tick's reach of it.
       if from.position.z <= (1.0 + from.velocity.length()) * act.tick_seconds { continue }

@@ -8,6 +8,7 @@ import /src/refusal { Refusal }
 import /src/rig { gravity }
 import /src/samples { any_landing, plain_rig, readme_rig, reckless_landing }
 import ./acts { act_on, climb, drop, hold, let_go }
+import ./reports { load_on, loads_on, peak_on }
 
 // The flyer hangs still at 2 m.
 fn hanging_act(ticks: Int, cues: [Cue]) -> Act {
@@ -21,8 +22,8 @@ test "the flyer lets go on time if the landing is fine, and the rope goes dead" 
   report = rehearse(hanging_act(100, [let_go(10, 50, any_landing)]))
   expect report.outcomes == [:done(10)]
   expect report.frames[10].is_attached and not report.frames[11].is_attached
-  expect report.loads[10][3].is_near(60.0 * gravity, 1e-6)
-  expect report.loads[11..].all(row => row[3] == 0.0)
+  expect load_on(report, :rope, 10).is_near(60.0 * gravity, 1e-6)
+  expect loads_on(report, :rope)[11..].all(load => load == 0.0)
   expect report.events.map(event => (event.tick, event.kind)) == [(73, :flyer_landed)]
 }
 
@@ -34,7 +35,7 @@ test "the loads that the flyer lets go of count in that tick" {
   hanging = Act { ..act_on(rig, [], tension: 55.0 * gravity), ticks: 10 }
   report = rehearse(Act { ..hanging, cues: [let_go(tick, tick, any_landing)] })
 
-  expect report.peaks[0].load.is_near(55.0 * gravity, 1e-6)
+  expect peak_on(report, :flyer_harness).load.is_near(55.0 * gravity, 1e-6)
   expect report.overloads.all(overload => overload.anchor is :flyer_harness)
   expect report.overloads.map(overload => overload.tick) == List.filled_by(tick + 1, n => Int(n))
   for index, load in rehearse(hanging).loads[tick] {

@@ -7,6 +7,7 @@ import /src/friction
 import /src/rig { gravity }
 import /src/samples { plain_rig }
 import ./acts { climb, drop, hold, jump }
+import ./reports { load_on, loads_on }
 
 // The flyer stands on the stage, and the rope is just not stretched.
 fn standing_act(ticks: Int, cues: [Cue]) -> Act {
@@ -54,20 +55,20 @@ test "a climber who grabs the ladder mid-drop throws the flyer into slack, and t
   late = report.events.filter(event => event.tick >= 250)
   expect late.map(event => event.kind) == [:went_slack, :came_taut]
   expect report.frames[329].climber.velocity.z == 0.0
-  expect report.loads[250][2] == 5000.0
+  expect load_on(report, :ladder, 250) == 5000.0
 }
 
 test "the ladder's load counts in the tick on which the climber steps off" {
   tick = each(0, 3)
-  loads = rehearse(standing_act(5, [drop(tick)])).loads
-  expect loads[tick][2].is_near(80.0 * gravity, 1e-6) and loads[tick + 1][2] == 0.0
+  loads = loads_on(rehearse(standing_act(5, [drop(tick)])), :ladder)
+  expect loads[tick].is_near(80.0 * gravity, 1e-6) and loads[tick + 1] == 0.0
 }
 
 test "the ladder starts with the climber's share of the rope's pull, and not the flyer's" {
   var act = standing_act(1, [drop(0)])
   act.rig.flyer.position = vec3(0.0, 5.0, 0.0)
   act.rig.rope.length = 23.0 / (1.0 + 300.0 / act.rig.rope.stiffness)
-  expect rehearse(act).loads[0][2].is_near(80.0 * gravity - 300.0, 1e-6)
+  expect load_on(rehearse(act), :ladder, 0).is_near(80.0 * gravity - 300.0, 1e-6)
 }
 
 test "a climber who drops all the way is reported hitting the stage" {
@@ -81,7 +82,7 @@ test "a climber with no real limit on acceleration still climbs" {
   act.rig.climber.acceleration = each(1e30, F64.max_value())
   report = rehearse(act)
   expect report.missed_cues.is_empty() and report.frames[399].flyer.position.z > 2.8
-  expect report.loads[399][2] < 1000.0
+  expect load_on(report, :ladder, 399) < 1000.0
 }
 
 type Bound = acceleration | strength | speed | height | traction

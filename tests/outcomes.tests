@@ -6,6 +6,7 @@ import /src/performers { Climb }
 import /src/rig { gravity }
 import /src/simulation { Frame }
 import ./acts { climber_move }
+import ./reports { load_on }
 import ./scenes { Drawn }
 
 // `later` is the cues that are listed after this one.
@@ -80,7 +81,7 @@ test "the climber does what the latest cue says, as far as strength allows" (dra
 
     if not is_aloft and from.position.z > 0.0 { continue }
 
-    (pull, on_ladder) = (report.loads[tick][1], report.loads[tick][2])
+    (pull, on_ladder) = (load_on(report, :climber_harness, tick), load_on(report, :ladder, tick))
     is_overpowered = on_ladder >= climber.strength - 1e-6
     acceleration = (to.velocity.z - from.velocity.z) / act.tick_seconds
     match climber_move(act, tick) {

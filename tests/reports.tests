@@ -1,7 +1,35 @@
 // Reads and checks the reports that tests get.
 
 import /counterweight { Report }
+import /src/anchors { Anchor, Reading }
+import /src/performers { Performer }
 import /src/simulation { Event, EventKind }
+
+// Where the anchor is among the peaks, and so in each tick's loads.
+fn column(report: Report, anchor: Anchor) -> Int {
+  report.peaks.find_where(peak => peak.anchor == anchor) else panic("every anchor has a peak")
+}
+
+pub fn peak_on(report: Report, anchor: Anchor) -> Reading { report.peaks[column(report, anchor)] }
+
+// The anchor's highest load in this tick.
+pub fn load_on(report: Report, anchor: Anchor, tick: Int) -> F64 {
+  report.loads[tick][column(report, anchor)]
+}
+
+// The anchor's highest load in each tick.
+pub fn loads_on(report: Report, anchor: Anchor) -> List<F64> {
+  at = column(report, anchor)
+  report.loads.map(row => row[at])
+}
+
+// The most force that the rope and the ladder could have put on a performer in this tick.
+pub fn force_on(report: Report, performer: Performer, tick: Int) -> F64 {
+  match performer {
+    :flyer => load_on(report, :flyer_harness, tick)
+    :climber => load_on(report, :climber_harness, tick) + load_on(report, :ladder, tick)
+  }
+}
 
 // Whether a load is within the README's 1% and 5 N of what it should be.
 pub fn is_about(load: F64, expected: F64) -> Bool { load.is_near(expected, 0.01 * expected + 5.0) }

@@ -8,7 +8,7 @@ import /src/performers { Performer }
 import /src/rig { Rig, gravity }
 import /src/samples { any_landing, readme_rig }
 import ./acts { act_on, drop, jump, let_go }
-import ./reports { is_about }
+import ./reports { is_about, peak_on }
 import ./scenes { Drawn }
 
 const takeoff = jump(50, 249, vec3(0.0, 0.0, 2.0))
@@ -28,7 +28,7 @@ test "a flyer of any mass can jump or let go at height 0, on a rope that bears j
 
 test "the catch after such a jump is in the loads" {
   report = rehearse(flyer_act(55.0, 55.0 * gravity, takeoff))
-  expect is_about(report.peaks[0].load, 842.0)
+  expect is_about(peak_on(report, :flyer_harness).load, 842.0)
   expect report.events.first_where(event => event.kind is :flyer_landed)?.tick == 71
 }
 
