@@ -71,6 +71,9 @@ pub type Simulation {
   grip: Grip = :holding,
   // The force that was last on the ladder.
   on_ladder: Vector,
+  // Whether a jump on this tick has changed the rope's pull on the climber, which `on_ladder` won't
+  // show until the first substep.
+  has_jump_changed_pull: Bool = false,
 }
 
 pub spec fn Simulation.has_true_footings(self) -> Bool {
@@ -188,15 +191,17 @@ pub fn Simulation.jump(edit self, velocity: Vector) -> Bool {
   if not @flyer.is_standing() { return false }
   @flyer.velocity = velocity
 
-  // Damping goes by speed, so the rope's pull changes at once.
+  // Damping goes by speed, so the rope's pull changes at once. What that does to the ladder has to
+  // wait, since a later cue on this tick may still change the climber's grip.
+  tension_before = @line.climber_tension()
   @line.follow(@flyer, @climber)
+  @has_jump_changed_pull = @line.climber_tension() != tension_before
   true
 }
 
 // Runs one tick, or as much of it as comes before a hazard, and returns each anchor's highest load.
 // That counts `opening`, the loads from before the tick's cues, which may have taken them away.
-// If the flyer `lets_go`, that comes first. Each substep is velocity Verlet, which neither feeds
-// nor drains a swing, and is exact in free fall.
+// If the flyer `lets_go`, that comes first.
 pub fn Simulation.run_tick(
   edit self,
   tick: Int,
@@ -243,17 +248,10 @@ pub fn Simulation.run_tick(
   claim if (old self).has_true_footings() { @has_true_footings() }
   claim extends(events, old events) and @lists_landings_since(old self, tick, events)
 
+  // `loads` is only kept here to save allocating it in each substep.
   var loads = copy opening, highest = copy opening
-  if lets_go {
-    // If a jump has just changed the rope's pull, no substep will see that.
-    if @line.climber_tension() != opening[1] {
-      @on_ladder = performers.present_force(@climber, @rig.climber, @grip, @line.pull_on_climber())
-    }
-
-    raise(edit highest, @loads())
-    @line.release()
-  }
-
+  if lets_go { @release(edit highest) }
+  @has_jump_changed_pull = false
   for substep in 0..substeps {
     invariant substep == 0 or counts_line(highest, @line)
     invariant counts_line(highest, old @line) or (substep == 0 and identical(@line, old @line))
@@ -263,40 +261,75 @@ pub fn Simulation.run_tick(
     invariant if (old self).has_true_footings() { @has_true_footings() }
     invariant extends(events, old events) and @lists_landings_since(old self, tick, events)
 
-    is_landing =
-      @flyer.is_about_to_land(substep_seconds) or @climber.is_about_to_land(substep_seconds)
-    pieces = if is_landing { landing_pieces } else { 1 }
-    seconds = substep_seconds / F64(pieces)
-    for piece in 0..pieces {
-      invariant piece == 0 or counts_line(highest, @line)
-      invariant counts_line(highest, old @line) or (piece == 0 and identical(@line, old @line))
-      invariant every Simulation.accelerate(_, _, acted) returned _ { covers(highest, acted) }
-      invariant every Line.follow(line) returned _ { counts_line(highest, line) }
-      invariant if (old self).has_true_footings() { @has_true_footings() }
-      invariant extends(events, old events) and @lists_landings_since(old self, tick, events)
-
-      (flyer_before, climber_before) = (@flyer, @climber)
-      @accelerate(seconds / 2.0, edit loads, ahead: seconds / 2.0)
-      raise(edit highest, loads)
-      @drift(tick, seconds, edit events)
-      has_hit_stage = @flyer.is_sinking_in() or @climber.is_sinking_in()
-      @accelerate(seconds / 2.0, edit loads)
-      raise(edit highest, loads)
-
-      // Damping goes by speed, so the rope's pull changes as soon as the stage has stopped someone.
-      if has_hit_stage {
-        @line.follow(@flyer, @climber)
-        raise(edit highest, @loads())
-      }
-
-      @flyer_footing.follow(flyer_before, @flyer, seconds)
-      @climber_footing.follow(climber_before, @climber, seconds)
-    }
-
+    @run_substep(tick, substep_seconds, edit loads, edit highest, edit events)
     if @hazard() is not none { break }
   }
 
   highest
+}
+
+// Takes the flyer off the rope. No substep will see the loads that this ends, so they're counted
+// here, in case a jump has only just brought them on.
+fn Simulation.release(edit self, edit highest: [F64]) {
+  require highest.size == 4 + @line.pulleys.size
+
+  if @has_jump_changed_pull {
+    @on_ladder = performers.present_force(@climber, @rig.climber, @grip, @line.pull_on_climber())
+  }
+
+  raise(edit highest, @loads())
+  @line.release()
+}
+
+// Runs one substep, in pieces if someone is about to land.
+inline fn Simulation.run_substep(
+  edit self,
+  tick: Int,
+  seconds: F64,
+  edit loads: [F64],
+  edit highest: [F64],
+  edit events: List<Event>,
+) {
+  require loads.size == 4 + @line.pulleys.size and highest.size == loads.size
+
+  is_landing = @flyer.is_about_to_land(seconds) or @climber.is_about_to_land(seconds)
+  pieces = if is_landing { landing_pieces } else { 1 }
+  for _ in 0..pieces {
+    @advance(tick, seconds / F64(pieces), edit loads, edit highest, edit events)
+  }
+}
+
+// Moves everything on by these seconds, and raises `highest` to each load on the way. This is
+// velocity Verlet, which neither feeds nor drains a swing, and is exact in free fall.
+inline fn Simulation.advance(
+  edit self,
+  tick: Int,
+  seconds: F64,
+  edit loads: [F64],
+  edit highest: [F64],
+  edit events: List<Event>,
+) {
+  require loads.size == 4 + @line.pulleys.size and highest.size == loads.size
+
+  (flyer_before, climber_before) = (@flyer, @climber)
+  @accelerate(seconds / 2.0, edit loads, ahead: seconds / 2.0)
+  raise(edit highest, loads)
+  @drift(tick, seconds, edit events)
+  has_hit_stage = @flyer.is_sinking_in() or @climber.is_sinking_in()
+  @accelerate(seconds / 2.0, edit loads)
+  raise(edit highest, loads)
+  if has_hit_stage { @measure_after_impact(edit highest) }
+
+  @flyer_footing.follow(flyer_before, @flyer, seconds)
+  @climber_footing.follow(climber_before, @climber, seconds)
+}
+
+// Damping goes by speed, so the rope's pull changes as soon as the stage has stopped someone.
+fn Simulation.measure_after_impact(edit self, edit highest: [F64]) {
+  require highest.size == 4 + @line.pulleys.size
+
+  @line.follow(@flyer, @climber)
+  raise(edit highest, @loads())
 }
 
 // A highest load that isn't a number covers any load, since it's reported as an overload.
