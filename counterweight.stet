@@ -11,9 +11,11 @@ import ./src/cues { Cue, Outcome, Sheet }
 import ./src/impacts { HardLanding }
 import ./src/landing { touchdown }
 import ./src/line { Line }
-import ./src/performers { Motion, Performer }
+import ./src/motion { Motion }
+import ./src/performers { Performer }
 import ./src/refusal { Refusal, check, check_not_negative, check_positive, is_positive }
 import ./src/rig { Flyer, Rig, Rope }
+import ./src/security
 import ./src/simulation { Event, Frame, Hazard, Simulation, lists }
 
 pub data Act {
@@ -184,7 +186,7 @@ export fn rehearse(act: Act) -> Report fails Refusal {
   claim if succeeds {
     every frame in result.frames {
       if frame.is_climber_secure {
-        frame.climber.is_standing() or performers.could_grab(frame.climber, act.rig.climber)
+        frame.climber.is_standing() or security.could_grab(frame.climber, act.rig.climber)
       }
     }
   }

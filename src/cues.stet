@@ -1,12 +1,12 @@
 // The timed moves of an act, and what became of each.
 
 import ./landing { Condition, Landing }
-import ./performers { Climb, Grip }
 import ./refusal {
   Refusal, check, check_not_negative, check_positive, is_not_negative, is_positive,
 }
 import ./rig { Vector, check_velocity }
 import ./simulation { Frame, Simulation }
+import ./steering { Climb, Grip }
 
 pub type Move =
   // The climber takes the ladder and climbs up or down. It's done on arrival.

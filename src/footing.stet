@@ -1,6 +1,6 @@
 // Decides which of a performer's contacts with the stage are landings.
 
-import ./performers { Motion }
+import ./motion { Motion }
 
 // A performer has to rise more than this to have left the stage. The rope can lift someone who has
 // just landed by a hair, and coming down from that is part of the same touchdown.

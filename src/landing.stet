@@ -1,6 +1,6 @@
 // Decides whether the flyer may let go of the rope.
 
-import ./performers { Motion }
+import ./motion { Motion }
 import ./refusal { Refusal, check }
 import ./rig { gravity }
 import ./simulation { Frame }

@@ -4,7 +4,7 @@
 // they all are.
 
 import ./friction { Span }
-import ./performers { Motion }
+import ./motion { Motion }
 import ./rig { Pulley, Rig, Rope, Vector }
 
 // The geometry of one span, and its tension once damping is included.

@@ -1,4 +1,6 @@
 import ./samples { at_height, plain_rig }
+import ./security { is_secure }
+import ./steering { Climb }
 
 const step = 0.001
 
@@ -93,14 +95,6 @@ test "a climb keeps to its speed and acceleration, and stops at its height" {
   expect motion.position.z.is_near(to, 1e-9)
 }
 
-test "a climber who has grabbed the ladder too late to stop isn't secure" {
-  // This climber can brake at 2 m/s², so needs 4 m to stop from 4 m/s.
-  climber = Climber { ..plain_rig().climber, strength: 80.0 * (gravity + 2.0) }
-  expect is_secure(at_height(4.1, -4.0), climber, :holding)
-  expect not is_secure(at_height(3.9, -4.0), climber, :holding)
-  expect is_secure(at_height(0.0), climber, :off) and not is_secure(at_height(0.1), climber, :off)
-}
-
 test "a hold from 0.1 m/s stops evenly in 0.05 s, and so needs 2.5 mm" {
   (height, has_room) = each((0.0026, true), (0.0024, false))
   var motion = at_height(height, -0.1)
@@ -114,30 +108,4 @@ test "a climber who is torn from a gentle hold stops again with full strength" {
   var motion = at_height(5.0, 1.0)
   expect run_climber(edit motion, :settling(0.01), 0.0, 2000.0, 100) == 2000.0
   expect motion.velocity.z == 0.0
-}
-
-test "a weak climber's descent is secure just when it would stop short of the stage" {
-  climber = Climber { ..plain_rig().climber, strength: 860.0, acceleration: each(2.0, 30.0) }
-  (speed, rising) = (each(2.0, 9.0), each(-1.0, 0.0, 2.0))
-
-  // See how far a descent of 3 m overshoots, when there's plenty of room.
-  var motion = at_height(103.0, rising), overshoot = 0.0
-  var grip = Grip.climb(Climb { height: 100.0, speed })
-  for _ in 0..15_000 {
-    _ = accelerate_climber(edit motion, climber, grip, Vector.zero(), step)
-    motion.drift(step)
-    grip.follow(edit motion, step)
-    overshoot = max(overshoot, 100.0 - motion.position.z)
-  }
-
-  for height in [0.98 * overshoot, 1.02 * overshoot] {
-    start = at_height(height + 3.0, rising)
-    expect is_secure(start, climber, Grip.climb(Climb { height, speed })) == (height > overshoot)
-  }
-}
-
-test "a speed that a climb could never reach doesn't count against the climber" {
-  climber = Climber { ..plain_rig().climber, acceleration: each(2.0, 1000.0) }
-  climb = Climb { height: each(3.0, 7.0), speed: each(100.0, 1e300) }
-  expect is_secure(at_height(5.0), climber, Grip.climb(climb))
 }

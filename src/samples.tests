@@ -2,7 +2,7 @@
 
 import vectors { vec3 }
 import ./landing { Landing }
-import ./performers { Motion }
+import ./motion { Motion }
 import ./rig { Climber, Flyer, Pulley, Rig, Rope }
 
 // A 60 kg flyer at 2 m and an 80 kg climber at 8 m, each straight below a frictionless pulley at

@@ -2,8 +2,11 @@
 
 import ./footing { Footing, liftoff_height }
 import ./line { Line }
-import ./performers { Grip, Motion, Performer }
+import ./motion { Motion }
+import ./performers { Performer }
 import ./rig { Pulley, Rig, Vector, clearance, is_clear_of, top_speed }
+import ./security
+import ./steering { Grip }
 
 // The state of the act as a tick begins. That tick's moves have been made, apart from letting go,
 // which is decided by looking at this frame.
@@ -137,7 +140,7 @@ pub fn Simulation.new(rig: Rig) -> Simulation {
 
 pub fn Simulation.frame(self) -> Frame {
   claim result.has_honest_rope() and result.is_attached == @line.is_attached
-  claim result.is_climber_secure == performers.is_secure(result.climber, @rig.climber, @grip)
+  claim result.is_climber_secure == security.is_secure(result.climber, @rig.climber, @grip)
 
   Frame {
     flyer: @flyer,
@@ -146,7 +149,7 @@ pub fn Simulation.frame(self) -> Frame {
     climber_tension: @line.climber_tension(),
     slack: @line.slack(),
     is_attached: @line.is_attached,
-    is_climber_secure: performers.is_secure(@climber, @rig.climber, @grip),
+    is_climber_secure: security.is_secure(@climber, @rig.climber, @grip),
   }
 }
 

@@ -4,10 +4,10 @@ import vectors { vec3 }
 import /counterweight { Act, fitted_rope_length, rehearse }
 import /src/cues { Cue, Link, Move }
 import /src/landing { Landing }
-import /src/performers { Climb }
 import /src/rig { Rig, Vector }
 import /src/samples { readme_rig, reckless_landing }
 import /src/simulation
+import /src/steering { Climb }
 
 pub fn climb(tick: Int, arrive_by: Int, height: F64, speed: F64) -> Cue {
   Cue { tick, deadline: arrive_by, move: :climb(Climb { height, speed }) }

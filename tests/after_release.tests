@@ -4,7 +4,7 @@ import vectors { vec3 }
 import /counterweight { Act, rehearse }
 import /src/cues { Cue }
 import /src/landing { Landing }
-import /src/performers { Motion }
+import /src/motion { Motion }
 import /src/rig { Vector, gravity }
 import /src/samples { any_landing, readme_rig, reckless_landing }
 import ./acts { act_on, climb, drop, hold, is_climbing_to_stage, jump, let_go }

@@ -4,8 +4,8 @@ import random { Rng }
 import vectors { vec3 }
 import /counterweight { Act, rehearse }
 import /src/cues { Cue, Link, LinkKind, Move, Outcome }
-import /src/performers { Climb }
 import /src/samples { any_landing, readme_rig }
+import /src/steering { Climb }
 import ./scenes { Drawn }
 
 // Returns the tick of the cue's call, if it ever gets one.

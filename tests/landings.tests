@@ -2,10 +2,11 @@
 
 import vectors { vec3 }
 import /counterweight { Act, Report, fitted_rope_length, rehearse }
-import /src/performers { Climb, Motion }
+import /src/motion { Motion }
 import /src/rig { Rig, Vector, gravity }
 import /src/samples { readme_rig }
 import /src/simulation { Event, EventKind, Frame }
+import /src/steering { Climb }
 import ./acts {
   act_on, as_performed, climb, climber_move, drop, is_climbing_to_stage, jump, lowering, path,
   substeps_in_a_tick, with_ticks_split,

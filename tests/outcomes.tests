@@ -2,9 +2,9 @@
 
 import /counterweight { Act, rehearse }
 import /src/cues { Cue, Outcome }
-import /src/performers { Climb }
 import /src/rig { gravity }
 import /src/simulation { Frame }
+import /src/steering { Climb }
 import ./acts { climber_move }
 import ./reports { load_on }
 import ./scenes { Drawn }

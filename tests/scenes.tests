@@ -5,9 +5,9 @@ import vectors { vec3 }
 import /counterweight { Act }
 import /src/cues { Cue, Move }
 import /src/landing { Landing }
-import /src/performers { Climb }
 import /src/rig { Pulley, gravity }
 import /src/samples { any_landing, plain_rig, reckless_landing }
+import /src/steering { Climb }
 import ./acts { climb, drop, jump, let_go, path }
 
 pub type Metres = Int where -6 <= it <= 6
