@@ -409,12 +409,7 @@ fn Sheet.direct_climber(edit self, index: Size, grip: Grip, tick: Int, edit stag
 
   @climber_cue = index
   stage.set_grip(grip)
-  @entries[index].outcome = if grip is :climbing(_, _) {
-    :missed(:not_arrived)
-  } else {
-    :done(tick)
-  }
-
+  @entries[index].outcome = if grip is :climbing(_) { :missed(:not_arrived) } else { :done(tick) }
   @check_arrival(tick, stage)
 }
 

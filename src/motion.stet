@@ -1,9 +1,18 @@
-// A performer's position and velocity, and how those stand with the stage.
+// A performer's position and velocity, and the steps by which those change.
 
 import ./rig { Vector }
 
 // Where a performer's harness is, and how it's moving.
 pub data Motion { position: Vector, velocity: Vector }
+
+// A time over which forces change velocities, while positions stay as they are. Each substep is a
+// kick for half of its time, a drift for all of it, and then a kick for the other half.
+pub data Kick {
+  seconds: F64,
+  // How many seconds the positions are behind by as the kick ends. Only one that comes before the
+  // drift has a lag.
+  position_lag: F64 = 0.0,
+}
 
 pub fn Motion.is_standing(self) -> Bool { @position.z <= 0.0 and @velocity.z <= 0.0 }
 

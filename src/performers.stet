@@ -1,7 +1,7 @@
 // How the flyer and the climber move under gravity, the rope, the stage and the ladder.
 
 import vectors { vec3 }
-import ./motion { Motion }
+import ./motion { Kick, Motion }
 import ./rig { Climber, Flyer, Vector, gravity }
 import ./steering { Grip }
 
@@ -34,35 +34,33 @@ pub fn accelerate_flyer(edit motion: Motion, flyer: Flyer, pull: Vector, seconds
   }
 }
 
-// Changes the climber's velocity by the forces that act over these seconds, and returns the force
-// on the ladder. The ladder takes any sideways pull, even from a climber who is dropping along it.
-// The seconds end `ahead` of the moment that the climber's position is for. This runs twice in each
-// substep, where a call would cost about 4%.
+// Changes the climber's velocity by the forces that act in this kick, and returns the force on the
+// ladder. The ladder takes any sideways pull, even from a climber who is dropping along it. This
+// runs twice in each substep, where a call would cost about 4%.
 pub inline fn accelerate_climber(
   edit motion: Motion,
   climber: Climber,
   grip: Grip,
   pull: Vector,
-  seconds: F64,
-  ahead: F64 = 0.0,
+  kick: Kick,
 ) -> Vector {
   is_on_stage = motion.position.z <= 0.0
   is_being_stopped = motion.is_sinking_in()
   if motion.is_standing() { motion.velocity.z = 0.0 }
-  unaided = motion.velocity.z + rise(motion, pull.z, climber.mass) * seconds
+  unaided = motion.velocity.z + rise(motion, pull.z, climber.mass) * kick.seconds
 
   before = motion.velocity.z
   var effort = 0.0
-  if grip.wanted_velocity(motion, climber, seconds, ahead) is some(wanted) {
+  if grip.wanted_velocity(motion, climber, kick) is some(wanted) {
     stage_bears_it = is_on_stage and wanted <= 0.0 and unaided <= 0.0
-    needed = if stage_bears_it { 0.0 } else { (wanted - unaided) * climber.mass / seconds }
+    needed = if stage_bears_it { 0.0 } else { (wanted - unaided) * climber.mass / kick.seconds }
     effort = needed.clamp(-climber.strength, climber.strength)
 
     // Taking the wanted velocity as it is keeps rounding from making a still climber creep.
     motion.velocity.z = if effort == needed {
       wanted
     } else {
-      unaided + effort / climber.mass * seconds
+      unaided + effort / climber.mass * kick.seconds
     }
 
     // A grab takes full strength, even if it's over in less than these seconds.
@@ -75,10 +73,17 @@ pub inline fn accelerate_climber(
   vec3(pull.x, pull.y, -effort)
 }
 
+// Moves the climber on at the present velocity, and onto the stage at the end of a climb down to
+// it.
+pub fn drift_climber(edit motion: Motion, grip: Grip, seconds: F64) {
+  motion.drift(seconds)
+  if grip.is_stepping_onto_stage(motion) { motion.position.z = 0.0 }
+}
+
 // Returns the force that this pull puts on the ladder, with no time for it to move the climber.
 pub fn present_force(motion: Motion, climber: Climber, grip: Grip, pull: Vector) -> Vector {
   var trial = motion
-  accelerate_climber(edit trial, climber, grip, pull, 1e-6)
+  accelerate_climber(edit trial, climber, grip, pull, Kick { seconds: 1e-6 })
 }
 
 // Returns the force on the ladder as an act begins, with the climber holding still.

@@ -3,16 +3,17 @@ import ./security { is_secure }
 import ./steering { Climb }
 
 const step = 0.001
+const kick = Kick { seconds: step }
 
 // Runs an 80 kg climber for some milliseconds, and returns the largest load on the ladder.
 fn run_climber(edit motion: Motion, take grip: Grip, lift: F64, strength: F64, ms: Int) -> F64 {
   climber = Climber { ..plain_rig().climber, strength }
   var peak = 0.0
   for _ in 0..ms {
-    load = accelerate_climber(edit motion, climber, grip, vec3(0.0, 0.0, lift), step)
+    load = accelerate_climber(edit motion, climber, grip, vec3(0.0, 0.0, lift), kick)
     peak = max(peak, load.length())
-    motion.drift(step)
-    grip.follow(edit motion, step)
+    drift_climber(edit motion, grip, step)
+    grip.count_down_onset(motion, step)
   }
 
   peak
@@ -63,7 +64,7 @@ test "the force that an act starts with is that of a climber who holds still" {
   }
 
   pull = vec3(30.0, 40.0, each(-200.0, 300.0, 1000.0))
-  held = accelerate_climber(edit motion, climber, :holding, pull, step)
+  held = accelerate_climber(edit motion, climber, :holding, pull, kick)
   expect (starting_force(climber, pull) - held).length() < 1e-6
 }
 
@@ -75,7 +76,8 @@ test "a pull that beats the climber's strength drags the climber up" {
 
 test "a climber who is off the ladder falls, and it still takes the sideways pull" {
   var motion = at_height(5.0)
-  load = accelerate_climber(edit motion, plain_rig().climber, :off, vec3(30.0, 40.0, 0.0), 0.5)
+  pull = vec3(30.0, 40.0, 0.0)
+  load = accelerate_climber(edit motion, plain_rig().climber, :off, pull, Kick { seconds: 0.5 })
   expect load.length() == 50.0 and motion.velocity == vec3(0.0, 0.0, -gravity / 2.0)
 }
 
@@ -106,6 +108,6 @@ test "a hold from 0.1 m/s stops evenly in 0.05 s, and so needs 2.5 mm" {
 
 test "a climber who is torn from a gentle hold stops again with full strength" {
   var motion = at_height(5.0, 1.0)
-  expect run_climber(edit motion, :settling(0.01), 0.0, 2000.0, 100) == 2000.0
+  expect run_climber(edit motion, :holding_gently(0.01), 0.0, 2000.0, 100) == 2000.0
   expect motion.velocity.z == 0.0
 }

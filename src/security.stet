@@ -2,7 +2,7 @@
 
 import ./motion { Motion }
 import ./rig { Climber, gravity }
-import ./steering { Climb, Grip, settling_time, slowing_distance, stoppable_speed }
+import ./steering { Climb, Grip, gentle_hold_time, slowing_distance, stoppable_speed }
 
 // Whether the climber is standing, or would stop above the stage with this grip and no rope. A
 // climb that eases to rest on the stage counts as stopping.
@@ -12,7 +12,7 @@ pub fn is_secure(motion: Motion, climber: Climber, grip: Grip) -> Bool {
     motion.is_standing() or (grip is not :off and could_grab(motion, climber))
   }
 
-  claim if result and not motion.is_standing() and grip is :climbing(_, _) {
+  claim if result and not motion.is_standing() and grip is :climbing(_) {
     stops_at(motion, climber.acceleration)
   }
 
@@ -27,14 +27,14 @@ pub fn is_secure(motion: Motion, climber: Climber, grip: Grip) -> Bool {
   match grip {
     :off => false
     :holding => can_stop(descent, full_braking(climber), motion.position.z)
-    :settling(speed) => {
+    :holding_gently(speed) => {
       can_stop(descent, full_braking(climber), motion.position.z)
-        and can_stop(max(descent, -speed), speed / settling_time, motion.position.z)
+        and can_stop(max(descent, -speed), speed / gentle_hold_time, motion.position.z)
     }
-    :climbing(climb, _) => {
+    :climbing(climbing) => {
       can_stop(descent, full_braking(climber), motion.position.z)
         and can_stop(descent, climber.acceleration, motion.position.z)
-        and can_end_unaided(climb, motion, climber)
+        and can_end_unaided(climbing.climb, motion, climber)
     }
   }
 }

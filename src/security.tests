@@ -1,8 +1,10 @@
-import ./performers { accelerate_climber }
+import ./motion { Kick }
+import ./performers { accelerate_climber, drift_climber }
 import ./rig { Vector }
 import ./samples { at_height, plain_rig }
 
 const step = 0.001
+const kick = Kick { seconds: step }
 
 test "a climber who has grabbed the ladder too late to stop isn't secure" {
   // This climber can brake at 2 m/s², so needs 4 m to stop from 4 m/s.
@@ -20,9 +22,9 @@ test "a weak climber's descent is secure just when it would stop short of the st
   var motion = at_height(103.0, rising), overshoot = 0.0
   var grip = Grip.climb(Climb { height: 100.0, speed })
   for _ in 0..15_000 {
-    _ = accelerate_climber(edit motion, climber, grip, Vector.zero(), step)
-    motion.drift(step)
-    grip.follow(edit motion, step)
+    _ = accelerate_climber(edit motion, climber, grip, Vector.zero(), kick)
+    drift_climber(edit motion, grip, step)
+    grip.count_down_onset(motion, step)
     overshoot = max(overshoot, 100.0 - motion.position.z)
   }
 

@@ -2,7 +2,7 @@
 
 import ./footing { Footing, liftoff_height }
 import ./line { Line }
-import ./motion { Motion }
+import ./motion { Kick, Motion }
 import ./performers { Performer }
 import ./rig { Pulley, Rig, Vector, clearance, is_clear_of, top_speed }
 import ./security
@@ -315,11 +315,12 @@ inline fn Simulation.advance(
   require loads.size == 4 + @line.pulleys.size and highest.size == loads.size
 
   (flyer_before, climber_before) = (@flyer, @climber)
-  @accelerate(seconds / 2.0, edit loads, ahead: seconds / 2.0)
+  half = seconds / 2.0
+  @accelerate(Kick { seconds: half, position_lag: half }, edit loads)
   raise(edit highest, loads)
   @drift(tick, seconds, edit events)
   has_hit_stage = @flyer.is_sinking_in() or @climber.is_sinking_in()
-  @accelerate(seconds / 2.0, edit loads)
+  @accelerate(Kick { seconds: half }, edit loads)
   raise(edit highest, loads)
   if has_hit_stage { @measure_after_impact(edit highest) }
 
@@ -364,10 +365,9 @@ fn raise(edit highest: [F64], loads: [F64]) {
   for index, load in loads { highest[index] = max(highest[index], load) }
 }
 
-// Applies the forces for these seconds, and writes what they put on each anchor to `loads`, in the
-// order of `anchors.ratings`. No force acts anywhere else, so none goes unmeasured. The seconds end
-// `ahead` of the moment that the positions are for.
-fn Simulation.accelerate(edit self, seconds: F64, edit loads: [F64], ahead: F64 = 0.0) {
+// Applies the forces for one kick, and writes what they put on each anchor to `loads`, in the order
+// of `anchors.ratings`. No force acts anywhere else, so none goes unmeasured.
+fn Simulation.accelerate(edit self, kick: Kick, edit loads: [F64]) {
   require loads.size == 4 + @line.pulleys.size
 
   claim identical(@line, old @line)
@@ -376,10 +376,9 @@ fn Simulation.accelerate(edit self, seconds: F64, edit loads: [F64], ahead: F64 
   claim last performers.accelerate_climber returned force and identical(@on_ladder, force)
   claim @carries(loads)
 
-  performers.accelerate_flyer(edit @flyer, @rig.flyer, @line.pull_on_flyer(), seconds)
+  performers.accelerate_flyer(edit @flyer, @rig.flyer, @line.pull_on_flyer(), kick.seconds)
   pull = @line.pull_on_climber()
-  @on_ladder =
-    performers.accelerate_climber(edit @climber, @rig.climber, @grip, pull, seconds, ahead)
+  @on_ladder = performers.accelerate_climber(edit @climber, @rig.climber, @grip, pull, kick)
   @measure(edit loads)
 }
 
@@ -393,8 +392,8 @@ fn Simulation.drift(edit self, tick: Int, seconds: F64, edit events: List<Event>
     events.push(Event { tick, kind: :flyer_landed, speed: @flyer.velocity.length() })
   }
 
-  @climber.drift(seconds)
-  @grip.follow(edit @climber, seconds)
+  performers.drift_climber(edit @climber, @grip, seconds)
+  @grip.count_down_onset(@climber, seconds)
   if @climber_footing.land(@climber.position.z) {
     events.push(Event { tick, kind: :climber_landed, speed: @climber.velocity.length() })
   }
