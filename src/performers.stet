@@ -35,8 +35,7 @@ pub fn accelerate_flyer(edit motion: Motion, flyer: Flyer, pull: Vector, seconds
 }
 
 // Changes the climber's velocity by the forces that act in this kick, and returns the force on the
-// ladder. The ladder takes any sideways pull, even from a climber who is dropping along it. This
-// runs twice in each substep, where a call would cost about 4%.
+// ladder. This runs twice in each substep, where a call would cost about 4%.
 pub inline fn accelerate_climber(
   edit motion: Motion,
   climber: Climber,
@@ -44,51 +43,87 @@ pub inline fn accelerate_climber(
   pull: Vector,
   kick: Kick,
 ) -> Vector {
-  is_on_stage = motion.position.z <= 0.0
-  is_being_stopped = motion.is_sinking_in()
-  if motion.is_standing() { motion.velocity.z = 0.0 }
-  unaided = motion.velocity.z + rise(motion, pull.z, climber.mass) * kick.seconds
+  has_hit_stage = motion.is_sinking_in()
+  effort = climber_effort(motion, climber, grip, pull.z, kick)
+  motion.velocity.z = effort.velocity
 
-  before = motion.velocity.z
-  var effort = 0.0
-  if grip.wanted_velocity(motion, climber, kick) is some(wanted) {
-    stage_bears_it = is_on_stage and wanted <= 0.0 and unaided <= 0.0
-    needed = if stage_bears_it { 0.0 } else { (wanted - unaided) * climber.mass / kick.seconds }
-    effort = needed.clamp(-climber.strength, climber.strength)
-
-    // Taking the wanted velocity as it is keeps rounding from making a still climber creep.
-    motion.velocity.z = if effort == needed {
-      wanted
-    } else {
-      unaided + effort / climber.mass * kick.seconds
-    }
-
-    // A grab takes full strength, even if it's over in less than these seconds.
-    if grip is :holding and before != 0.0 { effort = climber.strength.copysign(-before) }
-  } else {
-    motion.velocity.z = unaided
-  }
-
-  if is_being_stopped or motion.is_standing() { motion.velocity.z = 0.0 }
-  vec3(pull.x, pull.y, -effort)
+  // The stage bears a climber who is on it, and a landing has no bounce.
+  if has_hit_stage or motion.is_standing() { motion.velocity.z = 0.0 }
+  ladder_force(pull, effort.force)
 }
 
-// Moves the climber on at the present velocity, and onto the stage at the end of a climb down to
-// it.
+// Moves the climber on at the present velocity, and onto the stage at the end of a climb down.
 pub fn drift_climber(edit motion: Motion, grip: Grip, seconds: F64) {
   motion.drift(seconds)
   if grip.is_stepping_onto_stage(motion) { motion.position.z = 0.0 }
 }
 
-// Returns the force that this pull puts on the ladder, with no time for it to move the climber.
-pub fn present_force(motion: Motion, climber: Climber, grip: Grip, pull: Vector) -> Vector {
-  var trial = motion
-  accelerate_climber(edit trial, climber, grip, pull, Kick { seconds: 1e-6 })
+// What the climber does with the ladder in one kick. Both numbers are positive upward.
+data Effort {
+  // The force that the climber gets from the ladder.
+  force: F64,
+  // The velocity that the climber ends up with, unless the stage is in the way.
+  velocity: F64,
 }
 
-// Returns the force on the ladder as an act begins, with the climber holding still.
-pub fn starting_force(climber: Climber, pull: Vector) -> Vector {
+// `lift` is the rope's upward pull.
+inline fn climber_effort(
+  start: Motion,
+  climber: Climber,
+  grip: Grip,
+  lift: F64,
+  kick: Kick,
+) -> Effort {
+  // The stage ends a descent, so the grip doesn't have to.
+  var motion = start
+  if motion.is_standing() { motion.velocity.z = 0.0 }
+
+  unaided = motion.velocity.z + rise(motion, lift, climber.mass) * kick.seconds
+  wanted = grip.wanted_velocity(motion, climber, kick)
+    else return Effort { force: 0.0, velocity: unaided }
+
+  does_stage_bear_it = motion.position.z <= 0.0 and wanted <= 0.0 and unaided <= 0.0
+  effort = if does_stage_bear_it {
+    Effort { force: 0.0, velocity: wanted }
+  } else {
+    strive(climber, unaided, wanted, kick.seconds)
+  }
+
+  // A grab takes full strength, even if it's over before the kick is.
+  if not grip.is_grabbing(motion) { return effort }
+  Effort { ..effort, force: climber.strength.copysign(-motion.velocity.z) }
+}
+
+// Returns the effort that turns the unaided velocity into the wanted one in these seconds, or that
+// comes as near as strength allows.
+fn strive(climber: Climber, unaided: F64, wanted: F64, seconds: F64) -> Effort {
+  needed = (wanted - unaided) * climber.mass / seconds
+  force = needed.clamp(-climber.strength, climber.strength)
+
+  // Taking the wanted velocity as it is keeps rounding from making a still climber creep.
+  velocity = if force == needed { wanted } else { unaided + force / climber.mass * seconds }
+  Effort { force, velocity }
+}
+
+// The ladder takes any sideways pull, even from a climber who is dropping along it.
+fn ladder_force(pull: Vector, upward_on_climber: F64) -> Vector {
+  vec3(pull.x, pull.y, -upward_on_climber)
+}
+
+// A grip asks for a velocity, so it only has a force over some time. This stands in for no time at
+// all. It's a thousandth of the longest substep, and still far too long for rounding to swamp.
+const instant = Kick { seconds: 1e-6 }
+
+// Returns the force on the ladder at this instant, whatever the climber is doing.
+pub fn ladder_force_now(motion: Motion, climber: Climber, grip: Grip, pull: Vector) -> Vector {
+  ladder_force(pull, climber_effort(motion, climber, grip, pull.z, instant).force)
+}
+
+// Returns the force on the ladder as an act begins, with the climber holding still. That's plain
+// statics. `ladder_force_now` would give it too, but with the rounding from a trip through
+// velocities, and even that can decide which tick has a peak, or whether a load is over its limit.
+pub fn ladder_force_at_rest(climber: Climber, pull: Vector) -> Vector {
   unborne = climber.mass * gravity - pull.z
   needed = if climber.position.z <= 0.0 { min(unborne, 0.0) } else { unborne }
-  vec3(pull.x, pull.y, -needed.clamp(-climber.strength, climber.strength))
+  ladder_force(pull, needed.clamp(-climber.strength, climber.strength))
 }

@@ -64,8 +64,10 @@ test "the force that an act starts with is that of a climber who holds still" {
   }
 
   pull = vec3(30.0, 40.0, each(-200.0, 300.0, 1000.0))
+  now = ladder_force_now(motion, climber, :holding, pull)
   held = accelerate_climber(edit motion, climber, :holding, pull, kick)
-  expect (starting_force(climber, pull) - held).length() < 1e-6
+  expect (ladder_force_at_rest(climber, pull) - held).length() < 1e-6
+  expect (now - held).length() < 1e-6
 }
 
 test "a pull that beats the climber's strength drags the climber up" {

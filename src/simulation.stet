@@ -129,7 +129,7 @@ pub fn Simulation.new(rig: Rig) -> Simulation {
   line = Line(rig)
   Simulation {
     rig,
-    on_ladder: performers.starting_force(rig.climber, line.pull_on_climber()),
+    on_ladder: performers.ladder_force_at_rest(rig.climber, line.pull_on_climber()),
     line,
     flyer: Motion { position: rig.flyer.position, velocity: rig.flyer.velocity },
     climber: Motion { position: rig.climber.position, velocity: Vector.zero() },
@@ -277,7 +277,8 @@ fn Simulation.release(edit self, edit highest: [F64]) {
   require highest.size == 4 + @line.pulleys.size
 
   if @has_jump_changed_pull {
-    @on_ladder = performers.present_force(@climber, @rig.climber, @grip, @line.pull_on_climber())
+    pull = @line.pull_on_climber()
+    @on_ladder = performers.ladder_force_now(@climber, @rig.climber, @grip, pull)
   }
 
   raise(edit highest, @loads())

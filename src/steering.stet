@@ -114,6 +114,11 @@ pub fn Grip.count_down_onset(edit self, motion: Motion, seconds: F64) {
   self = :climbing(Climbing { ..climbing, onset_left })
 }
 
+// Whether the climber is holding on with full strength, and has yet to stop.
+pub fn Grip.is_grabbing(self, motion: Motion) -> Bool {
+  self is :holding and motion.velocity.z != 0.0
+}
+
 // Whether the climber has all but finished a climb down to the stage.
 pub fn Grip.is_stepping_onto_stage(self, motion: Motion) -> Bool {
   self is :climbing(climbing)
