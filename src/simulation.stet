@@ -298,8 +298,9 @@ inline fn Simulation.run_substep(
 
   is_landing = @flyer.is_about_to_land(seconds) or @climber.is_about_to_land(seconds)
   pieces = if is_landing { landing_pieces } else { 1 }
+  piece_seconds = seconds / F64(pieces)
   for _ in 0..pieces {
-    @advance(tick, seconds / F64(pieces), edit loads, edit highest, edit events)
+    @advance(tick, piece_seconds, edit loads, edit highest, edit events)
   }
 }
 
@@ -368,7 +369,7 @@ fn raise(edit highest: [F64], loads: [F64]) {
 
 // Applies the forces for one kick, and writes what they put on each anchor to `loads`, in the order
 // of `anchors.ratings`. No force acts anywhere else, so none goes unmeasured.
-fn Simulation.accelerate(edit self, kick: Kick, edit loads: [F64]) {
+inline fn Simulation.accelerate(edit self, kick: Kick, edit loads: [F64]) {
   require loads.size == 4 + @line.pulleys.size
 
   claim identical(@line, old @line)
