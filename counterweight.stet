@@ -292,7 +292,7 @@ export fn rehearse(act: Act) -> Report fails Refusal {
     sheet.make_moves(tick, edit stage)
     frame = stage.frame()
     frames.push(frame)
-    lets_go = sheet.decide_release(tick, frame, act.rig.flyer.landing_limit)
+    lets_go = sheet.decide_release(tick, frame, act.rig.flyer)
     sheet.dismiss_unneeded(tick)
     loads.push(stage.run_tick(tick, opening, lets_go, substeps, substep_seconds, edit events))
 
@@ -364,7 +364,7 @@ spec fn is_justified(flyer: Flyer, cue: Cue, outcome: Outcome, frames: [Frame]) 
   :done(tick) = outcome else return true
   cue.tick <= tick <= cue.deadline
     and 0 <= tick < frames.size
-    and (if cue.move is :let_go(landing) { landing.holds_in(frames[tick], flyer.landing_limit) })
+    and (if cue.move is :let_go(landing) { landing.holds_in(frames[tick], flyer) })
 }
 
 // A cue with no lead counts as called from the act's start.
@@ -395,7 +395,7 @@ spec fn allows_release(flyer: Flyer, cue: Cue, start: Int?, tick: Int, frame: Fr
   cue.move is :let_go(landing)
     and start is some(started)
     and started <= tick <= cue.deadline
-    and landing.holds_in(frame, flyer.landing_limit)
+    and landing.holds_in(frame, flyer)
 }
 
 spec fn is_off_stage(performer: Motion, tick: Int) -> Bool {

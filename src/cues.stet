@@ -4,7 +4,7 @@ import ./landing { Condition, Landing }
 import ./refusal {
   Refusal, check, check_not_negative, check_positive, is_not_negative, is_positive,
 }
-import ./rig { Vector, check_velocity }
+import ./rig { Flyer, Vector, check_velocity }
 import ./simulation { Frame, Simulation }
 import ./steering { Climb, Grip }
 
@@ -154,7 +154,7 @@ pub type Sheet {
 // Whether the second list has the same cues as the first, with only the changes that this tick can
 // bring. A cue can start or be done on it if it's open. Only a missed outcome can change, and not
 // once its deadline has passed.
-pub spec fn follows(before: [Entry], after: [Entry], tick: Int) -> Bool {
+pub spec fn changes_fit_tick(before: [Entry], after: [Entry], tick: Int) -> Bool {
   after.size == before.size and every index, entry in after {
     was = before[index]
     identical(entry.cue, was.cue)
@@ -238,11 +238,11 @@ pub spec fn Sheet.has_dismissed(self, entry: Entry) -> Bool {
 }
 
 // Whether this is a cue to let go that's due, in a frame where the flyer may.
-pub spec fn Entry.can_let_go(self, tick: Int, frame: Frame, limit: F64?) -> Bool {
+pub spec fn Entry.can_let_go(self, tick: Int, frame: Frame, flyer: Flyer) -> Bool {
   @cue.move is :let_go(landing)
     and @is_due(tick)
     and frame.is_attached
-    and landing.holds_in(frame, limit)
+    and landing.holds_in(frame, flyer)
 }
 
 pub spec fn Entry.has_let_go(self) -> Bool { @cue.move is :let_go(_) and @outcome is :done(_) }
@@ -275,7 +275,7 @@ pub fn Sheet.make_moves(edit self, tick: Int, edit stage: Simulation) {
   proved require tick >= 0 and @has_run(tick)
 
   claim @has_run(tick + 1)
-  claim follows(old @entries, @entries, tick)
+  claim changes_fit_tick(old @entries, @entries, tick)
   claim every index, entry in @entries { entry.has_let_go() == (old @entries)[index].has_let_go() }
 
   // Only a jump changes the rope, and then only its tension.
@@ -287,7 +287,7 @@ pub fn Sheet.make_moves(edit self, tick: Int, edit stage: Simulation) {
   @check_arrival(tick, stage)
 
   for index in 0..@entries.size {
-    invariant follows(old @entries, @entries, tick)
+    invariant changes_fit_tick(old @entries, @entries, tick)
     invariant every entry in @entries {
       if entry.has_let_go() { entry.outcome != :done(tick) }
     }
@@ -327,16 +327,15 @@ pub fn Sheet.make_moves(edit self, tick: Int, edit stage: Simulation) {
 
 // Returns true if the flyer is to let go now, and marks the cue that says so as done. This comes
 // after the tick's other moves, so that a drop on the same tick can't slip past the conditions.
-// `limit` is the flyer's landing limit.
-pub fn Sheet.decide_release(edit self, tick: Int, frame: Frame, limit: F64?) -> Bool {
+pub fn Sheet.decide_release(edit self, tick: Int, frame: Frame, flyer: Flyer) -> Bool {
   proved require @has_run(tick + 1)
 
   claim @has_run(tick + 1)
-  claim follows(old @entries, @entries, tick)
-  claim result == any entry in old @entries { entry.can_let_go(tick, frame, limit) }
+  claim changes_fit_tick(old @entries, @entries, tick)
+  claim result == any entry in old @entries { entry.can_let_go(tick, frame, flyer) }
   claim every index, entry in @entries {
     if entry.outcome is :done(_) and (old @entries)[index].outcome is :missed(_) {
-      result and (old @entries)[index].can_let_go(tick, frame, limit)
+      result and (old @entries)[index].can_let_go(tick, frame, flyer)
     }
   }
 
@@ -350,7 +349,7 @@ pub fn Sheet.decide_release(edit self, tick: Int, frame: Frame, limit: F64?) -> 
     :let_go(landing) = entry.cue.move else continue
     if lets_go or not frame.is_attached {
       entry.outcome = :missed(:already_let_go)
-    } else if landing.first_unmet(frame, limit) is some(condition) {
+    } else if landing.first_unmet(frame, flyer) is some(condition) {
       entry.outcome = :missed(:unmet(condition))
     } else {
       entry.outcome = :done(tick)
@@ -367,7 +366,7 @@ pub fn Sheet.dismiss_unneeded(edit self, tick: Int) {
   proved require @has_run(tick + 1)
 
   claim @has_run(tick + 1)
-  claim follows(old @entries, @entries, tick)
+  claim changes_fit_tick(old @entries, @entries, tick)
   claim every index, entry in @entries {
     entry.outcome == (old @entries)[index].outcome or entry.outcome is :not_needed
   }

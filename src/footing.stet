@@ -4,7 +4,7 @@ import ./motion { Motion }
 
 // A performer has to rise more than this to have left the stage. The rope can lift someone who has
 // just landed by a hair, and coming down from that is part of the same touchdown.
-pub const liftoff_height = 0.001
+const liftoff_height = 0.001
 
 pub type Footing {
   // Whether the performer's next contact with the stage is a landing.
@@ -20,7 +20,7 @@ pub spec fn Footing.fits(self, height: F64) -> Bool {
 pub fn Footing.new(height: F64) -> Footing { Footing { is_aloft: height > 0.0 } }
 
 // Notes whether the performer left the stage in a substep that lasted these seconds.
-pub fn Footing.follow(edit self, start: Motion, end: Motion, seconds: F64) {
+pub fn Footing.note_liftoff(edit self, start: Motion, end: Motion, seconds: F64) {
   if end.position.z > liftoff_height { @is_aloft = true }
   if turning_height(start, end, seconds) is some(top) and top > liftoff_height { @is_aloft = true }
 }

@@ -5,7 +5,7 @@ fn landing_indexes(heights: [F64]) -> List<Int> {
   var footing = Footing(heights[0]), found = List<Int>()
   for index in 1..heights.size {
     if footing.land(heights[index]) { found.push(index) }
-    footing.follow(at_height(heights[index - 1]), at_height(heights[index]), 0.001)
+    footing.note_liftoff(at_height(heights[index - 1]), at_height(heights[index]), 0.001)
   }
 
   found
@@ -30,6 +30,6 @@ test "a turn in the middle of a substep counts, and a dead stop adds no height" 
   (height, end_velocity, is_aloft) =
     each((0.000_976, -0.1, true), (0.000_974, -0.1, false), (0.000_999, 0.0, false))
   var footing = Footing(0.0)
-  footing.follow(at_height(height, 0.1), at_height(height, end_velocity), 0.001)
+  footing.note_liftoff(at_height(height, 0.1), at_height(height, end_velocity), 0.001)
   expect footing.is_aloft == is_aloft
 }

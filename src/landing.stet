@@ -2,7 +2,7 @@
 
 import ./motion { Motion }
 import ./refusal { Refusal, check }
-import ./rig { gravity }
+import ./rig { Flyer, gravity }
 import ./simulation { Frame }
 
 // What must hold for the flyer to let go. A limit may be infinite, to leave that condition out.
@@ -75,25 +75,24 @@ fn Landing.distance_to(self, touchdown: Touchdown) -> F64 {
   (east * east + north * north).sqrt()
 }
 
-// `limit` is the flyer's landing limit.
-pub spec fn Landing.holds_in(self, frame: Frame, limit: F64?) -> Bool {
+pub spec fn Landing.holds_in(self, frame: Frame, flyer: Flyer) -> Bool {
   frame.flyer.position.z <= @max_height
     and touchdown(frame).speed <= @max_speed
-    and (if limit is some(fastest) { touchdown(frame).speed <= fastest })
+    and (if flyer.landing_limit is some(fastest) { touchdown(frame).speed <= fastest })
     and @distance_to(touchdown(frame)) <= @radius
     and frame.flyer_tension <= @max_tension
     and (frame.is_climber_secure or @allows_falling_climber)
 }
 
 // Returns the first condition that doesn't hold. A number that isn't one meets no condition.
-// `limit` is the flyer's landing limit, which never excuses a speed that the cue itself rules out.
-pub fn Landing.first_unmet(self, frame: Frame, limit: F64?) -> Condition? {
-  claim (result is none) == @holds_in(frame, limit)
+// The flyer's landing limit never excuses a speed that the cue itself rules out.
+pub fn Landing.first_unmet(self, frame: Frame, flyer: Flyer) -> Condition? {
+  claim (result is none) == @holds_in(frame, flyer)
 
   expected = touchdown(frame)
   if not (frame.flyer.position.z <= @max_height) { return :height }
   if not (expected.speed <= @max_speed) { return :speed }
-  if limit is some(fastest) and not (expected.speed <= fastest) { return :speed }
+  if flyer.landing_limit is some(fastest) and not (expected.speed <= fastest) { return :speed }
   if not (@distance_to(expected) <= @radius) { return :spot }
   if not (frame.flyer_tension <= @max_tension) { return :tension }
   if not (frame.is_climber_secure or @allows_falling_climber) { return :climber_secure }

@@ -51,7 +51,7 @@ pub fn Line.new(rig: Rig) -> Line {
 
   spans = List.filled(runs.size, Span { compliance: 0.0, ratio: 1.0, stretch_so_far: 0.0 })
   var line = Line { rope: rig.rope, pulleys: rig.pulleys, runs, spans, path }
-  line.follow(
+  line.set_ends(
     Motion { position: rig.flyer.position, velocity: rig.flyer.velocity },
     Motion { position: rig.climber.position, velocity: Vector.zero() },
   )
@@ -59,8 +59,9 @@ pub fn Line.new(rig: Rig) -> Line {
   line
 }
 
-// Moves the rope's ends, lets rope run through the pulleys, and works out the new tensions.
-pub fn Line.follow(edit self, flyer: Motion, climber: Motion) {
+// Gives the rope's ends these positions and velocities, lets rope run through the pulleys, and
+// works out the new tensions.
+pub fn Line.set_ends(edit self, flyer: Motion, climber: Motion) {
   @path = lay_out(edit @runs, @pulleys, flyer.position, climber.position)
   if @path <= @rope.length or not @is_attached {
     for edit run in @runs { run.tension = 0.0 }

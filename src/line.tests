@@ -3,7 +3,7 @@ import ./samples { plain_rig }
 
 // Puts the flyer this far below the start, going down at this speed, and leaves the climber there.
 fn Line.lower_flyer(edit self, depth: F64, speed: F64 = 0.0) {
-  @follow(
+  @set_ends(
     Motion { position: vec3(0.0, 0.0, 2.0 - depth), velocity: vec3(0.0, 0.0, -speed) },
     Motion { position: vec3(6.0, 0.0, 8.0), velocity: Vector.zero() },
   )

@@ -1,6 +1,6 @@
 // Steps the performers and the rope together through time.
 
-import ./footing { Footing, liftoff_height }
+import ./footing { Footing }
 import ./line { Line }
 import ./motion { Kick, Motion }
 import ./performers { Performer }
@@ -113,6 +113,9 @@ const ringing_per_substep = 0.5
 // still climbing steeply. So the substeps around a landing are cut into this many pieces.
 const landing_pieces = 16
 
+// An act that ends with someone no higher than this hasn't left them in mid-air.
+const mid_air_height = 0.001
+
 // Returns how many substeps each second needs, for a sudden catch on this rig to be resolved.
 pub fn substep_rate(rig: Rig) -> F64 {
   stiffness_per_kg = rig.rope.stiffness * (1.0 / rig.flyer.mass + 1.0 / rig.climber.mass)
@@ -197,7 +200,7 @@ pub fn Simulation.jump(edit self, velocity: Vector) -> Bool {
   // Damping goes by speed, so the rope's pull changes at once. What that does to the ladder has to
   // wait, since a later cue on this tick may still change the climber's grip.
   tension_before = @line.climber_tension()
-  @line.follow(@flyer, @climber)
+  @line.set_ends(@flyer, @climber)
   @has_jump_changed_pull = @line.climber_tension() != tension_before
   true
 }
@@ -225,7 +228,7 @@ pub fn Simulation.run_tick(
   claim covers(result, opening)
 
   // Every state that the rope passes through is measured, including the first and the last.
-  claim every Line.follow(line) returned _ { counts_line(result, line) }
+  claim every Line.set_ends(line) returned _ { counts_line(result, line) }
   claim if substeps >= 1 {
     counts_line(result, old @line) and counts_line(result, @line)
   }
@@ -259,7 +262,7 @@ pub fn Simulation.run_tick(
     invariant substep == 0 or counts_line(highest, @line)
     invariant counts_line(highest, old @line) or (substep == 0 and identical(@line, old @line))
     invariant every Simulation.accelerate(_, _, acted) returned _ { covers(highest, acted) }
-    invariant every Line.follow(line) returned _ { counts_line(highest, line) }
+    invariant every Line.set_ends(line) returned _ { counts_line(highest, line) }
     invariant Simulation.hazard.calls.size == substep
     invariant if (old self).has_true_footings() { @has_true_footings() }
     invariant extends(events, old events) and @lists_landings_since(old self, tick, events)
@@ -326,15 +329,15 @@ inline fn Simulation.advance(
   raise(edit highest, loads)
   if has_hit_stage { @measure_after_impact(edit highest) }
 
-  @flyer_footing.follow(flyer_before, @flyer, seconds)
-  @climber_footing.follow(climber_before, @climber, seconds)
+  @flyer_footing.note_liftoff(flyer_before, @flyer, seconds)
+  @climber_footing.note_liftoff(climber_before, @climber, seconds)
 }
 
 // Damping goes by speed, so the rope's pull changes as soon as the stage has stopped someone.
 fn Simulation.measure_after_impact(edit self, edit highest: [F64]) {
   require highest.size == 4 + @line.pulleys.size
 
-  @line.follow(@flyer, @climber)
+  @line.set_ends(@flyer, @climber)
   raise(edit highest, @loads())
 }
 
@@ -401,7 +404,7 @@ fn Simulation.drift(edit self, tick: Int, seconds: F64, edit events: List<Event>
   }
 
   was_taut = @line.is_taut()
-  @line.follow(@flyer, @climber)
+  @line.set_ends(@flyer, @climber)
   if @line.is_taut() != was_taut {
     kind: EventKind = if was_taut { :went_slack } else { :came_taut }
     events.push(Event { tick, kind, speed: @line.stretch_rate(@flyer, @climber).abs() })
@@ -415,8 +418,8 @@ pub fn Simulation.in_mid_air(self) -> List<Performer> {
     == (@climber.position.z > 0.001 and @line.climber_tension() == 0.0 and @grip is :off)
 
   var found = List<Performer>()
-  if @flyer.position.z > liftoff_height and @line.flyer_tension() == 0.0 { found.push(:flyer) }
-  if @climber.position.z > liftoff_height and @line.climber_tension() == 0.0 and @grip is :off {
+  if @flyer.position.z > mid_air_height and @line.flyer_tension() == 0.0 { found.push(:flyer) }
+  if @climber.position.z > mid_air_height and @line.climber_tension() == 0.0 and @grip is :off {
     found.push(:climber)
   }
 

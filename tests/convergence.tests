@@ -6,7 +6,7 @@ import /src/samples { readme_rig }
 import /src/simulation
 import ./acts { act_on, as_performed, climb, hold, with_ticks_split }
 import ./reports { is_about, loads_on }
-import ./scenes { Drawn, Hanging, Scene }
+import ./scenes { Drawn, DrawnPulley, Scene }
 
 // Whether two runs' peaks agree to within 1%, or 5 N for a small load.
 fn have_same_peaks(one: Act, other: Act) -> Bool {
@@ -50,7 +50,7 @@ test "peaks are within 1% of those from substeps a tenth as long" (scene: Scene)
 
 test "a catch that's ended by the climber hitting the stage is measured as closely" {
   act = Scene {
-    pulleys: [Hanging { x: 3, y: 6, loss_percent: 1 }],
+    pulleys: [DrawnPulley { x: 3, y: 6, loss_percent: 1 }],
     cord: :steel,
     is_damped: true,
     slack_decimetres: 13,

@@ -7,7 +7,7 @@ import /src/samples { plain_rig }
 import /src/simulation { Frame }
 import ./acts { climber_move, path }
 import ./reports { force_on, load_on }
-import ./scenes { Drawn, Hanging, Scene }
+import ./scenes { Drawn, DrawnPulley, Scene }
 
 fn stretch(rig: Rig, frame: Frame) -> F64 {
   path(rig, frame.flyer.position, frame.climber.position) - rig.rope.length
@@ -97,7 +97,7 @@ test "whatever the cues, the loads are enough to account for how each performer 
 
 test "a bungee that's pinned by a stiff pulley gives no energy" {
   expect_passive_rope(Scene {
-    pulleys: [Hanging { x: 3, y: 3, loss_percent: 27 }],
+    pulleys: [DrawnPulley { x: 3, y: 3, loss_percent: 27 }],
     cord: :bungee,
     is_damped: false,
     slack_decimetres: 0,
@@ -160,7 +160,7 @@ test "with nothing to lose it to, nobody loses energy either" (scene: Scene) {
 
 test "repeated hard catches on steel keep their energy" {
   expect_no_loss(Scene {
-    pulleys: [Hanging { x: 5, y: 4, loss_percent: 0 }],
+    pulleys: [DrawnPulley { x: 5, y: 4, loss_percent: 0 }],
     cord: :steel,
     is_damped: false,
     slack_decimetres: 0,

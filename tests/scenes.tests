@@ -21,11 +21,11 @@ pub table Cord | stiffness: F64 {
   steel        | 2_000_000.0
 }
 
-pub data Hanging { x: Metres, y: Metres, loss_percent: Int where 0 <= it <= 30 }
-pub type Hangings = List<Hanging> where 1 <= it.size <= 4
+pub data DrawnPulley { x: Metres, y: Metres, loss_percent: Int where 0 <= it <= 30 }
+pub type DrawnPulleys = List<DrawnPulley> where 1 <= it.size <= 4
 
 pub data Scene {
-  pulleys: Hangings,
+  pulleys: DrawnPulleys,
   cord: Cord,
   is_damped: Bool,
   slack_decimetres: Int where 0 <= it <= 15,
@@ -148,7 +148,7 @@ fn draw_routine(edit rng: Rng) -> Routine {
 
 fn draw_scene(edit rng: Rng) -> Scene {
   Scene {
-    pulleys: List.filled_by(rng.between(1, 4), _ => Hanging {
+    pulleys: List.filled_by(rng.between(1, 4), _ => DrawnPulley {
       x: rng.between(-6, 6),
       y: rng.between(-6, 6),
       loss_percent: rng.between(0, 30),
