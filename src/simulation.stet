@@ -99,6 +99,19 @@ spec fn Simulation.lists_landings_since(
     })
 }
 
+// Whether nobody has got back to the stage without a landing, and no earlier event has been lost.
+spec fn Simulation.has_tracked_landings(
+  self,
+  before: Simulation,
+  tick: Int,
+  events: [Event],
+  events_before: [Event],
+) -> Bool {
+  (if before.has_true_footings() { @has_true_footings() })
+    and extends(events, events_before)
+    and @lists_landings_since(before, tick, events)
+}
+
 // A substep is never longer than this, so nobody can pass through a pulley's clearance unseen.
 const longest_substep = 0.001
 
@@ -259,13 +272,11 @@ pub fn Simulation.run_tick(
   if lets_go { @release(edit highest) }
   @has_jump_changed_pull = false
   for substep in 0..substeps {
+    invariant @line.is_attached == ((old @line.is_attached) and not lets_go)
     invariant substep == 0 or counts_line(highest, @line)
     invariant counts_line(highest, old @line) or (substep == 0 and identical(@line, old @line))
-    invariant every Simulation.accelerate(_, _, acted) returned _ { covers(highest, acted) }
-    invariant every Line.set_ends(line) returned _ { counts_line(highest, line) }
-    invariant Simulation.hazard.calls.size == substep
-    invariant if (old self).has_true_footings() { @has_true_footings() }
-    invariant extends(events, old events) and @lists_landings_since(old self, tick, events)
+    invariant covers_all_so_far(highest) and Simulation.hazard.calls.size == substep
+    invariant @has_tracked_landings(old self, tick, events, old events)
 
     @run_substep(tick, substep_seconds, edit loads, edit highest, edit events)
     if @hazard() is not none { break }
@@ -278,6 +289,8 @@ pub fn Simulation.run_tick(
 // here, in case a jump has only just brought them on.
 fn Simulation.release(edit self, edit highest: [F64]) {
   require highest.size == 4 + @line.pulleys.size
+
+  claim not @line.is_attached and counts_line(highest, old @line)
 
   if @has_jump_changed_pull {
     pull = @line.pull_on_climber()
@@ -302,7 +315,13 @@ inline fn Simulation.run_substep(
   is_landing = @flyer.is_about_to_land(seconds) or @climber.is_about_to_land(seconds)
   pieces = if is_landing { landing_pieces } else { 1 }
   piece_seconds = seconds / F64(pieces)
-  for _ in 0..pieces {
+  for piece in 0..pieces {
+    invariant @line.is_attached == old @line.is_attached
+    invariant piece == 0 or counts_line(highest, @line)
+    invariant counts_line(highest, old @line) or (piece == 0 and identical(@line, old @line))
+    invariant covers_all_so_far(highest) and covers(highest, old highest)
+    invariant @has_tracked_landings(old self, tick, events, old events)
+
     @advance(tick, piece_seconds, edit loads, edit highest, edit events)
   }
 }
@@ -357,6 +376,12 @@ pub spec fn counts_line(loads: [F64], line: Line) -> Bool {
     and every index in 0..line.pulleys.size {
       is_within(line.pull_on_pulley(index).length(), loads[4 + index])
     }
+}
+
+// Whether `highest` is at least each load that has acted so far, and each that the rope has had.
+spec fn covers_all_so_far(highest: [F64]) -> Bool {
+  (every Simulation.accelerate(_, _, loads) returned _ { covers(highest, loads) })
+    and every Line.set_ends(line) returned _ { counts_line(highest, line) }
 }
 
 fn raise(edit highest: [F64], loads: [F64]) {
