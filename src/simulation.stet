@@ -338,6 +338,9 @@ inline fn Simulation.advance(
 ) {
   require loads.size == 4 + @line.pulleys.size and highest.size == loads.size
 
+  claim covers_all_so_far(highest) and covers(highest, old highest)
+  claim counts_line(highest, old @line) and counts_line(highest, @line)
+
   (flyer_before, climber_before) = (@flyer, @climber)
   half = seconds / 2.0
   @accelerate(Kick { seconds: half, position_lag: half }, edit loads)
