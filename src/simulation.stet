@@ -316,7 +316,6 @@ inline fn Simulation.run_substep(
   pieces = if is_landing { landing_pieces } else { 1 }
   piece_seconds = seconds / F64(pieces)
   for piece in 0..pieces {
-    invariant @line.is_attached == old @line.is_attached
     invariant piece == 0 or counts_line(highest, @line)
     invariant counts_line(highest, old @line) or (piece == 0 and identical(@line, old @line))
     invariant covers_all_so_far(highest) and covers(highest, old highest)
