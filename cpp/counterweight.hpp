@@ -88,6 +88,7 @@ inline Cue jump(Tick tick, Tick deadline, Vector velocity) {
   return {tick, deadline, {.kind = counterweight_Move_jump, .jump = velocity}, {}};
 }
 
+// A condition that's left out of the landing is 0. Give INFINITY for one that you don't want.
 inline Cue let_go(Tick tick, Tick deadline, Landing landing) {
   return {tick, deadline, {.kind = counterweight_Move_let_go, .let_go = landing}, {}};
 }
