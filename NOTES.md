@@ -51,7 +51,7 @@
 - A flyer who is bouncing on the rope is left in mid-air if the act ends between two catches.
 
 ### Loads
-- A load that equals its limit isn't an overload.
+- A load that equals its limit isn't an overload. One that isn't a number is.
 - A load at the instant between two ticks counts in both, even if a cue then takes it away. So tick 0
   counts the loads that the act starts with. A load that a cue brings on counts from the cue's tick.
 - A jump changes a damped rope's tension at once, and its tick's frame shows that. The loads from after the
